@@ -1,0 +1,19 @@
+// Shorthand that the tests share.
+import time
+import ./wall { Day, Minute, Span }
+
+pub const up = "\x1b[A"
+pub const down = "\x1b[B"
+
+pub fn day(text: Str) -> Day {
+  (time.Date.parse(text) else panic("not a date")).day_number()
+}
+
+// Reads a time such as "2027-03-05 17:30", or a date for the start of that day.
+pub fn minute(text: Str) -> Minute {
+  (date, rest) = text.cut(' ')
+  clock = time.TimeOfDay.parse(rest else "00:00") else panic("not a time")
+  day(date) * 1440 + clock.hour * 60 + clock.minute
+}
+
+pub fn span(start: Str, end: Str) -> Span { Span { start: minute(start), end: minute(end) } }
