@@ -1,0 +1,153 @@
+// Where one person is, given every stay that their rules ask for. Each rule is laid over the
+// calendar by itself, and the highest rank wins minute by minute. That's why a holiday can't shift
+// a rotation.
+import ./wall { Minute, Span }
+
+// From the lowest to the highest.
+pub type Rank = usual | rotation | vacation | holiday | exception | swap
+
+// The numbers are positions in the family's lists. Only a household can swap a night.
+pub type Place = home | household(Size) | elsewhere(Size)
+
+// One occurrence of a rule. `line` is the rule's line in the family's file, if it's written there.
+pub data Stay { span: Span, rank: Rank, place: Place, line: Size? = none }
+
+pub type Placement = at(Place) | unresolved | no_rule
+
+// A time during which a person's placement doesn't change.
+pub data Period { span: Span, placement: Placement }
+
+// A rule puts the person there, and it outranks every rule that says otherwise.
+pub spec fn is_at(stays: [Stay], minute: Int, place: Place) -> Bool {
+  any stay in stays {
+    stay.span.start <= minute < stay.span.end and stay.place == place and every other in stays {
+      if other.span.start <= minute < other.span.end and other.place != place {
+        Int(other.rank) < Int(stay.rank)
+      }
+    }
+  }
+}
+
+// The stay applies, and none that applies outranks it.
+pub spec fn is_deciding(stays: [Stay], minute: Int, stay: Stay) -> Bool {
+  stay.span.start <= minute < stay.span.end and every other in stays {
+    if other.span.start <= minute < other.span.end { Int(other.rank) <= Int(stay.rank) }
+  }
+}
+
+pub spec fn is_disputed(stays: [Stay], minute: Int) -> Bool {
+  any one in stays {
+    is_deciding(stays, minute, one) and any other in stays {
+      is_deciding(stays, minute, other) and other.place != one.place
+    }
+  }
+}
+
+pub spec fn holds(stays: [Stay], minute: Int, placement: Placement) -> Bool {
+  match placement {
+    :at(place) => is_at(stays, minute, place)
+    :unresolved => is_disputed(stays, minute)
+    :no_rule => every stay in stays { not stay.span.start <= minute < stay.span.end }
+  }
+}
+
+// Returns the stays of the highest rank that applies at this minute.
+pub fn deciding_stays(stays: [Stay], minute: Minute) -> List<Stay> {
+  claim every stay in result { stays.has(stay) and is_deciding(stays, minute, stay) }
+  claim every stay in stays {
+    if is_deciding(stays, minute, stay) { result.has(stay) }
+  }
+
+  claim if result.is_empty() { holds(stays, minute, :no_rule) }
+
+  applying = stays.filter(stay => stay.span.has(minute))
+  top = applying.max_by(stay => Int(stay.rank)) else return []
+  applying.filter(stay => stay.rank == top.rank)
+}
+
+pub fn placement_at(stays: [Stay], minute: Minute) -> Placement {
+  claim holds(stays, minute, result)
+
+  // A conflict is never settled silently.
+  claim if is_disputed(stays, minute) { result == :unresolved }
+
+  deciding = deciding_stays(stays, minute)
+  first = deciding.first() else return :no_rule
+  if deciding.all(stay => stay.place == first.place) { :at(first.place) } else { :unresolved }
+}
+
+// Returns the first minute of the window, after its start, at which a stay begins or ends. If
+// there's none, it returns the window's end.
+pub fn next_change(stays: [Stay], window: Span) -> Minute {
+  claim window.start < result <= window.end
+  claim every stay in stays {
+    not window.start < stay.span.start < result and not window.start < stay.span.end < result
+  }
+
+  var next = window.end
+  for stay in stays {
+    if window.start < stay.span.start < next { next = stay.span.start }
+    if window.start < stay.span.end < next { next = stay.span.end }
+  }
+
+  next
+}
+
+// Returns the period that the window begins with.
+fn first_period(stays: [Stay], window: Span) -> Period {
+  claim result.span.start == window.start and result.span.end <= window.end
+  claim every minute in result.span.start..result.span.end {
+    holds(stays, minute, result.placement)
+  }
+
+  placement = placement_at(stays, window.start)
+  var end = next_change(stays, window)
+  while end < window.end and placement_at(stays, end) == placement {
+    invariant window.start < end <= window.end
+    invariant every minute in window.start..end { holds(stays, minute, placement) }
+
+    end = next_change(stays, Span { start: end, end: window.end })
+  }
+
+  Period { span: Span { start: window.start, end }, placement }
+}
+
+// Divides the window into periods, in order. Neighbors always differ in their placement, so a
+// weekend that runs on into a holiday at the same household is one period.
+pub fn periods(stays: [Stay], window: Span) -> List<Period> {
+  claim every period in result {
+    every minute in period.span.start..period.span.end { holds(stays, minute, period.placement) }
+  }
+
+  claim every minute in window.start..window.end {
+    any period in result { period.span.start <= minute < period.span.end }
+  }
+
+  var found = List<Period>(), start = window.start
+  while start < window.end {
+    invariant every period in found {
+      every minute in period.span.start..period.span.end { holds(stays, minute, period.placement) }
+    }
+
+    invariant every minute in window.start..start {
+      any period in found { period.span.start <= minute < period.span.end }
+    }
+
+    period = first_period(stays, Span { start, end: window.end })
+    found.push(period)
+    start = period.span.end
+  }
+
+  found
+}
+
+// A stay such as a holiday changes nothing before or after it, and wins over every lower rank.
+pub proof fn overrides_without_shifting(stays: [Stay], added: Stay, minute: Minute, place: Place) {
+  claim if not added.span.has(minute) {
+    is_at(stays + [added], minute, place) == is_at(stays, minute, place)
+  }
+
+  claim if added.span.has(minute) and stays.all(stay => Int(stay.rank) < Int(added.rank)) {
+    is_at(stays + [added], minute, place) == (place == added.place)
+  }
+}
