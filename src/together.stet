@@ -1,0 +1,110 @@
+// When several people are all at home.
+import ./placement { Stay, is_at, periods }
+import ./wall { Span }
+
+// How many minutes it takes to come home, up to a week.
+pub type Handover = Int where 0 <= it <= 7 * wall.minutes_per_day
+
+// All that decides whether one person is at home.
+pub data Schedule { stays: List<Stay>, handover: Handover }
+
+// The rules have put the person at home, and for long enough that the handover is over.
+pub spec fn is_present(person: Schedule, minute: Int) -> Bool {
+  every earlier in minute - person.handover..minute + 1 { is_at(person.stays, earlier, :home) }
+}
+
+pub spec fn covers(spans: [Span], minute: Int) -> Bool {
+  any span in spans { span.start <= minute < span.end }
+}
+
+// Returns spans that cover each minute of the window in which the person isn't present. They may
+// overlap each other, and reach outside the window.
+pub fn absences(person: Schedule, window: Span) -> List<Span> {
+  claim every minute in window.start..window.end {
+    covers(result, minute) == not is_present(person, minute)
+  }
+
+  // A handover that began before the window may still be going on.
+  searched = Span { start: window.start - person.handover, end: window.end }
+  all_periods = periods(person.stays, searched)
+  away = all_periods.filter(period => period.placement != :at(:home))
+  prove every period in away {
+    every minute in period.span.start..period.span.end { not is_at(person.stays, minute, :home) }
+  }
+
+  prove every period in away {
+    every minute in period.span.start..period.span.end + person.handover {
+      not is_present(person, minute)
+    }
+  } by {
+    absent_after(person, period.span, minute)
+  }
+
+  away.map(period => Span { start: period.span.start, end: period.span.end + person.handover })
+}
+
+proof fn absent_after(person: Schedule, away: Span, minute: Int) {
+  require every each in away.start..away.end { not is_at(person.stays, each, :home) }
+  require away.start <= minute < away.end + person.handover
+  claim not is_present(person, minute)
+
+  prove not is_at(person.stays, min(minute, away.end - 1), :home)
+}
+
+// Returns the parts of the window that none of the blocked spans covers.
+fn gaps(blocked: [Span], window: Span) -> List<Span> {
+  claim every gap in result { window.start <= gap.start and gap.end <= window.end }
+  claim every minute in window.start..window.end {
+    covers(result, minute) == not covers(blocked, minute)
+  }
+
+  claim every i in 0..result.size {
+    every j in 0..i { result[j].end < result[i].start }
+  }
+
+  var found = List<Span>(), free_from = window.start
+  sorted = blocked.sorted_by(span => span.start)
+  for at, span in sorted {
+    invariant window.start <= free_from
+    invariant every done in sorted[..at] { done.end <= free_from }
+    invariant every gap in found {
+      window.start <= gap.start and gap.end <= window.end and gap.end < free_from
+    }
+
+    invariant every i in 0..found.size {
+      every j in 0..i { found[j].end < found[i].start }
+    }
+
+    invariant every gap in found {
+      every each in sorted { each.end <= gap.start or gap.end <= each.start }
+    }
+
+    invariant every minute in window.start..min(free_from, window.end) {
+      covers(found, minute) or covers(sorted, minute)
+    }
+
+    end = min(span.start, window.end)
+    if free_from < end { found.push(Span { start: free_from, end }) }
+    free_from = max(free_from, span.end)
+  }
+
+  if free_from < window.end { found.push(Span { start: free_from, end: window.end }) }
+  found
+}
+
+// Returns the stretches of the window in which all of these people are present.
+pub fn stretches(people: [Schedule], window: Span) -> List<Span> {
+  claim every stretch in result { window.start <= stretch.start and stretch.end <= window.end }
+
+  // Everyone is present throughout, and no such minute is left out.
+  claim every minute in window.start..window.end {
+    covers(result, minute) == every person in people { is_present(person, minute) }
+  }
+
+  // They're in order, and none is cut in two.
+  claim every i in 0..result.size {
+    every j in 0..i { result[j].end < result[i].start }
+  }
+
+  gaps(people.flat_map(person => absences(person, window)), window)
+}
