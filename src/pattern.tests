@@ -1,0 +1,73 @@
+import ./helpers { day, span }
+
+const friday = 4
+const sunday = 6
+const midnight = Boundary { days: :daily, clock: 1440 }
+
+fn starts(shape: Shape, from: Str, to: Str) -> Text {
+  occurrences = Pattern { shape }.occurrences(span(from, to))
+  occurrences.map(each => "{wall.date_of(each.first_day())}").join(" ")
+}
+
+fn whole(days: Days) -> Shape { :calendar(Boundary { days, clock: 0 }, midnight) }
+
+fn easter_text(year: time.Year) -> Text { "{wall.date_of(easter(year))}" }
+
+test easter_text {
+  1954 => "1954-04-18"
+  1981 => "1981-04-19"
+  2008 => "2008-03-23"
+  2027 => "2027-03-28"
+  2028 => "2028-04-16"
+  2038 => "2038-04-25"
+  2285 => "2285-03-22"
+}
+
+test "alternate weekends keep their beat through a year of 53 weeks, and start when told" {
+  weekends = Shape.cycle(Cycle { first: span("2026-12-11 17:00", "2026-12-13 18:00"), days: 14 })
+  expect starts(weekends, "2026-11-01", "2027-01-23")
+    == "2026-12-11 2026-12-25 2027-01-08 2027-01-22"
+  expect starts(weekends, "2026-12-27 17:59", "2027-01-08 17:00") == "2026-12-25"
+  expect starts(weekends, "2026-12-27 18:00", "2027-01-08 17:01") == "2027-01-08"
+}
+
+test "a fifth Friday is only in the months that have one" {
+  expect starts(whole(:monthly([:first, :fifth], friday)), "2027-01-01", "2027-04-01")
+    == "2027-01-01 2027-01-29 2027-02-05 2027-03-05"
+}
+
+test "holidays that move are found each year" {
+  expect starts(whole(:yearly(:nth(:fourth, 3, 11), :on)), "2027-01-01", "2030-01-01")
+    == "2027-11-25 2028-11-23 2029-11-22"
+  expect starts(whole(:yearly(:nth(:last, 0, 5), :on)), "2027-01-01", "2029-01-01")
+    == "2027-05-31 2028-05-29"
+}
+
+test "before and after never mean the day itself, and can cross the new year" {
+  expect starts(whole(:yearly(:date(1, 1), :before(friday))), "2026-12-01", "2028-01-01")
+    == "2026-12-25 2027-12-31"
+  expect starts(whole(:yearly(:date(12, 31), :after(friday))), "2028-01-03", "2028-02-01")
+    == "2028-01-07"
+}
+
+test "a holiday that began last year is still going on" {
+  start = Boundary { days: :yearly(:date(12, 28), :on), clock: 720 }
+  end = Boundary { days: :yearly(:date(1, 3), :on), clock: 1080 }
+  expect Pattern { shape: :calendar(start, end) }.occurrences(span("2027-01-02", "2027-06-01"))
+    == [span("2026-12-28 12:00", "2027-01-03 18:00")]
+}
+
+test "first and last days choose occurrences by their start, and don't cut one short" {
+  shape = Shape.calendar(
+    Boundary { days: :weekly(friday), clock: 0 },
+    Boundary { days: :weekly(sunday), clock: 1440 },
+  )
+  pattern = Pattern { shape, first_day: day("2027-03-06"), last_day: day("2027-03-12") }
+  expect pattern.occurrences(span("2027-01-01", "2028-01-01")) == [span("2027-03-12", "2027-03-15")]
+}
+
+test "yearly days that change places are noticed" {
+  start = Boundary { days: :yearly(:date(12, 25), :before(friday)), clock: 900 }
+  expect changes_order(start, Boundary { days: :yearly(:date(12, 24), :on), clock: 720 })
+  expect not changes_order(start, Boundary { days: :yearly(:date(12, 25), :on), clock: 720 })
+}
