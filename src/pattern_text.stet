@@ -1,0 +1,224 @@
+// Reads the part of a rule that says when it applies:
+//
+//     always
+//     START [to END] [every N weeks|days] [from DATE] [until DATE]
+import time
+import ./pattern { Boundary, Cycle, CycleDays, Days, Landmark, Nth, Pattern, Shape, Weekday }
+import ./wall { ClockTime, Day, Span, minute_at, minutes_per_day, minutes_per_hour }
+
+// What's wrong with a line, in words for the person who wrote it.
+pub data Mistake { message: Text }
+
+type WrittenDay = dated(Day) | recurring(Days)
+
+// A start or an end, as it was written.
+type Point { day: WrittenDay, clock: ClockTime? }
+
+fn mistake(message: Str) -> Mistake { Mistake { message } }
+
+pub fn parse_clock(word: Str) -> ClockTime {
+  if word.cut(':') is (hour_digits, some(minute_digits))
+      and minute_digits.size == 2
+      and hour_digits.parse_digits(10) is some(hour)
+      and hour <= 24
+      and minute_digits.parse_digits(10) is some(minute)
+      and minute < minutes_per_hour
+      and ClockTime.of(hour * minutes_per_hour + minute) is some(clock) {
+    return clock
+  }
+
+  fail mistake("'{word}' isn't a time such as 08:30 or 17:00")
+}
+
+fn parse_date(word: Str) -> Day {
+  date = time.Date.parse(word) else fail mistake("'{word}' isn't a date such as 2027-03-05")
+  date.day_number()
+}
+
+// A name may be cut short, down to three letters.
+fn find_name(names: [Str], word: Str) -> Size? {
+  names.find_where(name => word.size >= 3 and name.lower_ascii().starts_with(word))
+}
+
+fn parse_weekday(word: Str) -> Weekday {
+  find_name(wall.weekday_names, word) else fail mistake("'{word}' isn't a day of the week")
+}
+
+fn find_month(word: Str) -> time.Month? { (try find_name(time.month_names, word)) + 1 }
+
+fn parse_nth(word: Str) -> Nth {
+  Nth.all.first_where(nth => word == nth.word or word == nth.name)
+    else fail mistake("'{word}' isn't 1st, 2nd, 3rd, 4th, 5th or last")
+}
+
+fn parse_yearly_date(month: time.Month, digits: Str) -> Landmark {
+  // 2001 wasn't a leap year.
+  if digits.to_int() is some(day) and time.Date.of(2001, month, day) is some(date) {
+    return :date(month, date.day)
+  }
+
+  fail mistake("'{digits}' isn't a day that every {time.month_names[month - 1]} has")
+}
+
+fn parse_landmark(words: [Str]) -> Landmark {
+  match words {
+    ["easter"] => :easter
+    [name, digits] if find_month(name) is some(month) => parse_yearly_date(month, digits)
+    [digits, name] if find_month(name) is some(month) => parse_yearly_date(month, digits)
+    [nth_word, weekday, "of", month_name] if find_month(month_name) is some(month) => {
+      nth = parse_nth(nth_word)
+      if nth == :fifth {
+        fail mistake("not every year has a '{words.join(" ")}'; try 'last'")
+      }
+
+      :nth(nth, parse_weekday(weekday), month)
+    }
+    else => fail mistake(
+      "'{words.join(" ")}' isn't a day such as 2027-03-05, Fri, Dec 24 or 4th Thu of Nov"
+    )
+  }
+}
+
+fn parse_days(words: [Str]) -> Days {
+  last = words.last() else return :daily
+  if words is [weekday, "before", ..] {
+    return :yearly(parse_landmark(words[2..]), :before(parse_weekday(weekday)))
+  }
+
+  if words is [weekday, "after", ..] {
+    return :yearly(parse_landmark(words[2..]), :after(parse_weekday(weekday)))
+  }
+
+  weekday = find_name(wall.weekday_names, last) else return :yearly(parse_landmark(words), :on)
+  nths = words[..words.size - 1].filter(word => word != "and").map(word => parse_nth(word))
+  if nths.is_empty() { :weekly(weekday) } else { :monthly(nths, weekday) }
+}
+
+fn parse_point(words: [Str]) -> Point {
+  last = words.last() else fail mistake("a day or a time is missing")
+  clock: ClockTime? = if last.has(':') { parse_clock(last) } else { none }
+  day_words = if clock is none { words } else { words[..words.size - 1] }
+  if day_words is [date] and date.has('-') { return Point { day: :dated(parse_date(date)), clock } }
+  Point { day: :recurring(parse_days(day_words)), clock }
+}
+
+// A day with no time means all of that day.
+fn parse_ends(words: [Str]) -> (Point, Point) {
+  to = words.find("to") else {
+    start = parse_point(words)
+    if start.clock is not none { fail mistake("say when it ends, as in 'Wed 15:00 to 19:00'") }
+    return (start, Point { day: :recurring(:daily), clock: none })
+  }
+
+  start = parse_point(words[..to])
+  if start.clock == minutes_per_day { fail mistake("start at 00:00 on the next day, not at 24:00") }
+  (start, parse_point(words[to + 1..]))
+}
+
+// An end such as "1st Sun" is refused, since it's sometimes before the "1st Fri" that it follows.
+fn end_boundary(end: Point, is_yearly: Bool) -> Boundary {
+  if end.day is :recurring(days)
+      and (days is :daily | :weekly(_) or (days is :yearly(_, _) and is_yearly)) {
+    return Boundary { days, clock: end.clock else minutes_per_day }
+  }
+
+  fail mistake("it has to end at a time, on a day of the week, or on a date written like its start")
+}
+
+fn span_from(day: Day, start: Point, end: Point) -> Span {
+  first = minute_at(day, start.clock else 0)
+  if start.day is :dated(_) and end.day is :dated(end_day) {
+    after = minute_at(end_day, end.clock else minutes_per_day)
+    if after <= first { fail mistake("it has to end after it starts") }
+    return Span { start: first, end: after }
+  }
+
+  end_boundary(end, is_yearly: false).close(first)
+}
+
+fn plain_shape(start: Point, end: Point) -> Shape {
+  match start.day {
+    :dated(day) => :once(span_from(day, start, end))
+    :recurring(days) => {
+      opening = Boundary { days, clock: start.clock else 0 }
+      closing = end_boundary(end, is_yearly: days is :yearly(_, _))
+      if closing.days is :yearly(_, _) and pattern.changes_order(opening, closing) {
+        fail mistake("in some years it would end before it starts")
+      }
+
+      :calendar(opening, closing)
+    }
+  }
+}
+
+fn cycle_shape(start: Point, end: Point, days: CycleDays, from: Day?) -> Shape {
+  day = match start.day {
+    :dated(first) => first
+    :recurring(:weekly(weekday)) if days % 7 == 0 => {
+      name = wall.weekday_names[weekday]
+      first = from else fail mistake("add 'from' and the date of the first {name}")
+      if wall.weekday_of(first) != weekday {
+        fail mistake("{wall.full_day_text(first)} isn't a {name}")
+      }
+
+      first
+    }
+    else => fail mistake("to repeat like this, it has to start on a date such as 2027-03-05")
+  }
+
+  first = span_from(day, start, end)
+  if first.end - first.start > days * minutes_per_day {
+    fail mistake("it would start again before it has ended")
+  }
+
+  :cycle(Cycle { first, days })
+}
+
+// Removes a closing clause such as "until 2027-08-31", and returns its date.
+fn take_date(edit words: List<Str>, keyword: Str) -> Day? {
+  if words.last_items(2) is not [word, date] or word != keyword { return none }
+  day = parse_date(date)
+  words.truncate(words.size - 2)
+  day
+}
+
+// Removes a closing clause such as "every 2 weeks", and returns its length.
+fn take_cycle(edit words: List<Str>) -> CycleDays? {
+  at = try words.find("every")
+  days = match words[at + 1..] {
+    [count, "weeks" | "week"] => count.to_int()?.checked_mul(7)
+    [count, "days" | "day"] => count.to_int()
+    else =>
+      fail mistake("write how it repeats like 'every 2 weeks from 2027-03-05 until 2030-06-30'")
+  }
+
+  words.truncate(at)
+  CycleDays.of(days else 0) else fail mistake("it has to repeat after 1 day to 7 years")
+}
+
+pub fn parse_pattern(text: Str) -> Pattern {
+  plain = text.lower_ascii().replace(",", " ")
+  var words = plain.words().list()
+  if words is ["always"] { return Pattern { shape: :always } }
+
+  last_day = take_date(edit words, "until")
+  first_day = take_date(edit words, "from")
+  cycle_days = take_cycle(edit words)
+  (start, end) = parse_ends(words)
+  shape = if cycle_days is some(days) {
+    cycle_shape(start, end, days, first_day)
+  } else {
+    plain_shape(start, end)
+  }
+
+  if shape is :once(_) and (first_day else last_day) is not none {
+    fail mistake("'from' and 'until' are only for something that repeats")
+  }
+
+  earliest = if start.day is :dated(day) { max(day, first_day else day) } else { first_day }
+  if (earliest, last_day) is (some(first), some(last)) and last < first {
+    fail mistake("its 'until' date is before it begins")
+  }
+
+  Pattern { shape, first_day, last_day }
+}

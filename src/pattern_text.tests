@@ -1,0 +1,64 @@
+import ./helpers { span }
+
+// Returns the first two occurrences from March 2027 on.
+fn meaning(text: Str) -> Text {
+  occurrences = parse_pattern(text).occurrences(span("2027-03-01", "2028-03-01"))
+  occurrences.first_items(2).map(each => each.describe()).join("; ")
+}
+
+fn complaint(text: Str) -> Text {
+  _ = parse_pattern(text) catch e { return e.message }
+  "accepted"
+}
+
+test meaning {
+  "always"                                       => "Mon 1 Mar 00:00 – Tue 29 Feb 24:00"
+  "2027-07-01 to 2027-07-14"                     => "Thu 1 Jul 00:00 – Wed 14 Jul 24:00"
+  "2027-03-05 17:00 to Sun 18:00"                => "Fri 5 Mar 17:00 – Sun 7 Mar 18:00"
+  "9:00 to 15:00"                                => "Mon 1 Mar 09:00 – 15:00; Tue 2 Mar 09:00 – 15:00"
+  "Wednesday 15:00 to 19:30"                     => "Wed 3 Mar 15:00 – 19:30; Wed 10 Mar 15:00 – 19:30"
+  "Wed 15:00 to 08:00 until 2027-03-03"          => "Wed 3 Mar 15:00 – Thu 4 Mar 08:00"
+  "Fri 17:00 to Sun 18:00 every 2 weeks from 2027-01-01" => "Fri 12 Mar 17:00 – Sun 14 Mar 18:00; Fri 26 Mar 17:00 – Sun 28 Mar 18:00"
+  "Fri 18:00 to Fri 18:00 every 2 weeks from 2027-02-26 until 2027-03-11" => "Fri 26 Feb 18:00 – Fri 5 Mar 18:00"
+  "2027-03-02 to 2027-03-03 every 4 days"        => "Tue 2 Mar 00:00 – Wed 3 Mar 24:00; Sat 6 Mar 00:00 – Sun 7 Mar 24:00"
+  "1st, 3rd and 5th Fri from 2027-04-10"         => "Fri 16 Apr 00:00 – 24:00; Fri 30 Apr 00:00 – 24:00"
+  "Dec 24 12:00 to 26 December 12:00"            => "Fri 24 Dec 12:00 – Sun 26 Dec 12:00"
+  "second Sun of May"                            => "Sun 9 May 00:00 – 24:00"
+  "Wed before 4th Thu of Nov 18:00 to Sun 18:00" => "Wed 24 Nov 18:00 – Sun 28 Nov 18:00"
+  "Fri before Easter to Mon after Easter"        => "Fri 26 Mar 00:00 – Mon 29 Mar 24:00"
+}
+
+test complaint {
+  ""                                         => "a day or a time is missing"
+  "Fri to"                                   => "a day or a time is missing"
+  "Fri 17:00"                                => "say when it ends, as in 'Wed 15:00 to 19:00'"
+  "Fri 17:60 to Sun"                         => "'17:60' isn't a time such as 08:30 or 17:00"
+  "Fri to Sun 24:01"                         => "'24:01' isn't a time such as 08:30 or 17:00"
+  "Fri 24:00 to Sun"                         => "start at 00:00 on the next day, not at 24:00"
+  "Fri 5pm to Sun"                           => "'fri 5pm' isn't a day such as 2027-03-05, Fri, Dec 24 or 4th Thu of Nov"
+  "Sat, Sun"                                 => "'sat' isn't 1st, 2nd, 3rd, 4th, 5th or last"
+  "2027-02-30"                               => "'2027-02-30' isn't a date such as 2027-03-05"
+  "Feb 29"                                   => "'29' isn't a day that every February has"
+  "5th Mon of May"                           => "not every year has a '5th mon of may'; try 'last'"
+  "2027-03-05 to 2027-03-04"                 => "it has to end after it starts"
+  "1st Fri to 1st Sun"                       => "it has to end at a time, on a day of the week, or on a date written like its start"
+  "2nd Sat of May to 2nd Sun of May"         => "in some years it would end before it starts"
+  "Fri to Sun every 2 weeks"                 => "add 'from' and the date of the first Friday"
+  "Fri to Sun every 2 weeks from 2027-01-09" => "Sat 9 Jan 2027 isn't a Friday"
+  "Fri every 10 days from 2027-01-08"        => "to repeat like this, it has to start on a date such as 2027-03-05"
+  "2027-01-08 every 0 days"                  => "it has to repeat after 1 day to 7 years"
+  "2027-01-08 every 9223372036854775807 weeks" => "it has to repeat after 1 day to 7 years"
+  "2027-01-01 to 2027-01-08 every 1 week"    => "it would start again before it has ended"
+  "2027-01-08 until 2027-02-01"              => "'from' and 'until' are only for something that repeats"
+  "Fri from 2027-02-01 until 2027-01-01"     => "its 'until' date is before it begins"
+}
+
+const vocabulary: List<Text> = "to to to every from until before after of and always easter fri sun last 5th dec feb 2 31 weeks days 00:00 17:00 24:00 0000-01-01 2027-03-05 9999-12-31".words()
+  .map(word => Text(word))
+
+test "any words are either refused or can be laid over a year" (choices: [u8]) {
+  text = choices.first_items(8).map(choice => vocabulary[choice % vocabulary.size]).join(" ")
+  found = parse_pattern(text) catch _ { return }
+  year = span("2027-03-01", "2028-03-01")
+  expect found.occurrences(year).all(each => each.overlaps(year) and each.describe().size > 0)
+}
