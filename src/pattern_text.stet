@@ -14,7 +14,7 @@ type WrittenDay = dated(Day) | recurring(Days)
 // A start or an end, as it was written.
 type Point { day: WrittenDay, clock: ClockTime? }
 
-fn mistake(message: Str) -> Mistake { Mistake { message } }
+pub fn mistake(message: Str) -> Mistake { Mistake { message } }
 
 pub fn parse_clock(word: Str) -> ClockTime {
   if word.cut(':') is (hour_digits, some(minute_digits))

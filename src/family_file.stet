@@ -1,0 +1,180 @@
+// Reads a family's file. README.md describes its lines.
+import time
+import unicode { name_key }
+import ./family { Family, Person, Rule, Turns }
+import ./outing { Daytime }
+import ./pattern_text { Mistake, mistake, parse_clock, parse_pattern }
+import ./placement { Place, Rank }
+import ./together { Handover }
+
+type Reader {
+  family: Family = Family {},
+  // The people in the latest arrangement, who the rules below it are for.
+  current: List<Size> = [],
+  has_daytime: Bool = false,
+}
+
+// A file with any mistake is refused, since a skipped rule could make an absent child look present.
+pub fn parse(text: Str) -> Family {
+  var reader = Reader {}
+  for index, line in text.trim_prefix("\u{feff}").lines() {
+    reader.read_line(unicode.trim(line), index + 1) catch e {
+      fail mistake("line {index + 1}: {e.message}")
+    }
+  }
+
+  if reader.family.people.is_empty() {
+    fail mistake("it has no 'arrangement' line, so nobody is in it")
+  }
+
+  reader.family
+}
+
+fn Reader.read_line(edit self, line: Str, number: Size) {
+  if line.starts_with("#") { return }
+  keyword = line.words().first() else return
+  rest = unicode.trim(line.trim_prefix(keyword))
+  match keyword.lower_ascii()[..] {
+    "household" => @family.households.push(new_place(@family, rest))
+    "place" => @family.other_places.push(new_place(@family, rest))
+    "daytime" => @read_daytime(rest)
+    "arrangement" => @read_arrangement(parts(rest, '|'))
+    else => {
+      rank = Rank.from_name(keyword.lower_ascii()) else {
+        ranks = Rank.all.map(each => each.name).join(", ")
+        fail mistake("'{keyword}' isn't household, place, daytime, arrangement or a rank ({ranks})")
+      }
+
+      @read_rule(rank, parts(rest, '|'), number)
+    }
+  }
+}
+
+fn parts(text: Str, separator: u8) -> List<Str> {
+  text.split(separator).map(part => unicode.trim(part))
+}
+
+fn find_place(known: Family, name: Str) -> Place? {
+  key = name_key(name)
+  if key == "home" { return :home }
+  if known.households.find_where(each => name_key(each) == key) is some(at) {
+    return :household(at)
+  }
+
+  :elsewhere(try known.other_places.find_where(each => name_key(each) == key))
+}
+
+fn find_person(known: Family, name: Str) -> Size? {
+  key = name_key(name)
+  known.people.find_where(person => name_key(person.name) == key)
+}
+
+fn new_place(known: Family, name: Str) -> Text {
+  if name.is_empty() or name.has(',') or name.has('|') {
+    fail mistake("a place needs one name, with no comma or bar")
+  }
+
+  if find_place(known, name) is not none { fail mistake("there's already a place called '{name}'") }
+  name
+}
+
+fn Reader.read_daytime(edit self, text: Str) {
+  if @has_daytime { fail mistake("the daytime is already set") }
+  [first, "to", last] =
+    text.words().list() else fail mistake("write it like 'daytime 08:00 to 20:00'")
+  (start, end) = (parse_clock(first), parse_clock(last))
+  if end <= start { fail mistake("the daytime has to end after it starts") }
+  @family.daytime = Daytime { start, end }
+  @has_daytime = true
+}
+
+fn parse_handover(text: Str) -> Handover {
+  if text.lower_ascii().words().list() is ["handover", length]
+      and time.parse_duration(length) is some(duration)
+      and duration.micros() % 60_000_000 == 0
+      and Handover.of(duration.seconds() / 60) is some(minutes) {
+    return minutes
+  }
+
+  fail mistake("write 'handover' and up to a week in hours and minutes, as in 'handover 1h30m'")
+}
+
+fn Reader.read_arrangement(edit self, fields: [Str]) {
+  if not 2 <= fields.size <= 3 or fields[0].is_empty() {
+    fail mistake("write it like 'arrangement Alternate weekends | Ava, Ben | handover 30m'")
+  }
+
+  handover = if fields.get(2) is some(text) { parse_handover(text) } else { 0 }
+  @current.clear()
+  for name in parts(fields[1], ',') {
+    if name.is_empty() { fail mistake("a person's name is missing") }
+    if find_person(@family, name) is not none {
+      fail mistake("{name} is already in an arrangement")
+    }
+
+    @current.push(@family.people.size)
+    @family.people.push(Person { name, arrangement: fields[0], handover })
+  }
+}
+
+// Reads "Dana's", or "Dana's in odd years, home in even years", or either half of that.
+fn parse_turns(known: Family, text: Str) -> Turns {
+  var turns = Turns {}
+  for part in parts(text, ',') {
+    odd_only = part.strip_suffix(" in odd years")
+    even_only = part.strip_suffix(" in even years")
+    name = odd_only else even_only else part
+    place = find_place(known, name)
+      else fail mistake("'{name}' isn't home, or a household or place that's named above")
+
+    (takes_odd, takes_even) = (even_only is none, odd_only is none)
+    if (takes_odd and turns.odd_years is not none)
+        or (takes_even and turns.even_years is not none) {
+      fail mistake("it gives two places for the same year")
+    }
+
+    if takes_odd { turns.odd_years = place }
+    if takes_even { turns.even_years = place }
+  }
+
+  turns
+}
+
+fn parse_people(known: Family, text: Str) -> List<Size> {
+  names = text.strip_prefix("for ") else fail mistake("say who it's for like 'for Ava, Ben'")
+  var people = List<Size>()
+  for name in parts(names, ',') {
+    person = find_person(known, name) else fail mistake("'{name}' isn't in an arrangement above")
+    if people.has(person) { fail mistake("{name} is named twice") }
+    people.push(person)
+  }
+
+  people
+}
+
+fn Reader.read_rule(edit self, rank: Rank, fields: [Str], line: Size) {
+  if @current.is_empty() {
+    fail mistake("a rule has to come after an 'arrangement' line")
+  }
+
+  if not 3 <= fields.size <= 4 or fields[0].is_empty() {
+    fail mistake("write it like '{rank.name} Name | when | where'")
+  }
+
+  pattern = parse_pattern(fields[1])
+  turns = parse_turns(@family, fields[2])
+  if pattern.shape is :always and turns.odd_years != turns.even_years {
+    fail mistake("'always' can't take turns by year; write 'Jan 1 to Dec 31'")
+  }
+
+  people = if fields.get(3) is some(text) { parse_people(@family, text) } else { @current }
+  @family.rules.push(Rule {
+    line,
+    rank,
+    title: fields[0],
+    wording: fields[1],
+    pattern,
+    turns,
+    people,
+  })
+}

@@ -1,0 +1,85 @@
+import ./helpers { minute }
+import ./placement
+import ./wall { Span }
+
+const opening = """
+  # A comment
+  household Dana's
+  place Camp
+
+  arrangement Weekends | Ava, Zoë | handover 1h30m
+  usual Lives here | always | home
+  rotation Weekend | Fri 17:00 to Sun 18:00 every 2 weeks from 2026-12-11 | Dana's
+  holiday Christmas | Dec 24 12:00 to Jan 2 12:00 | dana's in odd years, Home in even years
+  vacation Camp | Jul 1 to Jul 7 | Camp in odd years | for ZOË
+
+  """
+
+fn place(person: Size, time: Str) -> Text {
+  read = parse(opening)
+  at = minute(time)
+  schedule = read.schedules(Span { start: at, end: at + 1 })[person]
+  :at(found) = placement.placement_at(schedule.stays, at) else return "nowhere"
+  read.place_name(found)
+}
+
+test "a holiday swaps each year, by the year in which it starts" {
+  expect place(0, "2026-12-26 12:00") == "home" and place(0, "2027-01-01 12:00") == "home"
+  expect place(0, "2027-12-28 12:00") == "Dana's" and place(0, "2028-01-01 12:00") == "Dana's"
+}
+
+test "the weekend that a holiday took isn't made up afterwards" {
+  expect place(0, "2026-12-12 12:00") == "Dana's" and place(0, "2026-12-26 12:00") == "home"
+  expect place(0, "2027-01-02 13:00") == "home" and place(0, "2027-01-09 12:00") == "Dana's"
+}
+
+test "a rule can be for one child, and for every other year" {
+  expect place(1, "2027-07-06") == "Camp" and place(0, "2027-07-06") == "home"
+  expect place(1, "2028-07-04") == "home"
+}
+
+test "handovers and the daytime are read, whatever editor wrote the file" {
+  read = parse("\u{feff}" + (opening + "Daytime\t7:30 to 21:00\n").replace("\n", "\r\n"))
+  expect read.people[1] == Person { name: "Zoë", arrangement: "Weekends", handover: 90 }
+  expect read.daytime == Daytime { start: 450, end: 1260 }
+}
+
+fn complaint(line: Str) -> Text {
+  _ = parse(opening + line) catch e { return e.message.trim_prefix("line 10: ") }
+  "accepted"
+}
+
+test complaint {
+  "holliday X | Dec 25 | home"                   => "'holliday' isn't household, place, daytime, arrangement or a rank (usual, rotation, vacation, holiday, exception, swap)"
+  "holiday X | Dec 25"                           => "write it like 'holiday Name | when | where'"
+  "holiday X | Dec 25 | home | for Ava | more"   => "write it like 'holiday Name | when | where'"
+  "holiday X | Dec 32 | home"                    => "'32' isn't a day that every December has"
+  "holiday X | Dec 25 | Rob's"                   => "'Rob's' isn't home, or a household or place that's named above"
+  "holiday X | Dec 25 | home, Camp in odd years" => "it gives two places for the same year"
+  "holiday X | Dec 25 | home | Ava"              => "say who it's for like 'for Ava, Ben'"
+  "holiday X | Dec 25 | home | for Ben"          => "'Ben' isn't in an arrangement above"
+  "holiday X | Dec 25 | home | for Ava, Ava"     => "Ava is named twice"
+  "usual X | always | home in odd years"         => "'always' can't take turns by year; write 'Jan 1 to Dec 31'"
+  "household Home"                               => "there's already a place called 'Home'"
+  "household camp"                               => "there's already a place called 'camp'"
+  "place A, B"                                   => "a place needs one name, with no comma or bar"
+  "arrangement X | Ben, ava"                     => "ava is already in an arrangement"
+  "arrangement X | Ben,"                         => "a person's name is missing"
+  "arrangement Ben"                              => "write it like 'arrangement Alternate weekends | Ava, Ben | handover 30m'"
+  "daytime 20:00 to 08:00"                       => "the daytime has to end after it starts"
+  "daytime 8:00 to 20:00\ndaytime 9:00 to 20:00" => "line 11: the daytime is already set"
+}
+
+test "a handover is whole minutes, up to a week" {
+  expect parse_handover("handover 168h") == 10_080 and parse_handover("handover 0m") == 0
+  expect parse_handover(
+    "handover " + each("169h", "-5m", "30s", "30", "", "9999999999999h")
+  ) fails Mistake { .. }
+}
+
+test "a file needs an arrangement before any rule" {
+  expect parse("") fails Mistake { message: "it has no 'arrangement' line, so nobody is in it" }
+  expect parse("usual X | always | home") fails Mistake {
+    message: "line 1: a rule has to come after an 'arrangement' line",
+  }
+}
