@@ -1,15 +1,40 @@
 // What the parent has asked for and where they're looking. This module knows nothing about keys or
 // drawing.
 import time
+import ./family { Family }
+import ./findings { Finding }
+import ./outing { Outing }
+import ./together { Schedule }
 import ./wall { Day, Span }
 
+// The large parts are frozen, since the state is copied for each key.
 pub type App {
+  pub readonly family: Frozen<Family>,
   pub readonly year: Span,
+  pub readonly schedules: Frozen<List<Schedule>>,
+  // Positions in the family's list of people, in order.
+  pub readonly chosen: List<Size>,
+  pub readonly outing: Outing = Outing { count: 2, unit: :nights },
+  pub readonly findings: Frozen<List<Finding>> = Frozen.of([]),
   // The day under the cursor. Its month is the selected month.
   pub readonly day: Day,
 }
 
-pub fn App.new(year: Span) -> App { App { year, day: year.first_day() } }
+pub fn App.new(take family: Family, year: Span) -> App {
+  schedules = Frozen.of(family.schedules(year))
+  chosen = List.filled_by(family.people.size, person => Size(person))
+  var app = App { family: Frozen.of(family), year, schedules, chosen, day: year.first_day() }
+  app.search()
+  app
+}
+
+fn App.search(edit self) {
+  @findings = Frozen.of(findings.search(@schedules, @chosen, @outing, @year, @family.daytime))
+}
+
+pub fn App.findings_in(self, span: Span) -> List<Finding> {
+  @findings.filter(finding => finding.span().overlaps(span))
+}
 
 pub fn App.month(self) -> time.YearMonth { wall.date_of(@day).year_month() }
 

@@ -2,6 +2,8 @@
 import time
 import ./wall { Day, Minute, Span }
 
+pub const example_text: Str = embed "../examples/family.txt"
+
 pub const up = "\x1b[A"
 pub const down = "\x1b[B"
 

@@ -1,4 +1,4 @@
-// everyone-home
+// everyone-home FILE
 //
 // Shows when the members of a blended family are under one roof in the coming year.
 import cli
@@ -10,15 +10,18 @@ import time
 import zone
 import extra/term_ui as ui
 import ./app { App }
+import ./family { Family }
+import ./family_file
 import ./view
 import ./wall { Span }
 
 // Finds the dates in the coming year when the people you choose are all at home.
 data Options {
+  file: cli.File,    // the family's households, arrangements and rules
   from: time.Date?,  // start the year on this date (YYYY-MM-DD), and not now
 }
 
-Options is cli.Cli { from as "--from DATE" }
+Options is cli.Cli { file as "FILE", from as "--from DATE" }
 
 type Failure { message: Text }
 
@@ -37,6 +40,11 @@ fn year_to_search(from: time.Date?) -> Span {
   year else fail Failure { message: "the year has to start between the years 10 and 9990" }
 }
 
+fn read_family(path: Path) -> Family {
+  text = io.read_text(path) catch e { fail Failure { message: "{e.unquoted()}" } }
+  family_file.parse(text) catch e { fail Failure { message: "{path.display()}: {e.message}" } }
+}
+
 // Takes over the terminal, runs the view until it ends, and then puts the terminal back.
 fn run_on_screen(edit app: App) -> ui.Ending {
   (ending, received) = terminal.full_screen(time_to_stop, screen => with ScreenIo = screen.io() {
@@ -52,11 +60,10 @@ fn run_on_screen(edit app: App) -> ui.Ending {
 
 fn main() -> u8 {
   options = cli.read<Options>("everyone-home") catch e { return cli.report(e) }
-  year = year_to_search(options.from) catch e {
+  var app = App.new(read_family(options.file.path()), year_to_search(options.from)) catch e {
     return io.report(1, "everyone-home: {system.unquoted_line(e.message)}")
   }
 
-  var app = App.new(year)
   ending = run_on_screen(edit app) catch e {
     return io.report(1, "everyone-home: can't use the terminal: {e}")
   }

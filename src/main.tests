@@ -2,9 +2,16 @@
 import sockets { FakeSignals }
 import system { FakeDisk, FakeEnv, FakeLog, FakeStdin, FakeStdout }
 import unix { FakeTerminal }
+import ./helpers
 
-with Env = FakeEnv.new(),
-  Fs, Disk, FileInfo = FakeDisk.new(),
+fn disk_with_family() -> FakeDisk {
+  var disk = FakeDisk.new()
+  disk.files["family.txt"] = copy helpers.example_text.bytes
+  disk
+}
+
+with Env = FakeEnv { vars: Map(), arguments: ["family.txt"] },
+  Fs, Disk, FileInfo = disk_with_family(),
   Log = FakeLog.new(),
   Signals = FakeSignals.new(),
   Stdin = FakeStdin { input: [], stays_open: true },
@@ -35,4 +42,15 @@ test "the terminal is put back after SIGTERM" {
 test "it says so if there's no terminal" {
   Terminal.attached = false
   expect main() == 1 and Log.lines.any(line => line.contains("can't use the terminal"))
+}
+
+test "a mistake in the file is reported with its line, and nothing is offered" {
+  Fs.files["family.txt"] = copy "arrangement A | Ava\nusual Here | alwais | home\n".bytes
+  expect main() == 1 and Stdout.out.is_empty()
+  expect Log.lines.any(line => line.contains("family.txt: line 2: 'alwais' isn't a day"))
+}
+
+test "a missing file is reported" {
+  Env.arguments = ["other.txt"]
+  expect main() == 1 and Log.lines.any(line => line.contains("other.txt: no such file"))
 }

@@ -1,0 +1,38 @@
+// The marks and styles that the screens share. Each mark has its own shape, so that none depends on
+// color.
+import extra/term_ui as ui
+import extra/tui { Run, Style }
+import ./findings { Finding }
+import ./wall { Day }
+
+pub const muted = Style { dim: true }
+pub const strong = Style { bold: true }
+
+pub table Mark | symbol: Str | style: Style                        | meaning: Str {
+  whole_day    | "●"         | Style { color: :green, bold: true } | "all day"
+  part_day     | "○"         | Style { color: :green }             | "part of the day"
+  unresolved   | "?"         | Style { color: :red, bold: true }   | "unresolved"
+  apart        | "·"         | Style { dim: true }                 | "won't work"
+}
+
+pub fn Mark.run(self) -> Run { Run { text: @symbol, style: @style } }
+
+pub fn day_mark(findings: [Finding], day: Day) -> Mark {
+  whole = wall.whole_days(day, day)
+  today = findings.filter(finding => finding.span().overlaps(whole))
+  if today.any(finding => finding is :unresolved(_)) { return :unresolved }
+  if today.first_where(finding => finding is :stretch(_)) is some(:stretch(span)) {
+    return if span.start <= whole.start and whole.end <= span.end { :whole_day } else { :part_day }
+  }
+
+  :apart
+}
+
+pub fn legend() {
+  var runs = List<Run>()
+  for mark in Mark.all {
+    runs.extend([mark.run(), Run { text: " {mark.meaning}  ", style: muted }])
+  }
+
+  ui.styled_text(runs, wraps: false)
+}
