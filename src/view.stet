@@ -2,6 +2,7 @@
 import extra/term_ui as ui
 import ./app { App }
 import ./marks { muted, strong }
+import ./question_view
 import ./wall
 import ./year_view
 
@@ -9,12 +10,14 @@ import ./year_view
 pub fn show(edit app: App) {
   ui.column(padding: (1, 0), () => {
     title(app)
+    question_view.show(edit app)
     ui.separator()
     year_view.show(edit app)
     ui.key_help()
   })
 
   if ui.is_pressed(:char('q'), help: "quit") { ui.quit() }
+  question_view.picker(edit app)
 }
 
 fn title(app: App) {

@@ -39,3 +39,28 @@ test "a month's row marks the days that work, and the ones that are unresolved" 
 test "it says so when nothing works" {
   expect screen_after("", "arrangement A | Ava").contains("No stretch is long enough.")
 }
+
+test "leaving people out opens up more of the year" {
+  screen = screen_after("3456")
+  expect screen.contains("1✓Ava 2✓Ben 3 Cleo 4 Dev 5 Eli 6 Fay 7✓Sam 8✓Jo")
+  expect screen.contains("Next Sat 9 Jan 00:00 – Fri 15 Jan 17:00, 6 nights")
+  expect screen_after("3456" + "6543") == screen_after("")
+  expect screen_after("9") == screen_after("")
+}
+
+test "with nobody chosen, nothing is offered" {
+  expect screen_after("a").contains("Nobody is chosen.") and not screen_after("a").contains("○●")
+  expect screen_after("aa") == screen_after("")
+}
+
+test "the list of people chooses too" {
+  expect screen_after("w").contains("[✓] Cleo Week on, week off")
+  expect screen_after("w" + down + " \r") == screen_after("2")
+}
+
+test "the outing can be longer, shorter or in another unit" {
+  expect screen_after("+").contains("Next Sun 28 Mar 18:30 – Wed 31 Mar 15:00, 3 nights")
+  expect screen_after("---").contains("Needs 1 night, in by 20:00, until 08:00")
+  expect screen_after("h++").contains("Needs 4 hours, between 08:00 and 20:00")
+  expect screen_after("d").contains("Needs 2 days, in by 08:00, until 20:00")
+}

@@ -62,6 +62,10 @@ fn count(number: Size, width: Size) -> Run {
 }
 
 fn highlights(app: App) {
+  if app.chosen.is_empty() {
+    return ui.label("Nobody is chosen. Press w to say who should be there.")
+  }
+
   stretches = app.findings.filter(finding => finding is :stretch(_)).map(finding => finding.span())
   (some(next), some(longest)) = (
     stretches.first(),
