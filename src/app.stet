@@ -7,6 +7,8 @@ import ./outing { Count, Outing, Unit }
 import ./together { Schedule }
 import ./wall { Day, Span }
 
+pub type Screen = year | month
+
 // The large parts are frozen, since the state is copied for each key.
 pub type App {
   pub readonly family: Frozen<Family>,
@@ -18,6 +20,9 @@ pub type App {
   pub readonly findings: Frozen<List<Finding>> = Frozen.of([]),
   // The day under the cursor. Its month is the selected month.
   pub readonly day: Day,
+  // A position among that month's findings, or 0 if it has none.
+  pub readonly selected: Size = 0,
+  pub screen: Screen = :year,
   // The selected row of the list of people, while that's open.
   pub picker: Size? = none,
 }
@@ -34,6 +39,7 @@ pub fn App.new(take family: Family, year: Span) -> App {
 
 fn App.search(edit self) {
   @findings = Frozen.of(findings.search(@schedules, @chosen, @outing, @year, @family.daytime))
+  @select_nearest()
 }
 
 pub fn App.toggle(edit self, person: Size) {
@@ -72,9 +78,44 @@ pub fn App.findings_in(self, span: Span) -> List<Finding> {
 
 pub fn App.month(self) -> time.YearMonth { wall.date_of(@day).year_month() }
 
-// The cursor stops at either end of the year.
-pub fn App.go_to_day(edit self, day: Day) { @day = day.clamp(@year.first_day(), @year.last_day()) }
+pub fn App.month_findings(self) -> List<Finding> { @findings_in(wall.whole_month(@month())) }
 
+pub fn App.selected_finding(self) -> Finding? { @month_findings().get(@selected) }
+
+// How long an outing the span has room for, as in "3 nights".
+pub fn App.length_of(self, span: Span) -> Text {
+  @outing.unit.amount(@outing.unit.longest_in(span, @family.daytime))
+}
+
+// Selects the first finding that isn't over by the cursor's day, or else the month's last.
+fn App.select_nearest(edit self) {
+  listed = @month_findings()
+  @selected =
+    listed.find_where(finding => finding.span().last_day() >= @day) else max(listed.size - 1, 0)
+}
+
+// Selects one of the month's findings, and moves the cursor to its first day in the month.
+pub fn App.select(edit self, index: Size) {
+  @day = max(@month_findings()[index].span().first_day(), @month().first_day().day_number())
+  @selected = index
+}
+
+// The cursor stops at either end of the year. A finding stays selected while the cursor is in it.
+pub fn App.go_to_day(edit self, day: Day) {
+  (month_before, finding_before) = (@month(), @selected_finding())
+  @day = day.clamp(@year.first_day(), @year.last_day())
+  is_still_in =
+    finding_before is some(finding) and finding.span().overlaps(wall.whole_days(@day, @day))
+  if @month() != month_before or not is_still_in { @select_nearest() }
+}
+
+// Moves to the month's first finding, or else to its first day.
 pub fn App.go_to_month(edit self, month: time.YearMonth) {
-  if month != @month() { @go_to_day(month.first_day().day_number()) }
+  if month == @month() or not @year.months().has(month) { return }
+  @go_to_day(month.first_day().day_number())
+  if not @month_findings().is_empty() { @select(0) }
+}
+
+pub fn App.step_month(edit self, by: Int) {
+  @go_to_month(@month().plus_months(by) else panic("the year is far from the calendar's ends"))
 }

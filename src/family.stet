@@ -64,3 +64,7 @@ pub fn Family.place_name(self, place: Place) -> Str {
     :elsewhere(index) => @other_places[index]
   }
 }
+
+pub fn Family.rule_of(self, stay: Stay) -> read Rule {
+  @rules.first_where(rule => rule.line == stay.line) else panic("the stay came from these rules")
+}

@@ -17,7 +17,7 @@ pub fn show(edit app: App) {
     if ui.is_pressed(:char(digit)) { app.toggle(person) }
   }
 
-  if ui.is_pressed(:char('w'), help: "who") { app.picker = 0 }
+  if ui.is_pressed(:char('w')) { app.picker = 0 }
   if ui.is_pressed(:char('a')) { app.toggle_everyone() }
   if ui.is_pressed(:char('+')) or ui.is_pressed(:char('=')) { app.lengthen_outing(1) }
   if ui.is_pressed(:char('-')) { app.lengthen_outing(-1) }

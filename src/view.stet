@@ -1,10 +1,16 @@
 // What the screen shows, and what each key does.
 import extra/term_ui as ui
-import ./app { App }
+import ./app { App, Screen }
 import ./marks { muted, strong }
+import ./month_view
 import ./question_view
 import ./wall
 import ./year_view
+
+table screen_keys(screen: Screen) -> Str {
+  :year  => "↑↓ month  Enter open"
+  :month => "↑↓ choose  ←→ day  [ ] month  Esc year"
+}
 
 // This runs again after every key, so it changes the state only inside a handler.
 pub fn show(edit app: App) {
@@ -12,11 +18,15 @@ pub fn show(edit app: App) {
     title(app)
     question_view.show(edit app)
     ui.separator()
-    year_view.show(edit app)
-    ui.key_help()
+    match app.screen {
+      :year => year_view.show(edit app)
+      :month => month_view.show(edit app)
+    }
+
+    ui.label("{screen_keys(app.screen)}  w who  q quit", style: muted)
   })
 
-  if ui.is_pressed(:char('q'), help: "quit") { ui.quit() }
+  if ui.is_pressed(:char('q')) { ui.quit() }
   question_view.picker(edit app)
 }
 

@@ -1,7 +1,7 @@
 // A Session runs the view with no terminal.
 import extra/tui
 import ./family_file
-import ./helpers { down, example_text, span, up }
+import ./helpers { down, escape, example_text, left, right, span, up }
 
 fn app_for(text: Str) -> App {
   App.new(family_file.parse(text), span("2027-01-09", "2028-01-09"))
@@ -63,4 +63,49 @@ test "the outing can be longer, shorter or in another unit" {
   expect screen_after("---").contains("Needs 1 night, in by 20:00, until 08:00")
   expect screen_after("h++").contains("Needs 4 hours, between 08:00 and 20:00")
   expect screen_after("d").contains("Needs 2 days, in by 08:00, until 20:00")
+}
+
+test "a month opens into its stretches, and says what bounds each" {
+  screen = screen_after(down + "\r")
+  expect screen.contains("February 2027")
+  expect screen.contains("● Fri 5 Feb 17:30 – Sun 7 Feb 18:00 2 nights")
+  expect screen.contains("● Fri 19 Feb 17:30 – Sun 21 Feb 18:00 2 nights")
+  expect screen.contains(
+    "Just before: Eli and Fay in handover. Just after: Eli and Fay at Marisol's."
+  )
+}
+
+test "the cursor follows the list, and moves by a day or a month within the year" {
+  expect screen_after(down + "\r" + right).contains("Sat 6 Feb Everyone you chose is home all day.")
+  expect screen_after(down + "\r" + down)
+    .contains("Fri 19 Feb For some or all of the day: Eli and Fay at")
+  expect screen_after("\r" + left + "[").contains("Sat 9 Jan For some")
+  expect screen_after("\r" + "]".repeat(14) + right.repeat(9))
+    .contains("Sat 8 Jan Everyone you chose")
+  expect ui.highlighted_text(frame_after("\r]]" + escape)).contains("Mar 2027")
+}
+
+test "a stretch that crosses into a month is listed in both" {
+  stretch = "● Fri 30 Apr 17:30 – Sun 2 May 18:00"
+  expect screen_after("\r]]]").contains(stretch) and screen_after("\r]]]]").contains(stretch)
+}
+
+test "a conflict is listed with both of its rules, for whoever it's about" {
+  screen = screen_after("\r]]]]]")
+  expect screen.contains("? Sun 20 Jun 12:00 – 19:00 unresolved")
+  expect screen.contains(
+    "Rules of equal rank disagree about Ben. Father's Day (holiday, line 19) says home Ben's birthday (holiday, line 20) says Dana's"
+  )
+  expect not screen_after("2\r]]]]]").contains("? Sun 20 Jun")
+}
+
+test "time that no rule covers is pointed out" {
+  expect screen_after("\r", "arrangement A | Ava").contains("No rule says where to find Ava.")
+}
+
+test "details that don't fit can be scrolled" {
+  text = "place Camp\narrangement A | Ava\n"
+    + "usual Here | always | home\nusual There | always | Camp\n".repeat(4)
+  expect not screen_after("\r", text).contains("This time isn't offered")
+  expect screen_after("\r\x1b[6~", text).contains("This time isn't offered")
 }

@@ -23,6 +23,7 @@ pub fn show(edit app: App) {
 
   highlights(app)
   marks.legend()
+  if ui.is_pressed(:enter) { app.screen = :month }
 }
 
 fn headings(cell_width: Size) {
@@ -80,8 +81,7 @@ fn highlights(app: App) {
 }
 
 fn highlight(app: App, name: Str, span: Span) {
-  unit = app.outing.unit
-  length = unit.amount(unit.longest_in(span, app.family.daytime))
+  length = app.length_of(span)
   ui.styled_text(
     [
       Run { text: name.pad_end(name_width), style: muted },

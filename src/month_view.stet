@@ -1,0 +1,174 @@
+// One month: its calendar, what was found in it, and why the selected finding is as it is.
+import extra/term_ui as ui
+import extra/tui { Run, Style }
+import ./app { App }
+import ./findings { Doubt, Finding }
+import ./marks { Mark, muted, strong }
+import ./reasons
+import ./wall { Span }
+import ./wording
+
+const calendar_width = 27
+const calendar_height = 7
+
+pub fn show(edit app: App) {
+  ui.label(wall.month_text(app.month()), style: strong)
+  ui.row(height: :fixed(calendar_height), gap: 2, () => {
+    ui.column(width: :fixed(calendar_width), () => calendar(app))
+    finding_list(edit app)
+  })
+
+  day_summary(app)
+  ui.separator()
+
+  // Each finding's details start from the top.
+  ui.component("{app.month()} {app.selected}", () => {
+    ui.scroll("details", takes_focus: false, () => {
+      if app.selected_finding() is some(finding) { details(app, finding) }
+    })
+
+    // The list of findings has the focus, and would take these keys.
+    ui.intercept_keys(event => {
+      if app.picker is not none or event is not :key(:page_up | :page_down, _) { return false }
+      ui.scroll_by("details", if event is :key(:page_up, _) { -3 } else { 3 })
+      true
+    })
+  })
+
+  marks.legend()
+
+  if ui.is_pressed(:left) { app.go_to_day(app.day - 1) }
+  if ui.is_pressed(:right) { app.go_to_day(app.day + 1) }
+  if ui.is_pressed(:char('[')) { app.step_month(-1) }
+  if ui.is_pressed(:char(']')) { app.step_month(1) }
+  if ui.is_pressed(:escape) { app.screen = :year }
+}
+
+fn calendar(app: App) {
+  ui.label(wall.weekday_names.map(name => name[..2]).join("  "), style: muted)
+  month = wall.whole_month(app.month())
+  findings = app.month_findings()
+  selected = app.selected_finding()
+  for monday in month.first_day() - wall.weekday_of(month.first_day())..=month.last_day() by 7 {
+    var runs = List<Run>()
+    for day in monday..monday + 7 {
+      if day != monday { runs.push(Run { text: " " }) }
+      whole = wall.whole_days(day, day)
+      if not whole.overlaps(month) or not whole.overlaps(app.year) {
+        runs.push(Run { text: "   " })
+        continue
+      }
+
+      mark = marks.day_mark(findings, day)
+      underline = selected is some(finding) and finding.span().overlaps(whole)
+      style = Style { ..mark.style, underline, reverse: day == app.day }
+      runs.push(Run { text: "{wall.date_of(day).day}{mark.symbol}".pad_start(3), style })
+    }
+
+    ui.styled_text(runs, wraps: false)
+  }
+}
+
+fn finding_list(edit app: App) {
+  findings = app.month_findings()
+  if findings.is_empty() { return ui.text("Nothing works this month.", width: :fill) }
+
+  selected = ui.list("findings", findings.size, app.selected, index => {
+    finding = findings[index]
+    (mark, note): (Mark, Text) = match finding {
+      :stretch(span) => (:whole_day, app.length_of(span))
+      :unresolved(_) => (:unresolved, "unresolved")
+    }
+
+    runs: List<Run> = [
+      mark.run(),
+      Run { text: " {finding.span().describe()} " },
+      Run { text: note, style: mark.style },
+    ]
+    ui.styled_text(runs, wraps: false)
+  })
+
+  if selected != app.selected { app.select(selected) }
+}
+
+// Says where the chosen people are who aren't present for all of this span.
+fn absences(app: App, span: Span) -> Text {
+  var people_by_whereabouts = Map<Text, List<Size>>()
+  for person in app.chosen {
+    var steps = reasons.segments(app.schedules[person], span)
+      .filter(segment => not segment.reason.is_present)
+      .map(segment => wording.whereabouts(app.family, segment.reason))
+    steps.dedup()
+    if not steps.is_empty() {
+      people_by_whereabouts.get_or_insert(steps.join(", then "), []).push(person)
+    }
+  }
+
+  people_by_whereabouts
+    .map((whereabouts, people) => "{wording.names(app.family, people)} {whereabouts}")
+    .join("; ")
+}
+
+fn day_summary(app: App) {
+  missing = absences(app, wall.whole_days(app.day, app.day))
+  summary: Text = if app.chosen.is_empty() {
+    "Nobody is chosen."
+  } else if missing.is_empty() {
+    "Everyone you chose is home all day."
+  } else {
+    "For some or all of the day: {missing}."
+  }
+
+  runs: List<Run> = [
+    Run { text: "{wall.day_text(app.day)}  ", style: strong },
+    Run { text: summary },
+  ]
+  ui.column(height: :fixed(2), () => ui.styled_text(runs))
+}
+
+fn details(app: App, finding: Finding) {
+  match finding {
+    :stretch(span) => stretch_details(app, span)
+    :unresolved(doubt) => doubt_details(app, doubt)
+  }
+}
+
+fn stretch_details(app: App, span: Span) {
+  ui.text(
+    "Everyone you chose is home, with room for {app.length_of(span)}.",
+    style: Mark.whole_day.style,
+  )
+  ui.text(
+    if span.start == app.year.start {
+      "It starts where the search does."
+    } else {
+      "Just before: {absences(app, Span { start: span.start - 1, end: span.start })}."
+    }
+  )
+  ui.text(
+    if span.end == app.year.end {
+      "It ends where the search does, and may go on."
+    } else {
+      "Just after: {absences(app, Span { start: span.end, end: span.end + 1 })}."
+    }
+  )
+}
+
+fn doubt_details(app: App, doubt: Doubt) {
+  people = wording.names(app.family, doubt.people)
+  if doubt.placement is :no_rule {
+    ui.text("No rule says where to find {people}.", style: Mark.unresolved.style)
+    return ui.text("Add one, such as: usual Lives here | always | home")
+  }
+
+  ui.text("Rules of equal rank disagree about {people}.", style: Mark.unresolved.style)
+  var statements = Set<Text>()
+  for person in doubt.people {
+    for segment in reasons.segments(app.schedules[person], doubt.span) {
+      statements.extend(segment.reason.deciding.map(stay => wording.rule_says(app.family, stay)))
+    }
+  }
+
+  for statement in statements { ui.text("  {statement}") }
+  ui.text("This time isn't offered until you change a rule, or add one of a higher rank.")
+}
