@@ -7,7 +7,7 @@ import ./outing { Count, Outing, Unit }
 import ./together { Schedule }
 import ./wall { Day, Span }
 
-pub type Screen = year | month
+pub type Screen = year | month | day
 
 // The large parts are frozen, since the state is copied for each key.
 pub type App {

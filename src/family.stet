@@ -35,8 +35,10 @@ pub data Family {
 // depends on the days beside it.
 const margin = 9 * minutes_per_day
 
+pub fn starts_in_odd_year(span: Span) -> Bool { wall.date_of(span.first_day()).year % 2 == 1 }
+
 fn Turns.place_for(self, occurrence: Span) -> Place? {
-  if wall.date_of(occurrence.first_day()).year % 2 == 1 { @odd_years } else { @even_years }
+  if starts_in_odd_year(occurrence) { @odd_years } else { @even_years }
 }
 
 fn Rule.stays(self, window: Span) -> List<Stay> {

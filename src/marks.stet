@@ -7,6 +7,7 @@ import ./wall { Day }
 
 pub const muted = Style { dim: true }
 pub const strong = Style { bold: true }
+pub const chosen = Style { color: :cyan, bold: true }
 
 pub table Mark | symbol: Str | style: Style                        | meaning: Str {
   whole_day    | "●"         | Style { color: :green, bold: true } | "all day"
@@ -28,11 +29,13 @@ pub fn day_mark(findings: [Finding], day: Day) -> Mark {
   :apart
 }
 
-pub fn legend() {
+pub fn legend_of(entries: [(Run, Str)]) {
   var runs = List<Run>()
-  for mark in Mark.all {
-    runs.extend([mark.run(), Run { text: " {mark.meaning}  ", style: muted }])
+  for (symbol, meaning) in entries {
+    runs.extend([symbol, Run { text: " {meaning}  ", style: muted }])
   }
 
   ui.styled_text(runs, wraps: false)
 }
+
+pub fn legend() { legend_of(Mark.all.map(mark => (mark.run(), mark.meaning))) }

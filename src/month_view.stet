@@ -41,6 +41,7 @@ pub fn show(edit app: App) {
   if ui.is_pressed(:right) { app.go_to_day(app.day + 1) }
   if ui.is_pressed(:char('[')) { app.step_month(-1) }
   if ui.is_pressed(:char(']')) { app.step_month(1) }
+  if ui.is_pressed(:enter) { app.screen = :day }
   if ui.is_pressed(:escape) { app.screen = :year }
 }
 

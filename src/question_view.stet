@@ -1,7 +1,7 @@
 // Who should be there and for how long. These stay at the top of every screen, and their keys work
 // on all of them.
 import extra/term_ui as ui
-import extra/tui { Run, Style }
+import extra/tui { Run }
 import ./app { App }
 import ./marks { muted, strong }
 import ./outing { Daytime, Unit }
@@ -32,7 +32,7 @@ fn people_line(app: App) {
     if index < digits.size { runs.push(Run { text: "{index + 1}", style: muted }) }
     runs.push(
       if app.chosen.has(index) {
-        Run { text: "✓{person.name}  ", style: Style { color: :cyan, bold: true } }
+        Run { text: "✓{person.name}  ", style: marks.chosen }
       } else {
         Run { text: " {person.name}  ", style: muted }
       }

@@ -1,6 +1,7 @@
 // What the screen shows, and what each key does.
 import extra/term_ui as ui
 import ./app { App, Screen }
+import ./day_view
 import ./marks { muted, strong }
 import ./month_view
 import ./question_view
@@ -9,7 +10,8 @@ import ./year_view
 
 table screen_keys(screen: Screen) -> Str {
   :year  => "↑↓ month  Enter open"
-  :month => "↑↓ choose  ←→ day  [ ] month  Esc year"
+  :month => "↑↓ choose  ←→ day  [ ] month  Enter open  Esc year"
+  :day   => "↑↓ scroll  ←→ day  Esc month"
 }
 
 // This runs again after every key, so it changes the state only inside a handler.
@@ -21,6 +23,7 @@ pub fn show(edit app: App) {
     match app.screen {
       :year => year_view.show(edit app)
       :month => month_view.show(edit app)
+      :day => day_view.show(edit app)
     }
 
     ui.label("{screen_keys(app.screen)}  w who  q quit", style: muted)

@@ -109,3 +109,35 @@ test "details that don't fit can be scrolled" {
   expect not screen_after("\r", text).contains("This time isn't offered")
   expect screen_after("\r\x1b[6~", text).contains("This time isn't offered")
 }
+
+test "a day opens into the rule that places each child" {
+  screen = screen_after(down + "\r\r")
+  expect screen.contains("Fri 5 Feb 2027")
+  expect screen.contains("00:00–24:00 at home: Our week (usual, line 25)")
+  expect screen.contains("Eli and Fay {"░".repeat(32)}▒▒▒{"█".repeat(13)}")
+  expect screen.contains("00:00–16:00 at Marisol's: School nights (usual, line 36)")
+  expect screen.contains("16:00–17:30 in handover: Our weekend (rotation, line 37)")
+  expect screen.contains(
+    "17:30–24:00 at home: Our weekend (rotation, line 37) 1st, 3rd and 5th Fri"
+  )
+  expect screen_after(down + "\r\r" + right + escape).contains("Sat 6 Feb Everyone")
+}
+
+test "a holiday says whose year it is, and what it overrides" {
+  screen = screen_after("\r]]" + down + down + left + "\r")
+  expect screen.contains(
+    "at home: Easter (holiday, line 31) Fri before Easter 09:00 to Mon 18:00, in odd years overrides Rob's week (rotation, line 26)"
+  )
+}
+
+test "a day shows a conflict even for someone who isn't chosen" {
+  screen = screen_after("\r]]]]]\r2\x1b[F")
+  expect screen.contains("Ben (not chosen)")
+  expect screen.contains("12:00–19:00 unresolved Father's Day (holiday, line 19) says home")
+  expect screen.contains("Ben's birthday (holiday, line 20) says Dana's")
+}
+
+test "a bar doesn't hide a short absence" {
+  text = "place Shop\narrangement A | Ava\nusual Here | always | home\nexception Errand | 00:40 to 00:41 | Shop"
+  expect screen_after("\r\r", text).contains("Ava █░██")
+}
