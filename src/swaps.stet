@@ -1,0 +1,152 @@
+// Near misses: trips that one night, swapped with one household, would make possible.
+import ./outing { Daytime, Outing, would_do }
+import ./placement { Stay, is_at }
+import ./together { Schedule }
+import ./wall { Day, Span, minute_at, minutes_per_day }
+
+const noon = 12 * 60
+
+// What a household is asked for. `loans` has an entry for each person, which is the time that
+// they'd spend at home and not there, or none if the swap isn't about them.
+pub data Swap { household: Size, night: Day, loans: List<Span?> }
+
+pub data NearMiss { swap: Swap, stretch: Span }
+
+// The span has the last minute of this day, and of no other.
+pub spec fn is_one_night(span: Span, night: Int) -> Bool {
+  night * 1440 <= span.start < (night + 1) * 1440 <= span.end < (night + 2) * 1440
+}
+
+// The swap asks only for time that's this household's to give, and only for the one night.
+pub spec fn is_fair(swap: Swap, people: [Schedule]) -> Bool {
+  swap.loans.size == people.size and every i in 0..people.size {
+    if swap.loans[i] is some(loan) {
+      is_one_night(loan, swap.night) and every minute in loan.start..loan.end {
+        is_at(people[i].stays, minute, :household(swap.household))
+      }
+    }
+  }
+}
+
+// Returns the part of a visit that goes with one of its nights. A visit is divided at noon, but its
+// first night takes its beginning and its last night takes its end.
+pub fn night_of(visit: Span, night: Day) -> Span? {
+  claim (result is not none) == (visit.start < (night + 1) * 1440 <= visit.end)
+  claim if result is some(part) {
+    is_one_night(part, night) and visit.start <= part.start and part.end <= visit.end
+  }
+
+  midnight = minute_at(night + 1, 0)
+  if not visit.has(midnight - 1) { return none }
+  is_first = visit.start >= midnight - minutes_per_day
+  is_last = visit.end < midnight + minutes_per_day
+  Span {
+    start: if is_first { visit.start } else { minute_at(night, noon) },
+    end: if is_last { visit.end } else { minute_at(night + 1, noon) },
+  }
+}
+
+// Returns the time that the household could give up on this night, if the person is there. Time
+// that has passed can't be swapped, and nor can a night that has been swapped already.
+fn loan_for(person: Schedule, household: Size, night: Day, year: Span) -> Span? {
+  claim if result is some(loan) {
+    is_one_night(loan, night) and every minute in loan.start..loan.end {
+      is_at(person.stays, minute, :household(household))
+    }
+  }
+
+  around = wall.whole_days(night - 1, night + 1)
+  last_minute = minute_at(night + 1, 0) - 1
+  visit =
+    try placement.periods(person.stays, around).first_where(period => period.span.has(last_minute))
+  if visit.placement != :at(:household(household)) or last_minute < year.start { return none }
+
+  whole = try night_of(visit.span, night)
+  loan = Span { start: max(whole.start, year.start), end: whole.end }
+  if person.stays.any(stay => stay.rank == :swap and stay.span.overlaps(loan)) { return none }
+  loan
+}
+
+// Returns the schedules as they'd be with a `swap` rule for each loan.
+pub fn Swap.applied_to(self, people: [Schedule]) -> List<Schedule> {
+  require @loans.size == people.size
+  claim result.size == people.size
+  claim every i in 0..people.size {
+    result[i].handover == people[i].handover
+      and result[i].stays == match @loans[i] {
+        some(span) => people[i].stays + [Stay { span, rank: :swap, place: :home }]
+        none => people[i].stays
+      }
+  }
+
+  var changed = copy people
+  for i, loan in @loans {
+    if loan is some(span) {
+      changed[i].stays.push(Stay { span, rank: :swap, place: :home })
+    }
+  }
+
+  changed
+}
+
+// Returns the part of the year that the swap could change, together with any of the existing
+// stretches that this would join. So a stretch that's found in it is never cut short.
+fn Swap.reach(self, people: [Schedule], existing: [Span], year: Span) -> Span? {
+  var start = year.end, end = year.start
+  for i, loan in @loans {
+    span = loan else continue
+    (start, end) = (min(start, span.start), max(end, span.end + people[i].handover))
+  }
+
+  for stretch in existing {
+    if stretch.start < start <= stretch.end { start = stretch.start }
+    if stretch.start <= end < stretch.end { end = stretch.end }
+  }
+
+  end = min(end, year.end)
+  if start < end { Span { start, end } } else { none }
+}
+
+// Returns each household that has one of the people at the end of this day.
+fn hosts(people: [Schedule], night: Day) -> List<Size> {
+  var households = List<Size>()
+  for person in people {
+    if placement.placement_at(person.stays, minute_at(night + 1, 0) - 1) is :at(:household(host)) {
+      households.push_unique(host)
+    }
+  }
+
+  households
+}
+
+// Returns the near misses in the order of their nights. A swap that would only lengthen a stretch
+// that's offered already isn't one.
+pub fn near_misses(
+  people: [Schedule],
+  outing: Outing,
+  year: Span,
+  daytime: Daytime,
+) -> List<NearMiss> {
+  claim every miss in result {
+    is_fair(miss.swap, people)
+      and would_do(miss.stretch, outing, miss.swap.applied_to(people), daytime)
+  }
+
+  existing = together.stretches(people, year)
+  offered = existing.filter(stretch => outing.fits(stretch, daytime))
+  var found = List<NearMiss>()
+  for night in year.first_day()..year.last_day() + 1 {
+    for household in hosts(people, night) {
+      loans = people.map(person => loan_for(person, household, night, year))
+      swap = Swap { household, night, loans }
+      reach = swap.reach(people, existing, year) else continue
+      for stretch in outing.offers(swap.applied_to(people), reach, daytime) {
+        if not offered.any(offer => offer.overlaps(stretch)) {
+          found.push(NearMiss { swap, stretch })
+        }
+      }
+    }
+  }
+
+  found
+}
