@@ -11,7 +11,8 @@ pub const chosen = Style { color: :cyan, bold: true }
 
 pub table Mark | symbol: Str | style: Style                        | meaning: Str {
   whole_day    | "●"         | Style { color: :green, bold: true } | "all day"
-  part_day     | "○"         | Style { color: :green }             | "part of the day"
+  part_day     | "○"         | Style { color: :green }             | "part of it"
+  near_miss    | "◇"         | Style { color: :yellow }            | "one swap away"
   unresolved   | "?"         | Style { color: :red, bold: true }   | "unresolved"
   apart        | "·"         | Style { dim: true }                 | "won't work"
 }
@@ -26,7 +27,7 @@ pub fn day_mark(findings: [Finding], day: Day) -> Mark {
     return if span.start <= whole.start and whole.end <= span.end { :whole_day } else { :part_day }
   }
 
-  :apart
+  if today.any(finding => finding is :near_miss(_)) { :near_miss } else { :apart }
 }
 
 pub fn legend_of(entries: [(Run, Str)]) {

@@ -4,6 +4,7 @@ import extra/tui { Run, Style }
 import ./app { App }
 import ./findings { Doubt, Finding }
 import ./marks { Mark, muted, strong }
+import ./near_miss_view
 import ./reasons
 import ./wall { Span }
 import ./wording
@@ -78,6 +79,7 @@ fn finding_list(edit app: App) {
     finding = findings[index]
     (mark, note): (Mark, Text) = match finding {
       :stretch(span) => (:whole_day, app.length_of(span))
+      :near_miss(_) => (:near_miss, "near miss")
       :unresolved(_) => (:unresolved, "unresolved")
     }
 
@@ -130,6 +132,7 @@ fn day_summary(app: App) {
 fn details(app: App, finding: Finding) {
   match finding {
     :stretch(span) => stretch_details(app, span)
+    :near_miss(miss) => near_miss_view.show(app, miss)
     :unresolved(doubt) => doubt_details(app, doubt)
   }
 }

@@ -141,3 +141,43 @@ test "a bar doesn't hide a short absence" {
   text = "place Shop\narrangement A | Ava\nusual Here | always | home\nexception Errand | 00:40 to 00:41 | Shop"
   expect screen_after("\r\r", text).contains("Ava █░██")
 }
+
+test "a near miss says which household to ask, for which night, and what to write down" {
+  expect screen_after("+").contains("Feb 2027 ···◇◇◇◇◇·········◇◇◇◇◇······ 4")
+
+  screen = screen_after("+\r]")
+  expect screen.contains("◇ Thu 4 Feb 13:30 – Sun 7 Feb 18:00 near miss")
+  expect screen.contains(
+    "Swap the night of Thu 4 Feb with Marisol's, and there's room for 3 nights."
+  )
+  expect screen.contains("Eli and Fay would be home instead of: School nights (usual, line 36).")
+  expect screen.contains("swap Agreed | 2027-02-04 12:00 to Fri 16:00 | home | for Eli, Fay")
+}
+
+test "a near miss is for the chosen people only" {
+  expect screen_after("+125\r]").contains("Fay would be home instead of")
+  expect screen_after("+" + down.repeat(12) + "-\r").contains("The search ends here")
+}
+
+test "writing down a near miss as it's shown makes its stretch work" {
+  var app = app_for(example_text), session = ui.Session.new((120, 40))
+  app.lengthen_outing(each(1, 3, 16))
+  app.screen = :month
+  var tried = 0
+  for month in app.year.months() {
+    app.go_to_month(month)
+    for index, finding in app.month_findings() {
+      :near_miss(miss) = finding else continue
+      app.select(index)
+      frame = session.render((edit provider) => with ui.View = edit provider { show(edit app) })
+      lines = frame.text().lines().filter(line => line.contains("swap Agreed")).join("\n")
+
+      agreed = family_file.parse(example_text + lines)
+      expect app.outing.offers(agreed.schedules(app.year), app.year, agreed.daytime)
+        .has(miss.stretch)
+      tried += 1
+    }
+  }
+
+  expect tried > 0
+}

@@ -1,7 +1,8 @@
 // Puts people, places and rules into words.
 import ./family { Family }
-import ./placement { Stay }
+import ./placement { Place, Stay }
 import ./reasons { Reason }
+import ./wall { Span, clock_text, date_of }
 
 // As in "Ava, Ben and Cleo".
 pub fn listed(items: [Text]) -> Text {
@@ -32,4 +33,12 @@ pub fn rule_name(known: Family, stay: Stay) -> Text {
 // As in "Christmas (holiday, line 21) says Dana's".
 pub fn rule_says(known: Family, stay: Stay) -> Text {
   "{rule_name(known, stay)} says {known.place_name(stay.place)}"
+}
+
+// Returns a line for the family's file that puts these people in this place.
+pub fn swap_line(known: Family, people: [Size], span: Span, place: Place) -> Text {
+  start = "{date_of(span.first_day())} {clock_text(span.start_clock())}"
+  end = "{wall.weekday_names[wall.weekday_of(span.last_day())][..3]} {clock_text(span.end_clock())}"
+  who = people.map(person => known.people[person].name).join(", ")
+  "swap Agreed | {start} to {end} | {known.place_name(place)} | for {who}"
 }

@@ -8,8 +8,8 @@ import ./wall { Span }
 
 // A month of 31 days that starts on a Sunday needs this many.
 const day_cells = 37
-const name_width = 10
-const count_headings = " Works Unresolved"
+const name_width = 9
+const count_headings = " Works  Near misses  Unresolved"
 
 pub fn show(edit app: App) {
   ui.with_size((columns, _) => {
@@ -54,7 +54,8 @@ fn month_row(app: App, month: time.YearMonth, cell_width: Size) {
   }
 
   runs.push(count(findings.count(finding => finding is :stretch(_)), " Works".size))
-  runs.push(count(findings.count(finding => finding is :unresolved(_)), " Unresolved".size))
+  runs.push(count(findings.count(finding => finding is :near_miss(_)), "  Near misses".size))
+  runs.push(count(findings.count(finding => finding is :unresolved(_)), "  Unresolved".size))
   ui.styled_text(runs, wraps: false)
 }
 
@@ -72,7 +73,7 @@ fn highlights(app: App) {
     stretches.first(),
     stretches.min_by(span => span.start - span.end),
   ) else {
-    ui.label("No stretch is long enough. Try a shorter outing, or fewer people.")
+    ui.label("No stretch is long enough. Try a near miss, a shorter outing or fewer people.")
     return
   }
 

@@ -1,0 +1,54 @@
+// What to ask another household for, and what to write down if they agree.
+import extra/term_ui as ui
+import ./app { App }
+import ./marks { Mark, muted }
+import ./reasons
+import ./swaps { NearMiss }
+import ./wall { Span }
+import ./wording
+
+// Brothers and sisters usually share their hours, and so can share a line.
+fn people_by_loan(app: App, loans: [Span?]) -> Map<Span, List<Size>> {
+  var people = Map<Span, List<Size>>()
+  for i, loan in loans {
+    if loan is some(span) { people.get_or_insert(span, []).push(app.chosen[i]) }
+  }
+
+  people
+}
+
+pub fn show(app: App, miss: NearMiss) {
+  household = app.family.households[miss.swap.household]
+  ui.text(
+    "Swap the night of {wall.day_text(miss.swap.night)} with {household}, and there's room for {app.length_of(miss.stretch)}.",
+    style: Mark.near_miss.style,
+  )
+
+  if miss.stretch.end == app.year.end {
+    ui.text("The search ends here, so the days after it might do without a swap.")
+  }
+
+  asked = people_by_loan(app, miss.swap.loans)
+  for span, people in asked {
+    ui.text(
+      "{wording.names(app.family, people)} would be home instead of: {rules_during(app, people, span)}."
+    )
+  }
+
+  ui.text("If they agree, add this to your file:")
+  for span, people in asked {
+    ui.text(wording.swap_line(app.family, people, span, :home), style: muted)
+  }
+}
+
+// Names the rules that a swap would set aside, so that nobody asks for a holiday without knowing.
+fn rules_during(app: App, people: [Size], span: Span) -> Text {
+  var names = Set<Text>()
+  for person in people {
+    for segment in reasons.segments(app.schedules[person], span) {
+      names.extend(segment.reason.deciding.map(stay => wording.rule_name(app.family, stay)))
+    }
+  }
+
+  wording.listed(names.keys())
+}
