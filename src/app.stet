@@ -4,6 +4,7 @@ import time
 import ./family { Family }
 import ./findings { Finding }
 import ./outing { Count, Outing, Unit }
+import ./swaps { NearMiss, Swap }
 import ./together { Schedule }
 import ./wall { Day, Span }
 
@@ -74,6 +75,14 @@ pub fn App.count_outing_in(edit self, unit: Unit) {
 
 pub fn App.findings_in(self, span: Span) -> List<Finding> {
   @findings.filter(finding => finding.span().overlaps(span))
+}
+
+pub fn App.stretches(self) -> List<Span> {
+  @findings.filter(finding => finding is :stretch(_)).map(finding => finding.span())
+}
+
+pub fn App.repayment(self, miss: NearMiss) -> Swap? {
+  miss.repayment(@chosen.map(person => @schedules[person]), @stretches(), @year)
 }
 
 pub fn App.month(self) -> time.YearMonth { wall.date_of(@day).year_month() }

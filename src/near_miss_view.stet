@@ -2,8 +2,9 @@
 import extra/term_ui as ui
 import ./app { App }
 import ./marks { Mark, muted }
+import ./placement { Place }
 import ./reasons
-import ./swaps { NearMiss }
+import ./swaps { NearMiss, Swap }
 import ./wall { Span }
 import ./wording
 
@@ -28,16 +29,27 @@ pub fn show(app: App, miss: NearMiss) {
     ui.text("The search ends here, so the days after it might do without a swap.")
   }
 
-  asked = people_by_loan(app, miss.swap.loans)
-  for span, people in asked {
+  for span, people in people_by_loan(app, miss.swap.loans) {
     ui.text(
       "{wording.names(app.family, people)} would be home instead of: {rules_during(app, people, span)}."
     )
   }
 
-  ui.text("If they agree, add this to your file:")
-  for span, people in asked {
-    ui.text(wording.swap_line(app.family, people, span, :home), style: muted)
+  repayment = app.repayment(miss)
+  ui.text(
+    if repayment is some(swap) {
+      "You could give {wall.day_text(swap.night)} in return. If they agree, add to your file:"
+    } else {
+      "There's no spare night to give in return. If they agree, add to your file:"
+    }
+  )
+  swap_lines(app, miss.swap, :home)
+  if repayment is some(swap) { swap_lines(app, swap, :household(swap.household)) }
+}
+
+fn swap_lines(app: App, swap: Swap, place: Place) {
+  for span, people in people_by_loan(app, swap.loans) {
+    ui.text(wording.swap_line(app.family, people, span, place), style: muted)
   }
 }
 

@@ -1,13 +1,13 @@
 // Near misses: trips that one night, swapped with one household, would make possible.
 import ./outing { Daytime, Outing, would_do }
-import ./placement { Stay, is_at }
+import ./placement { Place, Stay, is_at }
 import ./together { Schedule }
 import ./wall { Day, Span, minute_at, minutes_per_day }
 
 const noon = 12 * 60
 
-// What a household is asked for. `loans` has an entry for each person, which is the time that
-// they'd spend at home and not there, or none if the swap isn't about them.
+// A night that changes hands between home and a household. `loans` has an entry for each person,
+// which is the time that changes hands, or none if the swap isn't about them.
 pub data Swap { household: Size, night: Day, loans: List<Span?> }
 
 pub data NearMiss { swap: Swap, stretch: Span }
@@ -46,20 +46,19 @@ pub fn night_of(visit: Span, night: Day) -> Span? {
   }
 }
 
-// Returns the time that the household could give up on this night, if the person is there. Time
+// Returns the time that this place could give up on this night, if the person is there. Time
 // that has passed can't be swapped, and nor can a night that has been swapped already.
-fn loan_for(person: Schedule, household: Size, night: Day, year: Span) -> Span? {
+fn loan_for(person: Schedule, place: Place, night: Day, year: Span) -> Span? {
   claim if result is some(loan) {
-    is_one_night(loan, night) and every minute in loan.start..loan.end {
-      is_at(person.stays, minute, :household(household))
-    }
+    is_one_night(loan, night)
+      and every minute in loan.start..loan.end { is_at(person.stays, minute, place) }
   }
 
   around = wall.whole_days(night - 1, night + 1)
   last_minute = minute_at(night + 1, 0) - 1
   visit =
     try placement.periods(person.stays, around).first_where(period => period.span.has(last_minute))
-  if visit.placement != :at(:household(household)) or last_minute < year.start { return none }
+  if visit.placement != :at(place) or last_minute < year.start { return none }
 
   whole = try night_of(visit.span, night)
   loan = Span { start: max(whole.start, year.start), end: whole.end }
@@ -67,7 +66,7 @@ fn loan_for(person: Schedule, household: Size, night: Day, year: Span) -> Span? 
   loan
 }
 
-// Returns the schedules as they'd be with a `swap` rule for each loan.
+// Returns the schedules as they'd be with a `swap` rule that brings each loan home.
 pub fn Swap.applied_to(self, people: [Schedule]) -> List<Schedule> {
   require @loans.size == people.size
   claim result.size == people.size
@@ -137,7 +136,7 @@ pub fn near_misses(
   var found = List<NearMiss>()
   for night in year.first_day()..year.last_day() + 1 {
     for household in hosts(people, night) {
-      loans = people.map(person => loan_for(person, household, night, year))
+      loans = people.map(person => loan_for(person, :household(household), night, year))
       swap = Swap { household, night, loans }
       reach = swap.reach(people, existing, year) else continue
       for stretch in outing.offers(swap.applied_to(people), reach, daytime) {
@@ -149,4 +148,39 @@ pub fn near_misses(
   }
 
   found
+}
+
+// Returns what the family could give in return on this night. That has to be an ordinary night at
+// home for everyone in the swap, and neither it nor the handover after it may touch a kept span.
+fn Swap.repayment_on(self, night: Day, people: [Schedule], kept: [Span], year: Span) -> Swap? {
+  var loans = List<Span?>()
+  for i, person in people {
+    if @loans[i] is none {
+      loans.push(none)
+      continue
+    }
+
+    loan = try loan_for(person, :home, night, year)
+    absence = Span { start: loan.start, end: loan.end + person.handover }
+    is_special =
+      person.stays.any(stay => stay.rank is not :usual | :rotation and stay.span.overlaps(loan))
+    if is_special or kept.any(span => span.overlaps(absence)) { return none }
+    loans.push(loan)
+  }
+
+  Swap { household: @household, night, loans }
+}
+
+// Returns the nearest night to give the household in return, which costs neither this trip nor any
+// stretch that's offered. Of two that are as near, it's the later.
+pub fn NearMiss.repayment(self, people: [Schedule], offered: [Span], year: Span) -> Swap? {
+  kept = offered + [@stretch]
+  for distance in 1..=year.last_day() - year.first_day() {
+    for night in [@swap.night + distance, @swap.night - distance] {
+      if not year.first_day() <= night <= year.last_day() { continue }
+      if @swap.repayment_on(night, people, kept, year) is some(found) { return found }
+    }
+  }
+
+  none
 }

@@ -66,3 +66,23 @@ test "time that has passed isn't swapped" {
   expect misses(5, "", from: "2027-02-28 19:00")[0].ends_with("Sun 28 Feb 19:30 – Fri 5 Mar 18:00")
   expect misses(5, "", from: "2027-02-28 19:31").size == 1
 }
+
+// Returns the night to give Rob for Sunday 28 February, with these rules added.
+fn night_in_return(rules: Str) -> Text {
+  family = family_file.parse(visit + rules)
+  year = span("2027-02-20", "2027-03-20")
+  (people, trip) = (family.schedules(year), Outing { count: 5, unit: :nights })
+  miss = near_misses(people, trip, year, family.daytime)
+      .first_where(each => each.swap.night == day("2027-02-28"))
+    else panic("that's a near miss")
+  swap = miss.repayment(people, trip.offers(people, year, family.daytime), year) else return "none"
+  wall.day_text(swap.night)
+}
+
+test night_in_return {
+  "" => "none"
+  "rotation Weekend | 2027-03-12 18:00 to Sun 18:00 | home" => "Fri 12 Mar"
+  "rotation Weekend | 2027-03-12 18:00 to Sun 18:00 | home | for Ava" => "none"
+  "holiday Weekend | 2027-03-12 18:00 to Sun 18:00 | home" => "none"
+  "rotation Long visit | 2027-03-12 18:00 to Wed 18:00 | home" => "none"
+}

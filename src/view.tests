@@ -152,6 +152,8 @@ test "a near miss says which household to ask, for which night, and what to writ
   )
   expect screen.contains("Eli and Fay would be home instead of: School nights (usual, line 36).")
   expect screen.contains("swap Agreed | 2027-02-04 12:00 to Fri 16:00 | home | for Eli, Fay")
+  expect screen.contains("You could give Sat 30 Jan in return.")
+  expect screen.contains("swap Agreed | 2027-01-30 12:00 to Sun 18:00 | Marisol's | for Eli, Fay")
 }
 
 test "a near miss is for the chosen people only" {
@@ -159,7 +161,7 @@ test "a near miss is for the chosen people only" {
   expect screen_after("+" + down.repeat(12) + "-\r").contains("The search ends here")
 }
 
-test "writing down a near miss as it's shown makes its stretch work" {
+test "writing down a near miss as it's shown makes its stretch work, and costs no other" {
   var app = app_for(example_text), session = ui.Session.new((120, 40))
   app.lengthen_outing(each(1, 3, 16))
   app.screen = :month
@@ -173,8 +175,8 @@ test "writing down a near miss as it's shown makes its stretch work" {
       lines = frame.text().lines().filter(line => line.contains("swap Agreed")).join("\n")
 
       agreed = family_file.parse(example_text + lines)
-      expect app.outing.offers(agreed.schedules(app.year), app.year, agreed.daytime)
-        .has(miss.stretch)
+      offers = app.outing.offers(agreed.schedules(app.year), app.year, agreed.daytime)
+      expect offers.has(miss.stretch) and app.stretches().all(stretch => offers.has(stretch))
       tried += 1
     }
   }

@@ -68,7 +68,7 @@ fn highlights(app: App) {
     return ui.label("Nobody is chosen. Press w to say who should be there.")
   }
 
-  stretches = app.findings.filter(finding => finding is :stretch(_)).map(finding => finding.span())
+  stretches = app.stretches()
   (some(next), some(longest)) = (
     stretches.first(),
     stretches.min_by(span => span.start - span.end),
