@@ -26,6 +26,8 @@ pub type App {
   pub screen: Screen = :year,
   // The selected row of the list of people, while that's open.
   pub picker: Size? = none,
+  // Why the file couldn't be read again. It stays until it can be, as the rules are out of date.
+  pub load_failure: Text? = none,
 }
 
 fn everyone(of: Family) -> List<Size> { List.filled_by(of.people.size, person => Size(person)) }
@@ -36,6 +38,20 @@ pub fn App.new(take family: Family, year: Span) -> App {
   var app = App { family: Frozen.of(family), year, schedules, chosen, day: year.first_day() }
   app.search()
   app
+}
+
+// Takes new rules, and keeps the question and the cursor. Anyone who's new is chosen.
+pub fn App.reload(edit self, take family: Family, year: Span) {
+  left_out = everyone(@family)
+    .filter(person => not @chosen.has(person))
+    .map(person => @family.people[person].name)
+  @chosen = everyone(family).filter(person => not left_out.has(family.people[person].name))
+  @schedules = Frozen.of(family.schedules(year))
+  @family = Frozen.of(family)
+  @year = year
+  @day = @day.clamp(year.first_day(), year.last_day())
+  (@picker, @load_failure) = (none, none)
+  @search()
 }
 
 fn App.search(edit self) {

@@ -45,11 +45,18 @@ fn read_family(path: Path) -> Family {
   family_file.parse(text) catch e { fail Failure { message: "{path.display()}: {e.message}" } }
 }
 
+fn reload(edit app: App, options: Options) {
+  app.reload(read_family(options.file.path()), year_to_search(options.from)) catch e {
+    app.load_failure = e.message
+  }
+}
+
 // Takes over the terminal, runs the view until it ends, and then puts the terminal back.
-fn run_on_screen(edit app: App) -> ui.Ending {
+fn run_on_screen(edit app: App, options: Options) -> ui.Ending {
   (ending, received) = terminal.full_screen(time_to_stop, screen => with ScreenIo = screen.io() {
     ui.run(edit app, (edit draft, edit provider) => with ui.View = edit provider {
       view.show(edit draft)
+      if ui.is_pressed(:char('r')) { reload(edit draft, options) }
     })
   })
 
@@ -64,7 +71,7 @@ fn main() -> u8 {
     return io.report(1, "everyone-home: {system.unquoted_line(e.message)}")
   }
 
-  ending = run_on_screen(edit app) catch e {
+  ending = run_on_screen(edit app, options) catch e {
     return io.report(1, "everyone-home: can't use the terminal: {e}")
   }
 

@@ -1,7 +1,9 @@
 // These tests run the real main on a fake terminal. Time is simulated, so waiting takes no time.
 import sockets { FakeSignals }
 import system { FakeDisk, FakeEnv, FakeLog, FakeStdin, FakeStdout }
+import tasks
 import unix { FakeTerminal }
+import extra/tui
 import ./helpers
 
 fn disk_with_family() -> FakeDisk {
@@ -53,4 +55,36 @@ test "a mistake in the file is reported with its line, and nothing is offered" {
 test "a missing file is reported" {
   Env.arguments = ["other.txt"]
   expect main() == 1 and Log.lines.any(line => line.contains("other.txt: no such file"))
+}
+
+fn screen_after(wait: Duration) -> Text {
+  _ = tasks.sleep(wait)
+  var pane = tui.Pane.new(80, 24, 0)
+  _ = pane.push(Stdout.out)
+  pane.frame(0).text()
+}
+
+fn write_family(text: Str) { Fs.files["family.txt"] = copy text.bytes }
+
+test "r reads the file again, and keeps the question" {
+  run_as_written()
+  rule = "usual Lives here | always | home\n"
+  write_family("arrangement A | Ava, Ben\n{rule}")
+  for (time, keys) in [(1s, "1+"), (3s, "r"), (5s, "r"), (7s, "q")] { Stdin.after(time, keys) }
+
+  _ = tasks.all(
+    () => { expect main() == 0 },
+    () => {
+      _ = tasks.sleep(2s)
+      write_family("arrangement A | Cleo, Ben, Ava\nusual\n")
+      refused = screen_after(2s)
+      expect refused.contains("Still showing the earlier rules. family.txt: line 2:")
+      expect refused.contains("1 Ava  2✓Ben")
+
+      write_family("arrangement A | Cleo, Ben, Ava\n{rule}")
+      reloaded = screen_after(2s)
+      expect reloaded.contains("1✓Cleo  2✓Ben  3 Ava") and reloaded.contains("Needs 3 nights")
+      expect not reloaded.contains("Still showing")
+    },
+  )
 }

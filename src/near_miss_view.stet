@@ -38,9 +38,9 @@ pub fn show(app: App, miss: NearMiss) {
   repayment = app.repayment(miss)
   ui.text(
     if repayment is some(swap) {
-      "You could give {wall.day_text(swap.night)} in return. If they agree, add to your file:"
+      "You could give {wall.day_text(swap.night)} in return. If they agree, add this and press r:"
     } else {
-      "There's no spare night to give in return. If they agree, add to your file:"
+      "There's no spare night to give in return. If they agree, add this and press r:"
     }
   )
   swap_lines(app, miss.swap, :home)

@@ -18,6 +18,10 @@ table screen_keys(screen: Screen) -> Str {
 pub fn show(edit app: App) {
   ui.column(padding: (1, 0), () => {
     title(app)
+    if app.load_failure is some(message) {
+      ui.text("Still showing the earlier rules. {message}", style: marks.Mark.unresolved.style)
+    }
+
     question_view.show(edit app)
     ui.separator()
     match app.screen {
@@ -26,7 +30,7 @@ pub fn show(edit app: App) {
       :day => day_view.show(edit app)
     }
 
-    ui.label("{screen_keys(app.screen)}  w who  q quit", style: muted)
+    ui.label("{screen_keys(app.screen)}  w who  r reload  q quit", style: muted)
   })
 
   if ui.is_pressed(:char('q')) { ui.quit() }
