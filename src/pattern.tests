@@ -71,3 +71,48 @@ test "yearly days that change places are noticed" {
   expect changes_order(start, Boundary { days: :yearly(:date(12, 24), :on), clock: 720 })
   expect not changes_order(start, Boundary { days: :yearly(:date(12, 25), :on), clock: 720 })
 }
+
+// A model that asks of each day whether it's the one that's described.
+fn is_nth(nth: Nth, weekday: Weekday, date: time.Date) -> Bool {
+  is_last = date.day + 7 > time.days_in_month(date.year, date.month)
+  date.weekday() == weekday + 1
+    and if nth == :last { is_last } else { (date.day - 1) / 7 == Int(nth) }
+}
+
+fn is_landmark(landmark: Landmark, number: Day) -> Bool {
+  date = time.Date.from_day_number(number)
+  match landmark {
+    :date(month, day_of_month) => date.month == month and date.day == day_of_month
+    :nth(nth, weekday, month) => date.month == month and is_nth(nth, weekday, date)
+    :easter =>
+      [day("2026-04-05"), day("2027-03-28"), day("2028-04-16"), day("2029-04-01")].has(number)
+  }
+}
+
+fn is_described(days: Days, number: Day) -> Bool {
+  date = time.Date.from_day_number(number)
+  week = [1, 2, 3, 4, 5, 6, 7]
+  match days {
+    :daily => true
+    :weekly(weekday) => date.weekday() == weekday + 1
+    :monthly(nths, weekday) => nths.any(nth => is_nth(nth, weekday, date))
+    :yearly(landmark, :on) => is_landmark(landmark, number)
+    :yearly(landmark, :before(weekday)) =>
+      date.weekday() == weekday + 1 and week.any(n => is_landmark(landmark, number + n))
+    :yearly(landmark, :after(weekday)) =>
+      date.weekday() == weekday + 1 and week.any(n => is_landmark(landmark, number - n))
+  }
+}
+
+type DayOfYear = Int where 0 <= it < 365
+
+test "calendar days agree with the model" (days: Days, offset: DayOfYear) {
+  // The reader refuses the days that some years lack.
+  if days is :yearly(:nth(:fifth, _, _), _) { return }
+  if days is :yearly(:date(month, date), _) and date > time.days_in_month(2027, month) { return }
+
+  first = day("2027-01-01") + offset
+  expected = List.filled_by(366, n => first + n).filter(number => is_described(days, number))
+  found = Pattern { shape: whole(days) }.occurrences(wall.whole_days(first, first + 365))
+  expect found == expected.map(number => wall.whole_days(number, number))
+}
