@@ -123,6 +123,8 @@ pub fn periods(stays: [Stay], window: Span) -> List<Period> {
     any period in result { period.span.start <= minute < period.span.end }
   }
 
+  // The search for near misses asks about many short windows, which few of the stays touch.
+  nearby = stays.filter(stay => stay.span.overlaps(window))
   var found = List<Period>(), start = window.start
   while start < window.end {
     invariant every period in found {
@@ -133,12 +135,28 @@ pub fn periods(stays: [Stay], window: Span) -> List<Period> {
       any period in found { period.span.start <= minute < period.span.end }
     }
 
-    period = first_period(stays, Span { start, end: window.end })
+    period = first_period(nearby, Span { start, end: window.end })
+    prove every minute in period.span.start..period.span.end {
+      holds(stays, minute, period.placement)
+    } by {
+      only_nearby_stays_count(stays, nearby, minute, period.placement)
+    }
+
     found.push(period)
     start = period.span.end
   }
 
   found
+}
+
+proof fn only_nearby_stays_count(stays: [Stay], nearby: [Stay], minute: Int, placement: Placement) {
+  require every stay in nearby { stays.has(stay) }
+  require every stay in stays {
+    if stay.span.start <= minute < stay.span.end { nearby.has(stay) }
+  }
+
+  require holds(nearby, minute, placement)
+  claim holds(stays, minute, placement)
 }
 
 // A stay such as a holiday changes nothing before or after it, and wins over every lower rank.

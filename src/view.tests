@@ -183,3 +183,40 @@ test "writing down a near miss as it's shown makes its stretch work, and costs n
 
   expect tried > 0
 }
+
+const every_key: [Str; 22] = [
+  up,
+  down,
+  left,
+  right,
+  escape,
+  "\r",
+  "\r",
+  "\t",
+  "[",
+  "]",
+  "]",
+  "1",
+  "5",
+  "a",
+  "w",
+  " ",
+  "+",
+  "-",
+  "h",
+  "d",
+  "\x1b[F",
+  "\x1b[6~",
+]
+
+type Presses = List<u8> where it.size <= 30
+
+test "no keys or screen size lose the cursor" (presses: Presses, columns: u8, rows: u8) {
+  var app = app_for(example_text), session = ui.Session.new((columns, rows / 4))
+  for press in presses {
+    session.send_keys(every_key[press % every_key.size])
+    _ = session.render((edit provider) => with ui.View = edit provider { show(edit app) })
+    expect app.year.first_day() <= app.day <= app.year.last_day()
+    expect (app.selected_finding() is none) == app.month_findings().is_empty()
+  }
+}
