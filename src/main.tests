@@ -88,3 +88,14 @@ test "r reads the file again, and keeps the question" {
     },
   )
 }
+
+test "the year starts now, by the local clock" {
+  // It's just after 09:00 on 1 March in UTC.
+  Env.vars["TZ"] = "HST10"
+  expect year_to_search(none) == helpers.span("2027-02-28 23:00", "2028-02-28")
+}
+
+test "a year at the calendar's end is refused" {
+  Env.arguments = ["family.txt", "--from", "9999-01-01"]
+  expect main() == 1 and Log.lines.any(line => line.contains("between the years 10 and 9990"))
+}

@@ -165,7 +165,10 @@ pub proof fn overrides_without_shifting(stays: [Stay], added: Stay, minute: Minu
     is_at(stays + [added], minute, place) == is_at(stays, minute, place)
   }
 
-  claim if added.span.has(minute) and stays.all(stay => Int(stay.rank) < Int(added.rank)) {
+  claim if added.span.has(minute)
+      and stays.all(stay => not stay.span.has(minute) or Int(stay.rank) < Int(added.rank)) {
     is_at(stays + [added], minute, place) == (place == added.place)
   }
 }
+
+claim Int(Rank.usual) < Int(Rank.rotation) < Int(Rank.vacation) < Int(Rank.holiday)

@@ -108,3 +108,14 @@ pub fn stretches(people: [Schedule], window: Span) -> List<Span> {
 
   gaps(people.flat_map(person => absences(person, window)), window)
 }
+
+// The harm to avoid is a trip that takes a child from another household's time. Nobody counts as
+// present while a rule that nothing outranks wants them elsewhere, or before they could be back.
+pub proof fn takes_nobody_elses_time(person: Schedule, theirs: Stay, minute: Int, later: Int) {
+  require person.stays.has(theirs) and theirs.place != :home
+  require placement.is_deciding(person.stays, minute, theirs)
+  require minute <= later <= minute + person.handover
+  claim not is_present(person, later)
+
+  prove not is_at(person.stays, minute, :home)
+}
