@@ -107,9 +107,12 @@ pub fn App.month_findings(self) -> List<Finding> { @findings_in(wall.whole_month
 
 pub fn App.selected_finding(self) -> Finding? { @month_findings().get(@selected) }
 
-// How long an outing the span has room for, as in "3 nights".
+// How long an outing the span has room for, as in "3 nights". Hours stop at one daytime, which
+// would make a fortnight sound short, so whole days are given when there are any.
 pub fn App.length_of(self, span: Span) -> Text {
-  @outing.unit.amount(@outing.unit.longest_in(span, @family.daytime))
+  has_whole_day = Unit.days.longest_in(span, @family.daytime) > 0
+  unit = if @outing.unit == :hours and has_whole_day { Unit.days } else { @outing.unit }
+  unit.amount(unit.longest_in(span, @family.daytime))
 }
 
 // Selects the first finding that isn't over by the cursor's day, or else the month's last.

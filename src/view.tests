@@ -220,3 +220,8 @@ test "no keys or screen size lose the cursor" (presses: Presses, columns: u8, ro
     expect (app.selected_finding() is none) == app.month_findings().is_empty()
   }
 }
+
+test "for an outing of hours, a long stretch is measured in days" {
+  expect screen_after("h").contains("Longest Mon 5 Jul 10:15 – Thu 22 Jul 18:00, 16 days")
+  expect screen_after("h\r]").contains("with Marisol's, and there's room for 4 hours.")
+}
