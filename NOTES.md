@@ -25,3 +25,29 @@
 7. A line of my file that can't be understood is reported, and never skipped or guessed at.
 
 ## Other rules
+- Times are by the wall clock, so every day has 24 hours. A handover across a clock change is an
+  hour out.
+- The year ends at the midnight before its starting date comes round again, and a stretch is cut off
+  there. It has to start between the years 10 and 9990. `r` moves its start to the present.
+- The program opens with everyone chosen and an outing of 2 nights. With nobody chosen, nothing is
+  offered. After `r`, anyone who's new in the file is chosen.
+- Rules of equal rank that name the same place don't conflict, and a higher rank settles a conflict.
+- Time that no rule covers is shown as unresolved too. A handover follows any time that isn't at
+  home, including unresolved time.
+- The year and the months show conflicts only for the chosen people. A day shows everyone.
+- Odd or even goes by the year in which an occurrence starts, so a break that runs into January
+  stays with one household. `from` and `until` go by its start too, and don't cut it short.
+- A rotation doesn't apply before its first date. A repeating rule ends the first time that its end
+  comes round, so `Dec 26 to Dec 24` lasts nearly a year.
+- A yearly rule is refused if some years lack its day (29 February, a fifth Monday), or if its start
+  and end change places in some years. Easter is the Western one.
+- A handover is at most a week, and a cycle at most seven years.
+- A swap that would only lengthen an offered stretch isn't a near miss. A swap never settles a
+  conflict, takes time that has passed, or undoes another `swap` rule. It may take a holiday night,
+  and then it names the holiday.
+- A swap is for the chosen people only, even if a brother or sister is at the same household.
+- The night that's suggested in return is the nearest one at home under a `usual` or `rotation`
+  rule that costs neither the trip nor an offered stretch.
+- Names of people and places ignore case, and can't hold a comma or a bar.
+- A mistake in the file stops the program from starting, with exit code 1 and the first bad line.
+  After `r`, the earlier rules stay on the screen under a warning until the file is mended.
