@@ -94,7 +94,7 @@ It's also proved that an `every N weeks` or `every N days` rotation keeps its be
 date, and misses no turn.
 
 The rest is only tested: reading the file, the dates of the other kinds of rule, `from`, `until` and
-odd or even years, which people get which rules, that no near miss or conflict is left off the list,
-the night that's suggested in return, which rules are shown as overridden, and all of the screens.
-The search and the calendar are compared with slow models on random inputs. An index or an overflow
-that isn't proved safe is checked at run time.
+odd or even years, which people get which rules, passing the chosen people to the search, that no
+near miss or conflict is left off the list, the night that's suggested in return, which rules are
+shown as overridden, and all of the screens. The search and the calendar are compared with slow
+models on random inputs. An index or an overflow that isn't proved safe is checked at run time.

@@ -116,6 +116,5 @@ proof fn within_one(spans: [Span], time: Span) {
   require every minute in time.start..time.end { together.covers(spans, minute) }
   claim any span in spans { span.start <= time.start and time.end <= span.end }
 
-  prove together.covers(spans, time.start)
   prove every span in spans { not together.covers(spans, span.end) }
 }

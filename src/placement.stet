@@ -103,9 +103,6 @@ fn first_period(stays: [Stay], window: Span) -> Period {
   placement = placement_at(stays, window.start)
   var end = next_change(stays, window)
   while end < window.end and placement_at(stays, end) == placement {
-    invariant window.start < end <= window.end
-    invariant every minute in window.start..end { holds(stays, minute, placement) }
-
     end = next_change(stays, Span { start: end, end: window.end })
   }
 
@@ -127,19 +124,9 @@ pub fn periods(stays: [Stay], window: Span) -> List<Period> {
   nearby = stays.filter(stay => stay.span.overlaps(window))
   var found = List<Period>(), start = window.start
   while start < window.end {
-    invariant every period in found {
-      every minute in period.span.start..period.span.end { holds(stays, minute, period.placement) }
-    }
-
-    invariant every minute in window.start..start {
-      any period in found { period.span.start <= minute < period.span.end }
-    }
-
     period = first_period(nearby, Span { start, end: window.end })
     prove every minute in period.span.start..period.span.end {
       holds(stays, minute, period.placement)
-    } by {
-      only_nearby_stays_count(stays, nearby, minute, period.placement)
     }
 
     found.push(period)
@@ -147,16 +134,6 @@ pub fn periods(stays: [Stay], window: Span) -> List<Period> {
   }
 
   found
-}
-
-proof fn only_nearby_stays_count(stays: [Stay], nearby: [Stay], minute: Int, placement: Placement) {
-  require every stay in nearby { stays.has(stay) }
-  require every stay in stays {
-    if stay.span.start <= minute < stay.span.end { nearby.has(stay) }
-  }
-
-  require holds(nearby, minute, placement)
-  claim holds(stays, minute, placement)
 }
 
 // A stay such as a holiday changes nothing before or after it, and wins over every lower rank.

@@ -80,20 +80,6 @@ pub fn segments(person: Schedule, window: Span) -> List<Segment> {
 
   var found = List<Segment>(), current = first_segment(person, window)
   while current.span.end < window.end {
-    invariant every segment in found {
-      every minute in segment.span.start..segment.span.end {
-        explains(segment.reason, person, minute)
-      }
-    }
-
-    invariant every minute in current.span.start..current.span.end {
-      explains(current.reason, person, minute)
-    }
-
-    invariant every minute in window.start..current.span.start {
-      any segment in found { segment.span.start <= minute < segment.span.end }
-    }
-
     next = first_segment(person, Span { start: current.span.end, end: window.end })
     if next.reason == current.reason {
       current.span.end = next.span.end

@@ -28,9 +28,6 @@ pub fn absences(person: Schedule, window: Span) -> List<Span> {
   searched = Span { start: window.start - person.handover, end: window.end }
   all_periods = periods(person.stays, searched)
   away = all_periods.filter(period => period.placement != :at(:home))
-  prove every period in away {
-    every minute in period.span.start..period.span.end { not is_at(person.stays, minute, :home) }
-  }
 
   prove every period in away {
     every minute in period.span.start..period.span.end + person.handover {
@@ -48,6 +45,7 @@ proof fn absent_after(person: Schedule, away: Span, minute: Int) {
   require away.start <= minute < away.end + person.handover
   claim not is_present(person, minute)
 
+  // The latest minute of the time away is no more than a handover ago.
   prove not is_at(person.stays, min(minute, away.end - 1), :home)
 }
 
@@ -69,10 +67,6 @@ fn gaps(blocked: [Span], window: Span) -> List<Span> {
     invariant every done in sorted[..at] { done.end <= free_from }
     invariant every gap in found {
       window.start <= gap.start and gap.end <= window.end and gap.end < free_from
-    }
-
-    invariant every i in 0..found.size {
-      every j in 0..i { found[j].end < found[i].start }
     }
 
     invariant every gap in found {
@@ -116,6 +110,4 @@ pub proof fn takes_nobody_elses_time(person: Schedule, theirs: Stay, minute: Int
   require placement.is_deciding(person.stays, minute, theirs)
   require minute <= later <= minute + person.handover
   claim not is_present(person, later)
-
-  prove not is_at(person.stays, minute, :home)
 }
