@@ -51,6 +51,21 @@ pub spec fn holds(stays: [Stay], minute: Int, placement: Placement) -> Bool {
   }
 }
 
+// A person is in one place at a time, and never both placed and unresolved.
+pub proof fn only_one_holds(stays: [Stay], minute: Int, one: Placement, other: Placement) {
+  claim if holds(stays, minute, one) and holds(stays, minute, other) { one == other }
+}
+
+// The placement holds throughout the period, and the period can't be made longer within the window.
+pub spec fn is_period(period: Period, stays: [Stay], window: Span) -> Bool {
+  (start, end) = (period.span.start, period.span.end)
+  window.start <= start
+    and end <= window.end
+    and (every minute in start..end { holds(stays, minute, period.placement) })
+    and (start == window.start or not holds(stays, start - 1, period.placement))
+    and (end == window.end or not holds(stays, end, period.placement))
+}
+
 // Returns the stays of the highest rank that applies at this minute.
 pub fn deciding_stays(stays: [Stay], minute: Minute) -> List<Stay> {
   claim every stay in result { stays.has(stay) and is_deciding(stays, minute, stay) }
@@ -95,10 +110,7 @@ pub fn next_change(stays: [Stay], window: Span) -> Minute {
 
 // Returns the period that the window begins with.
 fn first_period(stays: [Stay], window: Span) -> Period {
-  claim result.span.start == window.start and result.span.end <= window.end
-  claim every minute in result.span.start..result.span.end {
-    holds(stays, minute, result.placement)
-  }
+  claim result.span.start == window.start and is_period(result, stays, window)
 
   placement = placement_at(stays, window.start)
   var end = next_change(stays, window)
@@ -106,16 +118,14 @@ fn first_period(stays: [Stay], window: Span) -> Period {
     end = next_change(stays, Span { start: end, end: window.end })
   }
 
+  proof only_one_holds(stays, end, placement, placement_at(stays, end))
   Period { span: Span { start: window.start, end }, placement }
 }
 
 // Divides the window into periods, in order. Neighbors always differ in their placement, so a
 // weekend that runs on into a holiday at the same household is one period.
 pub fn periods(stays: [Stay], window: Span) -> List<Period> {
-  claim every period in result {
-    every minute in period.span.start..period.span.end { holds(stays, minute, period.placement) }
-  }
-
+  claim every period in result { is_period(period, stays, window) }
   claim every minute in window.start..window.end {
     any period in result { period.span.start <= minute < period.span.end }
   }
@@ -124,11 +134,26 @@ pub fn periods(stays: [Stay], window: Span) -> List<Period> {
   nearby = stays.filter(stay => stay.span.overlaps(window))
   var found = List<Period>(), start = window.start
   while start < window.end {
+    invariant window.start <= start
+    invariant every done in found { is_period(done, stays, window) }
+    invariant start == window.start or start == window.end or every either: Placement {
+      not (holds(stays, start - 1, either) and holds(stays, start, either))
+    }
+
     period = first_period(nearby, Span { start, end: window.end })
     prove every minute in period.span.start..period.span.end {
       holds(stays, minute, period.placement)
     }
 
+    prove period.span.end == window.end or not holds(stays, period.span.end, period.placement)
+    prove every either: Placement {
+      if holds(stays, period.span.end - 1, either) { either == period.placement }
+    } by {
+      only_one_holds(stays, period.span.end - 1, either, period.placement)
+    }
+
+    prove holds(stays, start, period.placement)
+    prove is_period(period, stays, window)
     found.push(period)
     start = period.span.end
   }
