@@ -86,6 +86,11 @@ pub fn Outing.offers(self, people: [Schedule], year: Span, daytime: Daytime) -> 
     year.start <= offer.start and offer.end <= year.end and would_do(offer, self, people, daytime)
   }
 
+  // An offer is a whole stretch, and each stretch that's long enough is one.
+  claim every span: Span {
+    result.has(span) == (together.is_stretch(span, people, year) and has_room(span, self, daytime))
+  }
+
   // Any time that would do is within an offer.
   claim every time: Span {
     if year.start <= time.start and time.end <= year.end and would_do(time, self, people, daytime) {
@@ -94,6 +99,18 @@ pub fn Outing.offers(self, people: [Schedule], year: Span, daytime: Daytime) -> 
   }
 
   stretches = together.stretches(people, year)
+  prove every stretch in stretches {
+    not together.covers(stretches, stretch.start - 1)
+      and not together.covers(stretches, stretch.end)
+  }
+
+  prove every stretch in stretches { together.is_stretch(stretch, people, year) }
+  prove every span: Span {
+    if together.is_stretch(span, people, year) { stretches.has(span) }
+  } by {
+    within_one(stretches, span)
+  }
+
   prove every time: Span {
     if year.start <= time.start and time.end <= year.end and would_do(time, self, people, daytime) {
       any stretch in stretches {
@@ -102,6 +119,10 @@ pub fn Outing.offers(self, people: [Schedule], year: Span, daytime: Daytime) -> 
     }
   } by {
     within_one(stretches, time)
+  }
+
+  prove every stretch in stretches {
+    if has_room(stretch, self, daytime) { would_do(stretch, self, people, daytime) }
   }
 
   stretches.filter(stretch => @fits(stretch, daytime))

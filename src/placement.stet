@@ -82,6 +82,9 @@ pub fn deciding_stays(stays: [Stay], minute: Minute) -> List<Stay> {
 
 pub fn placement_at(stays: [Stay], minute: Minute) -> Placement {
   claim holds(stays, minute, result)
+  claim every place: Place {
+    if is_at(stays, minute, place) { result == :at(place) }
+  }
 
   // A conflict is never settled silently.
   claim if is_disputed(stays, minute) { result == :unresolved }

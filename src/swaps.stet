@@ -1,7 +1,9 @@
 // Near misses: trips that one night, swapped with one household, would make possible.
-import ./outing { Daytime, Outing, would_do }
+part proofs/swaps
+
+import ./outing { Daytime, Outing, has_room, would_do }
 import ./placement { Place, Stay, is_at }
-import ./together { Schedule }
+import ./together { Schedule, are_together, covers, is_present, is_stretch }
 import ./wall { Day, Span, minute_at, minutes_per_day }
 
 const noon = 12 * 60
@@ -69,6 +71,72 @@ pub spec fn can_lend(person: Schedule, place: Place, night: Int, year: Span) -> 
         }
       }
     }
+}
+
+// The swap asks for this night from each person who spends it at the household and could be lent,
+// and for nothing else.
+pub spec fn is_whole_night(swap: Swap, people: [Schedule], year: Span) -> Bool {
+  swap.loans.size == people.size and every i in 0..people.size {
+    can_lend(people[i], :household(swap.household), swap.night, year) == (swap.loans[i] is not none)
+      and if swap.loans[i] is some(loan) {
+        is_rest_of_night(loan, people[i], :household(swap.household), swap.night, year)
+      }
+  }
+}
+
+spec fn is_within(time: Span?, minute: Int) -> Bool {
+  time is some(span) and span.start <= minute < span.end
+}
+
+spec fn would_be_present(person: Schedule, loan: Span?, minute: Int) -> Bool {
+  every earlier in minute - person.handover..minute + 1 {
+    is_within(loan, earlier) or is_at(person.stays, earlier, :home)
+  }
+}
+
+// Everyone would be present, if the loans were spent at home.
+pub spec fn would_be_together(swap: Swap, people: [Schedule], minute: Int) -> Bool {
+  swap.loans.size == people.size
+    and every i in 0..people.size { would_be_present(people[i], swap.loans[i], minute) }
+}
+
+// With the swap, this would be a whole stretch of the year.
+pub spec fn would_be_stretch(span: Span, swap: Swap, people: [Schedule], year: Span) -> Bool {
+  year.start <= span.start
+    and span.end <= year.end
+    and (every minute in span.start..span.end { would_be_together(swap, people, minute) })
+    and (span.start == year.start or not would_be_together(swap, people, span.start - 1))
+    and (span.end == year.end or not would_be_together(swap, people, span.end))
+}
+
+// As things stand, no time in the year that would do for the outing touches the span.
+pub spec fn needs_swap(
+  span: Span,
+  people: [Schedule],
+  outing: Outing,
+  year: Span,
+  daytime: Daytime,
+) -> Bool {
+  every time: Span {
+    if year.start <= time.start
+        and time.end <= year.end
+        and would_do(time, outing, people, daytime) {
+      time.end <= span.start or span.end <= time.start
+    }
+  }
+}
+
+pub spec fn is_near_miss(
+  miss: NearMiss,
+  people: [Schedule],
+  outing: Outing,
+  year: Span,
+  daytime: Daytime,
+) -> Bool {
+  is_whole_night(miss.swap, people, year)
+    and would_be_stretch(miss.stretch, miss.swap, people, year)
+    and has_room(miss.stretch, outing, daytime)
+    and needs_swap(miss.stretch, people, outing, year, daytime)
 }
 
 // Returns the part of a visit that goes with one of its nights. A visit is divided at noon, but its
@@ -152,13 +220,33 @@ pub fn Swap.applied_to(self, people: [Schedule]) -> List<Schedule> {
 // Returns the part of the year that the swap could change, together with any of the existing
 // stretches that this would join. So a stretch that's found in it is never cut short.
 fn Swap.reach(self, people: [Schedule], existing: [Span], year: Span) -> Span? {
+  proved require @loans.size == people.size
+  proved require every loan in @loans {
+    if loan is some(span) { year.start <= span.start }
+  }
+
+  proved require are_stretches(existing, people, year)
+  claim is_reach(result, self, people, existing, year)
+
   var start = year.end, end = year.start
   for i, loan in @loans {
+    invariant year.start <= start
+    invariant every j in 0..i {
+      if @loans[j] is some(done) { start <= done.start and done.end + people[j].handover <= end }
+    }
+
     span = loan else continue
     (start, end) = (min(start, span.start), max(end, span.end + people[i].handover))
   }
 
-  for stretch in existing {
+  spec first = start
+  spec last = end
+  for at, stretch in existing {
+    invariant year.start <= start <= first and last <= end
+    invariant every done in existing[..at] {
+      not done.start < start <= done.end and not done.start <= end < done.end
+    }
+
     if stretch.start < start <= stretch.end { start = stretch.start }
     if stretch.start <= end < stretch.end { end = stretch.end }
   }
@@ -169,14 +257,81 @@ fn Swap.reach(self, people: [Schedule], existing: [Span], year: Span) -> Span? {
 
 // Returns each household that has one of the people at the end of this day.
 fn hosts(people: [Schedule], night: Day) -> List<Size> {
+  claim every person in people {
+    every host: Size {
+      if is_at(person.stays, (night + 1) * 1440 - 1, :household(host)) { result.has(host) }
+    }
+  }
+
   var households = List<Size>()
-  for person in people {
+  for at, person in people {
+    invariant every done in people[..at] {
+      every host: Size {
+        if is_at(done.stays, (night + 1) * 1440 - 1, :household(host)) { households.has(host) }
+      }
+    }
+
     if placement.placement_at(person.stays, minute_at(night + 1, 0) - 1) is :at(:household(host)) {
       households.push_unique(host)
     }
   }
 
   households
+}
+
+// Returns the swap that brings everyone home from this household for this night.
+fn swap_for(household: Size, night: Day, people: [Schedule], year: Span) -> Swap {
+  claim result.household == household and result.night == night
+  claim is_whole_night(result, people, year)
+
+  loans = people.map(person => loan_for(person, :household(household), night, year))
+  Swap { household, night, loans }
+}
+
+// Returns the near misses that this swap makes. `existing` has the year's stretches as things
+// stand, and `offered` has those of them that are long enough.
+fn Swap.misses(
+  self,
+  people: [Schedule],
+  existing: [Span],
+  offered: [Span],
+  outing: Outing,
+  year: Span,
+  daytime: Daytime,
+) -> List<NearMiss> {
+  proved require is_whole_night(self, people, year) and are_stretches(existing, people, year)
+  proved require every span: Span {
+    needs_swap(span, people, outing, year, daytime)
+      == every offer in offered { offer.end <= span.start or span.end <= offer.start }
+  }
+
+  claim every miss in result { is_near_miss(miss, people, outing, year, daytime) }
+  claim every miss: NearMiss {
+    if miss.swap == self and is_near_miss(miss, people, outing, year, daytime) { result.has(miss) }
+  }
+
+  proof loans_are_free(self, people, year)
+  found = @reach(people, existing, year)
+  prove every miss: NearMiss {
+    if miss.swap == self and is_near_miss(miss, people, outing, year, daytime) {
+      found is some(span) and span.start < miss.stretch.end and miss.stretch.start < span.end
+    }
+  } by {
+    changes_something(miss, people, outing, year, daytime)
+  }
+
+  reach = found else return []
+  changed = @applied_to(people)
+  proof same_stretches(self, people, changed, existing, reach, year)
+  trips = outing.offers(changed, reach, daytime)
+    .filter(trip => not offered.any(offer => offer.overlaps(trip)))
+  prove every miss: NearMiss {
+    if miss.swap == self and is_near_miss(miss, people, outing, year, daytime) {
+      trips.has(miss.stretch)
+    }
+  }
+
+  trips.map(stretch => NearMiss { swap: self, stretch })
 }
 
 // Returns the near misses in the order of their nights. A swap that would only lengthen a stretch
@@ -187,24 +342,58 @@ pub fn near_misses(
   year: Span,
   daytime: Daytime,
 ) -> List<NearMiss> {
+  claim every miss in result { is_near_miss(miss, people, outing, year, daytime) }
+  claim every miss: NearMiss {
+    if is_near_miss(miss, people, outing, year, daytime) { result.has(miss) }
+  }
+
+  // Nobody is asked for time that isn't theirs, or for a swap that leaves the trip impossible.
   claim every miss in result {
     is_fair(miss.swap, people)
       and would_do(miss.stretch, outing, miss.swap.applied_to(people), daytime)
+  } by {
+    is_fair_and_works(miss, people, miss.swap.applied_to(people), outing, year, daytime)
   }
 
   existing = together.stretches(people, year)
-  offered = existing.filter(stretch => outing.fits(stretch, daytime))
+  offered = outing.offers(people, year, daytime)
+  prove every span: Span {
+    needs_swap(span, people, outing, year, daytime)
+      == every offer in offered { offer.end <= span.start or span.end <= offer.start }
+  }
+
+  prove every miss: NearMiss {
+    if is_near_miss(miss, people, outing, year, daytime) {
+      year.first_day() <= miss.swap.night <= year.last_day()
+        and is_host(miss.swap.household, people, miss.swap.night)
+    }
+  } by {
+    changes_something(miss, people, outing, year, daytime)
+  }
+
   var found = List<NearMiss>()
   for night in year.first_day()..year.last_day() + 1 {
-    for household in hosts(people, night) {
-      loans = people.map(person => loan_for(person, :household(household), night, year))
-      swap = Swap { household, night, loans }
-      reach = swap.reach(people, existing, year) else continue
-      for stretch in outing.offers(swap.applied_to(people), reach, daytime) {
-        if not offered.any(offer => offer.overlaps(stretch)) {
-          found.push(NearMiss { swap, stretch })
+    invariant every miss in found { is_near_miss(miss, people, outing, year, daytime) }
+    invariant every miss: NearMiss {
+      if is_near_miss(miss, people, outing, year, daytime) and miss.swap.night < night {
+        found.has(miss)
+      }
+    }
+
+    households = hosts(people, night)
+    for at, household in households {
+      invariant every miss in found { is_near_miss(miss, people, outing, year, daytime) }
+      invariant every miss: NearMiss {
+        if is_near_miss(miss, people, outing, year, daytime)
+            and (miss.swap.night < night
+              or miss.swap.night == night and households[..at].has(miss.swap.household)) {
+          found.has(miss)
         }
       }
+
+      swap = swap_for(household, night, people, year)
+      proof only_one_swap(swap, people, year)
+      found.append(swap.misses(people, existing, offered, outing, year, daytime))
     }
   }
 

@@ -13,6 +13,19 @@ pub spec fn is_present(person: Schedule, minute: Int) -> Bool {
   every earlier in minute - person.handover..minute + 1 { is_at(person.stays, earlier, :home) }
 }
 
+pub spec fn are_together(people: [Schedule], minute: Int) -> Bool {
+  every person in people { is_present(person, minute) }
+}
+
+// Everyone is present throughout the span, and it can't be made longer within the window.
+pub spec fn is_stretch(span: Span, people: [Schedule], window: Span) -> Bool {
+  window.start <= span.start
+    and span.end <= window.end
+    and (every minute in span.start..span.end { are_together(people, minute) })
+    and (span.start == window.start or not are_together(people, span.start - 1))
+    and (span.end == window.end or not are_together(people, span.end))
+}
+
 pub spec fn covers(spans: [Span], minute: Int) -> Bool {
   any span in spans { span.start <= minute < span.end }
 }

@@ -1,0 +1,248 @@
+// The lemmas behind the claims on near misses.
+part of swaps
+
+// The minute is in a loan, or in the handover that would have followed it.
+spec fn could_change(swap: Swap, people: [Schedule], minute: Int) -> Bool {
+  any i in 0..min(people.size, swap.loans.size) {
+    swap.loans[i] is some(loan) and loan.start <= minute < loan.end + people[i].handover
+  }
+}
+
+// The span is what `reach` returns: it has all that the swap could change, and cuts no stretch.
+spec fn is_reach(
+  reach: Span?,
+  swap: Swap,
+  people: [Schedule],
+  existing: [Span],
+  year: Span,
+) -> Bool {
+  (every minute in year.start..year.end {
+    if could_change(swap, people, minute) { is_within(reach, minute) }
+  })
+    and if reach is some(span) {
+      year.start <= span.start
+        and span.end <= year.end
+        and not covers(existing, span.start - 1)
+        and (span.end == year.end or not covers(existing, span.end))
+    }
+}
+
+// These are the year's stretches, in order.
+spec fn are_stretches(spans: [Span], people: [Schedule], year: Span) -> Bool {
+  (every span in spans { year.start <= span.start })
+    and (every i in 0..spans.size {
+      every j in 0..i { spans[j].end < spans[i].start }
+    })
+    and every minute in year.start..year.end {
+      covers(spans, minute) == are_together(people, minute)
+    }
+}
+
+// `changed` has a `swap` rule that brings each loan home.
+spec fn is_applied(changed: [Schedule], swap: Swap, people: [Schedule]) -> Bool {
+  swap.loans.size == people.size and changed.size == people.size and every i in 0..people.size {
+    changed[i].handover == people[i].handover
+      and changed[i].stays == match swap.loans[i] {
+        some(span) => people[i].stays + [Stay { span, rank: :swap, place: :home }]
+        none => people[i].stays
+      }
+  }
+}
+
+spec fn is_host(household: Size, people: [Schedule], night: Int) -> Bool {
+  any person in people {
+    is_at(person.stays, (night + 1) * 1440 - 1, :household(household))
+  }
+}
+
+// No `swap` rule touches the loan, so one that is added for it decides.
+spec fn is_free(person: Schedule, loan: Span?) -> Bool {
+  if loan is some(span) {
+    every stay in person.stays {
+      if stay.rank == :swap { stay.span.end <= span.start or span.end <= stay.span.start }
+    }
+  }
+}
+
+proof fn loan_is_free(loan: Span, person: Schedule, place: Place, night: Int, year: Span) {
+  require can_lend(person, place, night, year)
+    and is_rest_of_night(loan, person, place, night, year)
+  claim is_free(person, loan)
+  claim year.start <= loan.start
+  claim every minute in loan.start..loan.end { is_at(person.stays, minute, place) }
+
+  prove year.start <= loan.start and is_of_night(person, place, night, loan.start)
+  prove every stay in person.stays {
+    if stay.span.start < loan.end and loan.start < stay.span.end {
+      is_of_night(person, place, night, max(stay.span.start, loan.start))
+    }
+  }
+
+  prove every minute in loan.start..loan.end { is_at(person.stays, minute, place) } by {
+    prove is_of_night(person, place, night, minute)
+  }
+}
+
+proof fn loans_are_free(swap: Swap, people: [Schedule], year: Span) {
+  require is_whole_night(swap, people, year)
+  claim is_fair(swap, people)
+  claim every i in 0..people.size {
+    is_free(people[i], swap.loans[i])
+      and if swap.loans[i] is some(loan) { year.start <= loan.start }
+  }
+
+  prove every i in 0..people.size {
+    if swap.loans[i] is some(loan) {
+      is_free(people[i], loan)
+        and year.start <= loan.start
+        and every minute in loan.start..loan.end {
+          is_at(people[i].stays, minute, :household(swap.household))
+        }
+    }
+  } by {
+    if swap.loans[i] is some(loan) {
+      loan_is_free(loan, people[i], :household(swap.household), swap.night, year)
+    }
+  }
+}
+
+proof fn changes_nothing_else(swap: Swap, people: [Schedule], minute: Int) {
+  require swap.loans.size == people.size
+  claim could_change(swap, people, minute)
+    or would_be_together(swap, people, minute) == are_together(people, minute)
+
+  if not could_change(swap, people, minute) {
+    prove every i in 0..people.size {
+      would_be_present(people[i], swap.loans[i], minute) == is_present(people[i], minute)
+    }
+  }
+}
+
+proof fn rule_brings_home(person: Schedule, loan: Span, minute: Int) {
+  require is_free(person, loan)
+  claim is_at(person.stays + [Stay { span: loan, rank: :swap, place: :home }], minute, :home)
+    == (is_within(loan, minute) or is_at(person.stays, minute, :home))
+}
+
+proof fn rule_brings_everyone_home(
+  swap: Swap,
+  people: [Schedule],
+  changed: [Schedule],
+  minute: Int,
+) {
+  require is_applied(changed, swap, people)
+  require every i in 0..people.size { is_free(people[i], swap.loans[i]) }
+  claim are_together(changed, minute) == would_be_together(swap, people, minute)
+
+  prove every i in 0..people.size {
+    is_present(changed[i], minute) == would_be_present(people[i], swap.loans[i], minute)
+  } by {
+    if swap.loans[i] is some(loan) {
+      prove every earlier in minute - people[i].handover..minute + 1 {
+        is_at(changed[i].stays, earlier, :home)
+          == (is_within(loan, earlier) or is_at(people[i].stays, earlier, :home))
+      } by {
+        rule_brings_home(people[i], loan, earlier)
+      }
+    }
+  }
+}
+
+// Searching just the swap's reach finds the same stretches there as searching the year would.
+proof fn same_stretches(
+  swap: Swap,
+  people: [Schedule],
+  changed: [Schedule],
+  existing: [Span],
+  reach: Span,
+  year: Span,
+) {
+  require is_whole_night(swap, people, year) and is_applied(changed, swap, people)
+  require are_stretches(existing, people, year) and is_reach(reach, swap, people, existing, year)
+  claim every trip: Span {
+    is_stretch(trip, changed, reach)
+      == (would_be_stretch(trip, swap, people, year)
+        and reach.start < trip.end
+        and trip.start < reach.end)
+  }
+
+  loans_are_free(swap, people, year)
+  prove every minute in year.start..year.end {
+    are_together(changed, minute) == would_be_together(swap, people, minute)
+  } by {
+    rule_brings_everyone_home(swap, people, changed, minute)
+  }
+
+  changes_nothing_else(swap, people, reach.start - 1)
+  changes_nothing_else(swap, people, reach.end)
+  prove reach.start == year.start or not would_be_together(swap, people, reach.start - 1)
+  prove reach.end == year.end or not would_be_together(swap, people, reach.end)
+}
+
+proof fn is_fair_and_works(
+  miss: NearMiss,
+  people: [Schedule],
+  changed: [Schedule],
+  outing: Outing,
+  year: Span,
+  daytime: Daytime,
+) {
+  require is_near_miss(miss, people, outing, year, daytime)
+    and is_applied(changed, miss.swap, people)
+  claim is_fair(miss.swap, people) and would_do(miss.stretch, outing, changed, daytime)
+
+  loans_are_free(miss.swap, people, year)
+  prove every minute in miss.stretch.start..miss.stretch.end { are_together(changed, minute) } by {
+    rule_brings_everyone_home(miss.swap, people, changed, minute)
+  }
+}
+
+proof fn only_one_swap(swap: Swap, people: [Schedule], year: Span) {
+  require is_whole_night(swap, people, year)
+  claim every other: Swap {
+    if other.night == swap.night
+        and other.household == swap.household
+        and is_whole_night(other, people, year) {
+      other == swap
+    }
+  } by {
+    prove every i in 0..people.size { other.loans[i] == swap.loans[i] } by {
+      if swap.loans[i] is some(a) and other.loans[i] is some(b) {
+        only_one_loan(a, b, people[i], :household(swap.household), swap.night, year)
+      }
+    }
+  }
+}
+
+proof fn only_one_loan(a: Span, b: Span, person: Schedule, place: Place, night: Int, year: Span) {
+  require is_rest_of_night(a, person, place, night, year)
+    and is_rest_of_night(b, person, place, night, year)
+  claim a == b
+
+  prove is_of_night(person, place, night, a.start) and is_of_night(person, place, night, b.start)
+  prove is_of_night(person, place, night, a.end - 1)
+    and is_of_night(person, place, night, b.end - 1)
+}
+
+proof fn changes_something(
+  miss: NearMiss,
+  people: [Schedule],
+  outing: Outing,
+  year: Span,
+  daytime: Daytime,
+) {
+  require is_near_miss(miss, people, outing, year, daytime)
+  claim year.start < (miss.swap.night + 1) * 1440 and miss.swap.night * 1440 < year.end
+  claim is_host(miss.swap.household, people, miss.swap.night)
+  claim any minute in miss.stretch.start..miss.stretch.end {
+    could_change(miss.swap, people, minute)
+  }
+
+  prove not would_do(miss.stretch, outing, people, daytime)
+  prove any minute in miss.stretch.start..miss.stretch.end { not are_together(people, minute) }
+  prove every minute in miss.stretch.start..miss.stretch.end {
+    are_together(people, minute) or could_change(miss.swap, people, minute)
+  } by {
+    changes_nothing_else(miss.swap, people, minute)
+  }
+}
