@@ -1,5 +1,5 @@
 // Near misses: trips that one night, swapped with one household, would make possible.
-part proofs/swaps
+part repayment, proofs/swaps
 
 import ./nights { can_lend, is_of_night, is_one_night, is_rest_of_night, loan_for }
 import ./outing { Daytime, Outing, has_room, would_do }
@@ -293,39 +293,4 @@ pub fn near_misses(
   }
 
   found
-}
-
-// Returns what the family could give in return on this night. That has to be an ordinary night at
-// home for everyone in the swap, and neither it nor the handover after it may touch a kept span.
-fn Swap.repayment_on(self, night: Day, people: [Schedule], kept: [Span], year: Span) -> Swap? {
-  var loans = List<Span?>()
-  for i, person in people {
-    if @loans[i] is none {
-      loans.push(none)
-      continue
-    }
-
-    loan = try loan_for(person, :home, night, year)
-    absence = Span { start: loan.start, end: loan.end + person.handover }
-    is_special =
-      person.stays.any(stay => stay.rank is not :usual | :rotation and stay.span.overlaps(loan))
-    if is_special or kept.any(span => span.overlaps(absence)) { return none }
-    loans.push(loan)
-  }
-
-  Swap { household: @household, night, loans }
-}
-
-// Returns the nearest night to give the household in return, which costs neither this trip nor any
-// stretch that's offered. Of two that are as near, it's the later.
-pub fn NearMiss.repayment(self, people: [Schedule], offered: [Span], year: Span) -> Swap? {
-  kept = offered + [@stretch]
-  for distance in 1..=year.last_day() - year.first_day() {
-    for night in [@swap.night + distance, @swap.night - distance] {
-      if not year.first_day() <= night <= year.last_day() { continue }
-      if @swap.repayment_on(night, people, kept, year) is some(found) { return found }
-    }
-  }
-
-  none
 }

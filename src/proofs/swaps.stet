@@ -1,4 +1,4 @@
-// The lemmas behind the claims on near misses.
+// The lemmas behind the claims on near misses and the night in return.
 part of swaps
 
 // The minute is in a loan, or in the handover that would have followed it.
@@ -244,5 +244,39 @@ proof fn changes_something(
     are_together(people, minute) or could_change(miss.swap, people, minute)
   } by {
     changes_nothing_else(miss.swap, people, minute)
+  }
+}
+
+proof fn stays_home(after: Schedule, before: Schedule, asked: Span?, given: Span?, minute: Int) {
+  require has_lines(after, before, asked, given) and is_free(before, asked)
+  require not is_within(given, minute)
+  require is_within(asked, minute) or is_at(before.stays, minute, :home)
+  claim is_at(after.stays, minute, :home)
+}
+
+proof fn all_stay_present(
+  after: [Schedule],
+  before: [Schedule],
+  asked: Swap,
+  given: Swap?,
+  kept: [Span],
+  year: Span,
+  minute: Int,
+) {
+  require is_whole_night(asked, before, year) and is_agreed(after, before, asked, given)
+  require if given is some(swap) { is_spare(swap, asked, before, kept, year) }
+  require covers(kept, minute)
+  require would_be_together(asked, before, minute) or are_together(before, minute)
+  claim are_together(after, minute)
+
+  loans_are_free(asked, before, year)
+  prove every i in 0..after.size { is_present(after[i], minute) } by {
+    prove would_be_present(before[i], asked.loans[i], minute)
+    prove if given_by(given, i) is some(loan) { is_expendable(loan, before[i], kept) }
+    prove every earlier in minute - before[i].handover..minute + 1 {
+      is_at(after[i].stays, earlier, :home)
+    } by {
+      stays_home(after[i], before[i], asked.loans[i], given_by(given, i), earlier)
+    }
   }
 }

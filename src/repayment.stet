@@ -1,0 +1,239 @@
+// The night that the family could give a household in return for a near miss.
+part of swaps
+
+// Only `usual` and `rotation` rules touch the loan, and neither it nor the handover after it
+// touches a kept span.
+pub spec fn is_expendable(loan: Span, person: Schedule, kept: [Span]) -> Bool {
+  (every stay in person.stays {
+    if stay.span.start < loan.end and loan.start < stay.span.end { stay.rank is :usual | :rotation }
+  })
+    and every span in kept {
+      span.end <= loan.start or loan.end + person.handover <= span.start
+    }
+}
+
+// `given` is for the same household and people as `asked`. For each of them, it's the whole of an
+// ordinary night at home that costs no kept span.
+pub spec fn is_spare(
+  given: Swap,
+  asked: Swap,
+  people: [Schedule],
+  kept: [Span],
+  year: Span,
+) -> Bool {
+  given.household == asked.household
+    and given.loans.size == people.size
+    and asked.loans.size == people.size
+    and every i in 0..people.size {
+      repays(given.loans[i], asked.loans[i], given.night, people[i], kept, year)
+    }
+}
+
+pub spec fn repays(
+  given: Span?,
+  asked: Span?,
+  night: Int,
+  person: Schedule,
+  kept: [Span],
+  year: Span,
+) -> Bool {
+  (given is none) == (asked is none)
+    and if given is some(loan) {
+      can_lend(person, :home, night, year)
+        and is_rest_of_night(loan, person, :home, night, year)
+        and is_expendable(loan, person, kept)
+    }
+}
+
+pub spec fn is_in_year(night: Int, year: Span) -> Bool {
+  year.start < (night + 1) * 1440 and night * 1440 < year.end
+}
+
+// Of two nights that are as near to the target, the later comes first.
+pub spec fn is_preferred(night: Int, other: Int, target: Int) -> Bool {
+  (distance, other_distance) =
+    (max(night - target, target - night), max(other - target, target - other))
+  distance < other_distance or (distance == other_distance and night >= other)
+}
+
+// `after` is the person's schedule once the lines for both loans are in the file, wherever they go.
+// It has the stays that it had and a swap that brings `asked` home. Any other is for `given`.
+pub spec fn has_lines(after: Schedule, before: Schedule, asked: Span?, given: Span?) -> Bool {
+  after.handover == before.handover
+    and (every stay in before.stays { after.stays.has(stay) })
+    and (every stay in after.stays {
+      before.stays.has(stay) or stay.span == given or (stay.span == asked and stay.place == :home)
+    })
+    and (asked is none or any stay in after.stays {
+      stay.span == asked and stay.rank == :swap and stay.place == :home
+    })
+}
+
+pub spec fn is_agreed(after: [Schedule], before: [Schedule], asked: Swap, given: Swap?) -> Bool {
+  after.size == before.size and asked.loans.size == before.size and every i in 0..before.size {
+    has_lines(after[i], before[i], asked.loans[i], given_by(given, i))
+  }
+}
+
+pub spec fn given_by(given: Swap?, person: Int) -> Span? {
+  if given is some(swap) and 0 <= person < swap.loans.size { swap.loans[person] } else { none }
+}
+
+// With the lines added, the trip works, and so does every time in the year that would do before.
+pub spec fn is_safe_to_agree(
+  miss: NearMiss,
+  given: Swap?,
+  people: [Schedule],
+  outing: Outing,
+  year: Span,
+  daytime: Daytime,
+) -> Bool {
+  every after: List<Schedule> {
+    if is_agreed(after, people, miss.swap, given) {
+      would_do(miss.stretch, outing, after, daytime) and every time: Span {
+        if year.start <= time.start
+            and time.end <= year.end
+            and would_do(time, outing, people, daytime) {
+          would_do(time, outing, after, daytime)
+        }
+      }
+    }
+  }
+}
+
+// Returns the person's night at home, if the family could spare it.
+fn spare_loan(person: Schedule, night: Day, kept: [Span], year: Span) -> Span? {
+  claim every loan: Span {
+    (result == loan)
+      == (can_lend(person, :home, night, year)
+        and is_rest_of_night(loan, person, :home, night, year)
+        and is_expendable(loan, person, kept))
+  }
+
+  loan = try loan_for(person, :home, night, year)
+  prove every other: Span {
+    if is_rest_of_night(other, person, :home, night, year) { other == loan }
+  } by {
+    only_one_loan(other, loan, person, :home, night, year)
+  }
+
+  absence = Span { start: loan.start, end: loan.end + person.handover }
+  is_special =
+    person.stays.any(stay => stay.rank is not :usual | :rotation and stay.span.overlaps(loan))
+  if is_special or kept.any(span => span.overlaps(absence)) { none } else { loan }
+}
+
+// Returns what the family could give in return on this night.
+fn Swap.repayment_on(self, night: Day, people: [Schedule], kept: [Span], year: Span) -> Swap? {
+  require @loans.size == people.size
+  claim if result is some(given) {
+    given.night == night and is_spare(given, self, people, kept, year)
+  }
+
+  claim every other: Swap {
+    if other.night == night and is_spare(other, self, people, kept, year) { result is not none }
+  }
+
+  var loans = List<Span?>()
+  for i, person in people {
+    invariant loans.size == i
+    invariant every j in 0..i { repays(loans[j], @loans[j], night, people[j], kept, year) }
+
+    if @loans[i] is none {
+      loans.push(none)
+      continue
+    }
+
+    loans.push(try spare_loan(person, night, kept, year))
+  }
+
+  Swap { household: @household, night, loans }
+}
+
+// Returns the nearest night to give the household in return, which costs neither this trip nor any
+// stretch that's offered. Of two that are as near, it's the later.
+pub fn NearMiss.repayment(self, people: [Schedule], offered: [Span], year: Span) -> Swap? {
+  claim if result is some(given) {
+    is_in_year(given.night, year)
+      and given.night != @swap.night
+      and is_spare(given, @swap, people, offered + [@stretch], year)
+  }
+
+  claim every other: Swap {
+    if is_in_year(@swap.night, year)
+        and is_in_year(other.night, year)
+        and other.night != @swap.night
+        and is_spare(other, @swap, people, offered + [@stretch], year) {
+      result is some(given) and is_preferred(given.night, other.night, @swap.night)
+    }
+  }
+
+  kept = offered + [@stretch]
+  for distance in 1..year.last_day() - year.first_day() + 1 {
+    invariant every other: Swap {
+      if is_in_year(other.night, year) and is_spare(other, @swap, people, kept, year) {
+        other.night == @swap.night
+          or not @swap.night - distance < other.night < @swap.night + distance
+      }
+    }
+
+    for night in [@swap.night + distance, @swap.night - distance] {
+      if not year.first_day() <= night <= year.last_day() { continue }
+      if @swap.repayment_on(night, people, kept, year) is some(found) { return found }
+    }
+  }
+
+  none
+}
+
+// The harm to avoid is a parent who adds both lines, and loses the trip or one that they had.
+pub proof fn agreeing_is_safe(
+  miss: NearMiss,
+  given: Swap?,
+  people: [Schedule],
+  offered: [Span],
+  outing: Outing,
+  year: Span,
+  daytime: Daytime,
+) {
+  require is_near_miss(miss, people, outing, year, daytime)
+  require if given is some(swap) {
+    is_spare(swap, miss.swap, people, offered + [miss.stretch], year)
+  }
+
+  require every time: Span {
+    if year.start <= time.start
+        and time.end <= year.end
+        and would_do(time, outing, people, daytime) {
+      any offer in offered { offer.start <= time.start and time.end <= offer.end }
+    }
+  }
+
+  claim is_safe_to_agree(miss, given, people, outing, year, daytime)
+
+  spec kept = offered + [miss.stretch]
+  prove every after: List<Schedule> {
+    if is_agreed(after, people, miss.swap, given) {
+      every minute: Int {
+        if covers(kept, minute)
+            and (would_be_together(miss.swap, people, minute) or are_together(people, minute)) {
+          are_together(after, minute)
+        }
+      }
+    }
+  } by {
+    prove every minute: Int {
+      if covers(kept, minute)
+          and (would_be_together(miss.swap, people, minute) or are_together(people, minute)) {
+        are_together(after, minute)
+      }
+    } by {
+      all_stay_present(after, people, miss.swap, given, kept, year, minute)
+    }
+  }
+
+  prove every minute in miss.stretch.start..miss.stretch.end { covers(kept, minute) }
+  prove every offer in offered {
+    every minute in offer.start..offer.end { covers(kept, minute) }
+  }
+}
