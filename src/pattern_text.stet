@@ -3,7 +3,9 @@
 //     always
 //     START [to END] [every N weeks|days] [from DATE] [until DATE]
 import time
-import ./pattern { Boundary, Cycle, CycleDays, Days, Landmark, Nth, Pattern, Shape, Weekday }
+import ./pattern {
+  Boundary, Cycle, CycleDays, Days, Ending, Landmark, Nth, Pattern, Shape, Weekday,
+}
 import ./wall { ClockTime, Day, Span, minute_at, minutes_per_day, minutes_per_hour }
 
 // What's wrong with a line, in words for the person who wrote it.
@@ -116,7 +118,7 @@ fn parse_ends(words: [Str]) -> (Point, Point) {
 }
 
 // An end such as "1st Sun" is refused, since it's sometimes before the "1st Fri" that it follows.
-fn end_boundary(end: Point, is_yearly: Bool) -> Boundary {
+fn end_boundary(end: Point, is_yearly: Bool) -> Ending {
   if end.day is :recurring(days)
       and (days is :daily | :weekly(_) or (days is :yearly(_, _) and is_yearly)) {
     return Boundary { days, clock: end.clock else minutes_per_day }
