@@ -1,10 +1,10 @@
 // What the parent has asked for and where they're looking. This module knows nothing about keys or
 // drawing.
 import time
-import ./family { Family }
-import ./findings { Finding }
+import ./family { Family, are_schedules }
+import ./findings { Finding, is_answer, schedules_of }
 import ./outing { Count, Outing, Unit }
-import ./swaps { NearMiss, Swap }
+import ./swaps { NearMiss, Swap, is_safe_to_agree }
 import ./together { Schedule }
 import ./wall { Day, Span }
 
@@ -29,76 +29,111 @@ pub type App {
   // Why the file couldn't be read again. It stays until it can be, as the rules are out of date.
   pub load_failure: Text? = none,
 }
+  claim every person in @chosen { person < @schedules.size }
+  claim every i in 0..@chosen.size {
+    every j in 0..i { @chosen[j] < @chosen[i] }
+  }
 
-fn everyone(of: Family) -> List<Size> { List.filled_by(of.people.size, person => Size(person)) }
+  // The screens draw these, so they're never left over from an earlier file or question.
+  claim are_schedules(@schedules, @family, @year)
+  claim is_answer(@findings, @schedules, @chosen, @outing, @year, @family.daytime)
+
+fn everyone(of: Family) -> List<Size> {
+  claim result.size == of.people.size and every i, person in result { person == i }
+
+  List.filled_by(of.people.size, person => Size(person))
+}
 
 pub fn App.new(take family: Family, year: Span) -> App {
   schedules = Frozen.of(family.schedules(year))
   chosen = everyone(family)
-  var app = App { family: Frozen.of(family), year, schedules, chosen, day: year.first_day() }
-  app.search()
+  var app = App { family: Frozen.of(family), year, schedules, chosen: [], day: year.first_day() }
+  app.ask(chosen, app.outing)
   app
 }
 
 // Takes new rules, and keeps the question and the cursor. Anyone who's new is chosen.
 pub fn App.reload(edit self, take family: Family, year: Span) {
+  claim @family == old family and @year == year and @outing == old @outing
+
   left_out = everyone(@family)
     .filter(person => not @chosen.has(person))
     .map(person => @family.people[person].name)
-  @chosen = everyone(family).filter(person => not left_out.has(family.people[person].name))
+  chosen = everyone(family).filter(person => not left_out.has(family.people[person].name))
+
+  // The old positions and findings mean nothing in the new family.
+  (@chosen, @findings) = ([], Frozen.of([]))
   @schedules = Frozen.of(family.schedules(year))
   @family = Frozen.of(family)
   @year = year
   @day = @day.clamp(year.first_day(), year.last_day())
   (@picker, @load_failure) = (none, none)
-  @search()
+  @ask(chosen, @outing)
 }
 
-fn App.search(edit self) {
+fn App.ask(edit self, take chosen: List<Size>, outing: Outing) {
+  proved require every person in chosen { person < @schedules.size }
+  proved require every i in 0..chosen.size {
+    every j in 0..i { chosen[j] < chosen[i] }
+  }
+
+  (@chosen, @outing) = (chosen, outing)
   @findings = Frozen.of(findings.search(@schedules, @chosen, @outing, @year, @family.daytime))
   @select_nearest()
 }
 
 pub fn App.toggle(edit self, person: Size) {
   require person < @family.people.size
-
-  if @chosen.find(person) is some(at) {
-    @chosen.remove(at)
-  } else {
-    @chosen.push(person)
-    @chosen.sort()
+  claim every each: Size {
+    @chosen.has(each) == ((old @chosen).has(each) != (each == person))
   }
 
-  @search()
+  @ask(everyone(@family).filter(each => @chosen.has(each) != (each == person)), @outing)
 }
 
 // Chooses everyone, or nobody if everyone is chosen already.
 pub fn App.toggle_everyone(edit self) {
-  @chosen = if @chosen.size == @family.people.size { [] } else { everyone(@family) }
-  @search()
+  @ask(if @chosen.size == @family.people.size { [] } else { everyone(@family) }, @outing)
 }
 
 // Does nothing if the outing would be shorter than one unit, or longer than a year.
 pub fn App.lengthen_outing(edit self, by: Int) {
-  @outing.count = Count.of(@outing.count + by) else return
-  @search()
+  count = Count.of(@outing.count + by) else return
+  @ask(@chosen, Outing { ..@outing, count })
 }
 
-pub fn App.count_outing_in(edit self, unit: Unit) {
-  @outing.unit = unit
-  @search()
-}
+pub fn App.count_outing_in(edit self, unit: Unit) { @ask(@chosen, Outing { ..@outing, unit }) }
 
 pub fn App.findings_in(self, span: Span) -> List<Finding> {
   @findings.filter(finding => finding.span().overlaps(span))
 }
 
 pub fn App.stretches(self) -> List<Span> {
+  claim every span: Span { result.has(span) == @findings.has(:stretch(span)) }
+
   @findings.filter(finding => finding is :stretch(_)).map(finding => finding.span())
 }
 
 pub fn App.repayment(self, miss: NearMiss) -> Swap? {
-  miss.repayment(@chosen.map(person => @schedules[person]), @stretches(), @year)
+  claim if @findings.has(:near_miss(miss)) {
+    is_safe_to_agree(
+      miss,
+      result,
+      schedules_of(@chosen, @schedules),
+      @outing,
+      @year,
+      @family.daytime,
+    )
+  }
+
+  (people, offered) = (@chosen.map(person => @schedules[person]), @stretches())
+  prove people == schedules_of(@chosen, @schedules)
+  given = miss.repayment(people, offered, @year)
+  proof if @findings.has(:near_miss(miss)) {
+    swaps.agreeing_is_safe(miss, given, people, offered, @outing, @year, @family.daytime)
+  }
+
+  given
 }
 
 pub fn App.month(self) -> time.YearMonth { wall.date_of(@day).year_month() }

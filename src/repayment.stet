@@ -201,15 +201,21 @@ pub proof fn agreeing_is_safe(
     is_spare(swap, miss.swap, people, offered + [miss.stretch], year)
   }
 
-  require every time: Span {
+  require every span: Span {
+    if is_stretch(span, people, year) and has_room(span, outing, daytime) { offered.has(span) }
+  }
+
+  claim is_safe_to_agree(miss, given, people, outing, year, daytime)
+
+  prove every time: Span {
     if year.start <= time.start
         and time.end <= year.end
         and would_do(time, outing, people, daytime) {
       any offer in offered { offer.start <= time.start and time.end <= offer.end }
     }
+  } by {
+    together.is_in_a_stretch(time, people, year)
   }
-
-  claim is_safe_to_agree(miss, given, people, outing, year, daytime)
 
   spec kept = offered + [miss.stretch]
   prove every after: List<Schedule> {

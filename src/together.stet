@@ -124,3 +124,20 @@ pub proof fn takes_nobody_elses_time(person: Schedule, theirs: Stay, minute: Int
   require minute <= later <= minute + person.handover
   claim not is_present(person, later)
 }
+
+// Time together can be lengthened at each end until it's a whole stretch.
+pub proof fn is_in_a_stretch(time: Span, people: [Schedule], window: Span) {
+  require window.start <= time.start and time.end <= window.end
+  require every minute in time.start..time.end { are_together(people, minute) }
+  claim any stretch: Span {
+    is_stretch(stretch, people, window) and stretch.start <= time.start and time.end <= stretch.end
+  }
+
+  decreases (window.end - time.end) + (time.start - window.start)
+
+  if time.start > window.start and are_together(people, time.start - 1) {
+    is_in_a_stretch(Span { start: time.start - 1, end: time.end }, people, window)
+  } else if time.end < window.end and are_together(people, time.end) {
+    is_in_a_stretch(Span { start: time.start, end: time.end + 1 }, people, window)
+  }
+}
