@@ -4,7 +4,7 @@
 //     START [to END] [every N weeks|days] [from DATE] [until DATE]
 import time
 import ./pattern {
-  Boundary, Cycle, CycleDays, Days, Ending, Landmark, Nth, Pattern, Shape, Weekday,
+  Boundary, Cycle, CycleDays, Days, Ending, Landmark, Nth, Nths, Pattern, Shape, Weekday,
 }
 import ./wall { ClockTime, Day, Span, minute_at, minutes_per_day, minutes_per_hour }
 
@@ -53,9 +53,22 @@ fn parse_nth(word: Str) -> Nth {
     else fail mistake("'{word}' isn't 1st, 2nd, 3rd, 4th, 5th or last")
 }
 
+// Reads "1st, 3rd and 5th". Without a comma or an "and", "2nd last" would pass for two weeks.
+fn parse_nths(words: [Str]) -> Nths {
+  var nths = List<Nth>()
+  for part in words.split_where(word => word is "," | "and") {
+    [word] = part else fail mistake("'{words.join(" ")}' isn't a list such as '1st, 3rd and 5th'")
+    nth = parse_nth(word)
+    if nths.has(nth) { fail mistake("'{word}' is named twice") }
+    nths.push(nth)
+  }
+
+  nths
+}
+
 fn parse_yearly_date(month: time.Month, digits: Str) -> Landmark {
   // 2001 wasn't a leap year.
-  if digits.to_int() is some(day) and time.Date.of(2001, month, day) is some(date) {
+  if digits.parse_digits(10) is some(day) and time.Date.of(2001, month, day) is some(date) {
     return :date(month, date.day)
   }
 
@@ -92,8 +105,11 @@ fn parse_days(words: [Str]) -> Days {
   }
 
   weekday = find_name(wall.weekday_names, last) else return :yearly(parse_landmark(words), :on)
-  nths = words[..words.size - 1].filter(word => word != "and").map(word => parse_nth(word))
-  if nths.is_empty() { :weekly(weekday) } else { :monthly(nths, weekday) }
+  if words.size == 1 {
+    :weekly(weekday)
+  } else {
+    :monthly(parse_nths(words[..words.size - 1]), weekday)
+  }
 }
 
 fn parse_point(words: [Str]) -> Point {
@@ -144,6 +160,10 @@ fn plain_shape(start: Point, end: Point) -> Shape {
     :recurring(days) => {
       opening = Boundary { days, clock: start.clock else 0 }
       closing = end_boundary(end, is_yearly: days is :yearly(_, _))
+      if days is :daily and closing.days is :weekly(_) {
+        fail mistake("say which day it starts on, as in 'Wed 15:00 to Thu 08:00'")
+      }
+
       if closing.days is :yearly(_, _) and pattern.changes_order(opening, closing) {
         fail mistake("in some years it would end before it starts")
       }
@@ -188,8 +208,8 @@ fn take_date(edit words: List<Str>, keyword: Str) -> Day? {
 fn take_cycle(edit words: List<Str>) -> CycleDays? {
   at = try words.find("every")
   days = match words[at + 1..] {
-    [count, "weeks" | "week"] => count.to_int()?.checked_mul(7)
-    [count, "days" | "day"] => count.to_int()
+    [count, "weeks" | "week"] => count.parse_digits(10)?.checked_mul(7)
+    [count, "days" | "day"] => count.parse_digits(10)
     else =>
       fail mistake("write how it repeats like 'every 2 weeks from 2027-03-05 until 2030-06-30'")
   }
@@ -198,9 +218,24 @@ fn take_cycle(edit words: List<Str>) -> CycleDays? {
   CycleDays.of(days else 0) else fail mistake("it has to repeat after 1 day to 7 years")
 }
 
+// A comma can be a pause before a time or a clause, as in "Jul 5, 12:00". Any other counts as a
+// word.
+fn is_pause(words: [Str], at: Size) -> Bool {
+  words[at] == ","
+    and words.get(at - 1) is some(before)
+    and before is not "," | "to"
+    and words.get(at + 1) is some(after)
+    and (after.has(':') or after is "and" | "to" | "every" | "from" | "until")
+}
+
 pub fn parse_pattern(text: Str) -> Pattern {
-  plain = text.lower_ascii().replace(",", " ")
-  var words = plain.words().list()
+  plain = text.lower_ascii().replace(",", " , ")
+  written = plain.words().list()
+  var words = List<Str>()
+  for at, word in written {
+    if not is_pause(written, at) { words.push(word) }
+  }
+
   if words is ["always"] { return Pattern { shape: :always } }
 
   last_day = take_date(edit words, "until")

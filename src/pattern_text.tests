@@ -23,6 +23,7 @@ test meaning {
   "2027-03-02 to 2027-03-03 every 4 days"        => "Tue 2 Mar 00:00 – Wed 3 Mar 24:00; Sat 6 Mar 00:00 – Sun 7 Mar 24:00"
   "1st, 3rd and 5th Fri from 2027-04-10"         => "Fri 16 Apr 00:00 – 24:00; Fri 30 Apr 00:00 – 24:00"
   "Dec 24 12:00 to 26 December 12:00"            => "Fri 24 Dec 12:00 – Sun 26 Dec 12:00"
+  "Jul 5, 12:00 to Jul 9, 18:00"                 => "Mon 5 Jul 12:00 – Fri 9 Jul 18:00"
   "second Sun of May"                            => "Sun 9 May 00:00 – 24:00"
   "Wed before 4th Thu of Nov 18:00 to Sun 18:00" => "Wed 24 Nov 18:00 – Sun 28 Nov 18:00"
   "Fri before Easter to Mon after Easter"        => "Fri 26 Mar 00:00 – Mon 29 Mar 24:00"
@@ -37,6 +38,14 @@ test complaint {
   "Fri 24:00 to Sun"                         => "start at 00:00 on the next day, not at 24:00"
   "Fri 5pm to Sun"                           => "'fri 5pm' isn't a day such as 2027-03-05, Fri, Dec 24 or 4th Thu of Nov"
   "Sat, Sun"                                 => "'sat' isn't 1st, 2nd, 3rd, 4th, 5th or last"
+  "and Fri"                                  => "'and' isn't a list such as '1st, 3rd and 5th'"
+  "1st and Fri"                              => "'1st and' isn't a list such as '1st, 3rd and 5th'"
+  "2nd last Fri"                             => "'2nd last' isn't a list such as '1st, 3rd and 5th'"
+  "1st and first Fri"                        => "'first' is named twice"
+  "Fri,"                                     => "'fri ,' isn't a day such as 2027-03-05, Fri, Dec 24 or 4th Thu of Nov"
+  "Dec +24"                                  => "'+24' isn't a day that every December has"
+  "Day before Easter"                        => "'day' isn't a day of the week"
+  "15:00 to Thu 08:00"                       => "say which day it starts on, as in 'Wed 15:00 to Thu 08:00'"
   "2027-02-30"                               => "'2027-02-30' isn't a date such as 2027-03-05"
   "Feb 29"                                   => "'29' isn't a day that every February has"
   "5th Mon of May"                           => "not every year has a '5th mon of may'; try 'last'"
