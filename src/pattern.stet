@@ -279,10 +279,11 @@ fn calendar_occurrences(start: Boundary, end: Ending, window: Span) -> List<Span
 // Two yearly days can change places from one year to the next, as "the Friday before 25 December"
 // and 24 December do. That occurrence would then run on for nearly a year.
 pub fn changes_order(start: Boundary, end: Ending) -> Bool {
-  century = Span { start: 0, end: minute_at(36_525, 0) }
-  lengths = calendar_occurrences(start, end, century).map(span => span.end - span.start)
+  // These 500 years have every kind of calendar, and every date of Easter.
+  tried = Span { start: 0, end: minute_at(182_622, 0) }
+  lengths = calendar_occurrences(start, end, tried).map(span => span.end - span.start)
   (some(shortest), some(longest)) =
-    (lengths.min(), lengths.max()) else panic("every calendar pattern occurs in a century")
+    (lengths.min(), lengths.max()) else panic("every calendar pattern occurs in 500 years")
   longest - shortest > 183 * minutes_per_day
 }
 

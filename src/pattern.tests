@@ -23,6 +23,20 @@ test easter_text {
   2285 => "2285-03-22"
 }
 
+// Knuth's way, by the moon's age at the new year, shares no step with the program's.
+fn easter_by_epact(year: time.Year) -> Day {
+  (golden, century) = (year % 19 + 1, year / 100 + 1)
+  var epact = (11 * golden + 20 + (8 * century + 5) / 25 - 5 - (3 * century / 4 - 12)).floor_mod(30)
+  if epact == 24 or (epact == 25 and golden > 11) { epact += 1 }
+  day_of_march = if epact > 23 { 74 - epact } else { 44 - epact }
+  full_moon = time.Date { year, month: 3, day: 1 }.day_number() + day_of_march - 1
+  full_moon + 7 - time.Date.from_day_number(full_moon).weekday() % 7
+}
+
+test "Easter agrees with another algorithm in every year" {
+  for year in 0..=9999 { expect easter(year) == easter_by_epact(year) }
+}
+
 test "alternate weekends keep their beat through a year of 53 weeks, and start when told" {
   weekends = Shape.cycle(Cycle { first: span("2026-12-11 17:00", "2026-12-13 18:00"), days: 14 })
   expect starts(weekends, "2026-11-01", "2027-01-23")
@@ -70,6 +84,28 @@ test "yearly days that change places are noticed" {
   start = Boundary { days: :yearly(:date(12, 25), :before(friday)), clock: 900 }
   expect changes_order(start, Boundary { days: :yearly(:date(12, 24), :on), clock: 720 })
   expect not changes_order(start, Boundary { days: :yearly(:date(12, 25), :on), clock: 720 })
+}
+
+test "so are days that change places only at the earliest or latest Easter" {
+  // Easter next falls on 22 March in 2285.
+  easter_day = Days.yearly(:easter, :on)
+  expect changes_order(
+    Boundary { days: :yearly(:date(3, 23), :on), clock: 0 },
+    Boundary { days: easter_day, clock: 1440 },
+  )
+  expect not changes_order(
+    Boundary { days: :yearly(:date(3, 22), :on), clock: 0 },
+    Boundary { days: easter_day, clock: 1440 },
+  )
+  expect changes_order(
+    Boundary { days: easter_day, clock: 0 },
+    Boundary { days: :yearly(:date(4, 24), :on), clock: 1440 },
+  )
+}
+
+test "the years that are tried for that have every date of Easter" {
+  dates = Set.of(List.filled_by(500, n => days_to_easter(1970 + n)))
+  expect dates.size == 35
 }
 
 // A model that asks of each day whether it's the one that's described.
