@@ -31,6 +31,11 @@ pub fn parse(text: Str) -> Family {
 }
 
 fn Reader.read_line(edit self, line: Str, number: Size) {
+  // An editor may show these as the end of a line, and a comment would then hide a rule.
+  if line.chars.any(char => char is '\r' | '\x0b' | '\x0c' | '\u{85}' | '\u{2028}' | '\u{2029}') {
+    fail mistake("it has an unusual line break in it; save the file with ordinary ones")
+  }
+
   if line.starts_with("#") { return }
   keyword = line.words().first() else return
   rest = unicode.trim(line.trim_prefix(keyword))
@@ -108,6 +113,12 @@ fn Reader.read_arrangement(edit self, fields: [Str]) {
   @current.clear()
   for name in parts(fields[1], ',') {
     if name.is_empty() { fail mistake("a person's name is missing") }
+    if name_key(name).contains("handover") {
+      fail mistake(
+        "'{name}' isn't a name; write it like 'arrangement Alternate weekends | Ava, Ben | handover 30m'"
+      )
+    }
+
     if find_person(@family, name) is not none {
       fail mistake("{name} is already in an arrangement")
     }

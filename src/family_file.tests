@@ -66,6 +66,10 @@ test complaint {
   "arrangement X | Ben, ava"                     => "ava is already in an arrangement"
   "arrangement X | Ben,"                         => "a person's name is missing"
   "arrangement Ben"                              => "write it like 'arrangement Alternate weekends | Ava, Ben | handover 30m'"
+  "arrangement X | Ben, handover 30m"            => "'handover 30m' isn't a name; write it like 'arrangement Alternate weekends | Ava, Ben | handover 30m'"
+  "# Note\rholiday X | Dec 25 | Camp"            => "it has an unusual line break in it; save the file with ordinary ones"
+  "holiday X | and Fri | Dana's"                 => "'and' isn't a list such as '1st, 3rd and 5th'"
+  "daytime 08:00 20:00"                          => "write it like 'daytime 08:00 to 20:00'"
   "daytime 20:00 to 08:00"                       => "the daytime has to end after it starts"
   "daytime 8:00 to 20:00\ndaytime 9:00 to 20:00" => "line 11: the daytime is already set"
 }
