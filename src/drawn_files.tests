@@ -76,7 +76,7 @@ fn Writer.add_arrangement(edit self) {
 
 fn Writer.any_place(edit self) -> (Place, Text) {
   var places: List<(Place, Text)> = [(:home, "home"), (:home, "home")]
-  for at, name in @family.households { places.push((:household(at), name)) }
+  for at, name in @family.households { places.grow_by(2, (:household(at), name)) }
   for at, name in @family.other_places { places.push((:elsewhere(at), name)) }
   (place, name) = @pick(places)
   (place, @in_any_case(name))
@@ -121,7 +121,8 @@ pub fn drawn_family(seed: u64) -> Drawn {
     writer.add_arrangement()
     writer.add_rule(:usual, "always")
     for _ in 0..=writer.rng.below(4) {
-      writer.add_rule(Rank.all[1 + writer.rng.below(5)], writer.pick(whens))
+      rank = if writer.rng.below(3) > 0 { Rank.rotation } else { writer.pick(Rank.all) }
+      writer.add_rule(rank, writer.pick(whens))
     }
   }
 

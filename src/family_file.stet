@@ -74,9 +74,21 @@ fn find_person(known: Family, name: Str) -> Size? {
   known.people.find_where(person => name_key(person.name) == key)
 }
 
+// A swap's line is copied from the screen, so each name has to appear there as it's written.
+fn check_printable(name: Str) {
+  if name.chars.any(char => char.is_unsafe_to_print()) {
+    fail mistake("a name can't hold a tab, or a hidden character that the screen won't show")
+  }
+}
+
 fn new_place(known: Family, name: Str) -> Text {
   if name.is_empty() or name.has(',') or name.has('|') {
     fail mistake("a place needs one name, with no comma or bar")
+  }
+
+  check_printable(name)
+  if [" in odd years", " in even years"].any(ending => name_key(name).ends_with(ending)) {
+    fail mistake("a place's name can't end in odd or even years; say that in a rule")
   }
 
   if find_place(known, name) is not none { fail mistake("there's already a place called '{name}'") }
@@ -113,6 +125,7 @@ fn Reader.read_arrangement(edit self, fields: [Str]) {
   @current.clear()
   for name in parts(fields[1], ',') {
     if name.is_empty() { fail mistake("a person's name is missing") }
+    check_printable(name)
     if name_key(name).contains("handover") {
       fail mistake(
         "'{name}' isn't a name; write it like 'arrangement Alternate weekends | Ava, Ben | handover 30m'"

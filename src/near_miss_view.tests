@@ -1,0 +1,135 @@
+// Copies the lines that a near miss shows into the file, as a parent would, and reads it again.
+import random
+import ./drawn_files { drawn_family }
+import ./family_file
+import ./helpers { minute, span }
+import ./outing { Unit }
+
+// The time that one person is to spend at one place.
+data Move { person: Size, span: Span, place: Place }
+
+fn shown_lines(app: App, miss: NearMiss) -> List<Text> {
+  var session = ui.Session.new((160, 30))
+  frame = session.render((edit provider) => with ui.View = edit provider {
+    ui.column(() => show(app, miss))
+  })
+
+  frame.text().lines().filter(line => line.starts_with("swap Agreed |")).map(line => Text(line))
+}
+
+fn promised_moves(app: App, miss: NearMiss) -> List<Move> {
+  var moves = List<Move>()
+  given = app.repayment(miss)
+  for i, person in app.chosen {
+    if miss.swap.loans[i] is some(loan) { moves.push(Move { person, span: loan, place: :home }) }
+    if given is some(swap) and swap.loans[i] is some(loan) {
+      moves.push(Move { person, span: loan, place: :household(miss.swap.household) })
+    }
+  }
+
+  moves
+}
+
+// Returns the stays that `after` has and `before` lacks, by person and then with home first.
+fn added_moves(before: App, after: App) -> List<Move> {
+  var moves = List<Move>()
+  for person, schedule in after.schedules {
+    earlier = before.schedules[person].stays
+    expect schedule.stays[..earlier.size] == earlier
+    for stay in schedule.stays[earlier.size..] {
+      expect stay.rank == :swap
+      moves.push(Move { person, span: stay.span, place: stay.place })
+    }
+  }
+
+  moves
+}
+
+fn near_misses(app: App) -> List<NearMiss> {
+  app.findings.filter_map(finding => if finding is :near_miss(miss) { miss } else { none })
+}
+
+fn conflict_count(app: App) -> Int { app.findings.count(finding => finding is :unresolved(_)) }
+
+// Returns the file with the lines added, and has the app read it.
+fn agree(edit app: App, text: Str, miss: NearMiss) -> Text {
+  before = copy app
+  agreed = "{text}\n{shown_lines(app, miss).join("\n")}"
+  app.reload(family_file.parse(agreed), app.year)
+
+  expect added_moves(before, app) == promised_moves(before, miss)
+  expect app.stretches().has(miss.stretch) and conflict_count(app) == conflict_count(before)
+  expect before.stretches()
+    .all(had => app.stretches().any(has => has.start <= had.start and had.end <= has.end))
+  agreed
+}
+
+// The search is three weeks around a new year, and starts at any minute of its first day.
+fn drawn_question(text: Str, edit rng: random.Rng) -> App {
+  start = minute("2026-12-21") + rng.below(1440)
+  var app = App.new(family_file.parse(text), Span { start, end: minute("2027-01-11") })
+  for person in 0..app.family.people.size {
+    if rng.below(3) == 0 { app.toggle(person) }
+  }
+
+  app.count_outing_in(Unit.all[rng.below(3)])
+
+  // A longer outing is offered less often, which leaves more nights to spare.
+  app.lengthen_outing(rng.below(12))
+  while near_misses(app).is_empty() and app.outing.count > 1 { app.lengthen_outing(-1) }
+  app
+}
+
+// Agrees to up to three near misses in turn, and returns whether each had a night in return.
+fn agree_to_some(seed: u64) -> List<Bool> {
+  var rng = random.new(seed), text = drawn_family(rng.next()).lines.join("\n")
+  var app = drawn_question(text, edit rng), were_repaid = List<Bool>()
+  for _ in 0..3 {
+    miss = rng.choice(near_misses(app)) else break
+    were_repaid.push(app.repayment(miss) is not none)
+    text = agree(edit app, text, miss)
+  }
+
+  were_repaid
+}
+
+test "the lines mean the same time and people, make the trip work, and cost no other" (seed: u64) {
+  _ = agree_to_some(seed)
+}
+
+test "the drawn families have near misses, with and without a night in return" {
+  were_repaid = List.filled_by(100, seed => agree_to_some(u64(seed))).join([])
+  expect were_repaid.count(is_repaid => is_repaid) >= 15
+  expect were_repaid.count(is_repaid => not is_repaid) >= 5
+}
+
+// Returns whether the file allows these names. If it does, the lines have to read back.
+fn allows(household: Str, child: Str) -> Bool {
+  text = """
+    household Dana
+    household {household}
+    arrangement A | {child}
+    usual Lives here | always | home
+    rotation Visit | Wed 15:00 to 08:00 | {household} in odd years
+    """
+  family = family_file.parse(text) catch _ { return false }
+  var app = App.new(family, span("2027-03-01", "2027-03-15"))
+  app.lengthen_outing(5)
+  miss = near_misses(app)[0]
+  expect app.repayment(miss) is not none
+  _ = agree(edit app, text, miss)
+  true
+}
+
+test allows {
+  "Rob", "Ava"                            => true
+  "in odd years", "Ava in odd years"      => true
+  "Rob\u{a0}B", "Zoe\u{308} 👨\u{200d}👧" => true
+  "Rob", "می\u{200c}نا"                   => true
+  "Dana in odd years", "Ava"              => false
+  "Dana In Even Years", "Ava"             => false
+  "Rob\tB", "Ava"                         => false
+  "Rob", "Ava\tRose"                      => false
+  "Rob", "Ava\x1b"                        => false
+  "Rob", "Ava\u{200f}"                    => false
+}
