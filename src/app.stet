@@ -1,6 +1,7 @@
 // What the parent has asked for and where they're looking. This module knows nothing about keys or
 // drawing.
 import time
+import unicode { name_key }
 import ./family { Family, are_schedules }
 import ./findings { Finding, is_answer, schedules_of }
 import ./outing { Count, Outing, Unit }
@@ -58,8 +59,8 @@ pub fn App.reload(edit self, take family: Family, year: Span) {
 
   left_out = everyone(@family)
     .filter(person => not @chosen.has(person))
-    .map(person => @family.people[person].name)
-  chosen = everyone(family).filter(person => not left_out.has(family.people[person].name))
+    .map(person => name_key(@family.people[person].name))
+  chosen = everyone(family).filter(person => not left_out.has(name_key(family.people[person].name)))
 
   // The old positions and findings mean nothing in the new family.
   (@chosen, @findings) = ([], Frozen.of([]))
