@@ -106,6 +106,13 @@ pub fn App.lengthen_outing(edit self, by: Int) {
 pub fn App.count_outing_in(edit self, unit: Unit) { @ask(@chosen, Outing { ..@outing, unit }) }
 
 pub fn App.findings_in(self, span: Span) -> List<Finding> {
+  claim every finding: Finding {
+    result.has(finding)
+      == (@findings.has(finding)
+        and finding.span().start < span.end
+        and span.start < finding.span().end)
+  }
+
   @findings.filter(finding => finding.span().overlaps(span))
 }
 

@@ -223,5 +223,7 @@ pub fn Family.place_name(self, place: Place) -> Str {
 }
 
 pub fn Family.rule_of(self, stay: Stay) -> read Rule {
+  claim @rules.has(result) and result.line == stay.line
+
   @rules.first_where(rule => rule.line == stay.line) else panic("the stay came from these rules")
 }

@@ -3,7 +3,7 @@
 import extra/term_ui as ui
 import extra/tui { Run, Style }
 import ./findings { Finding }
-import ./wall { Day }
+import ./wall { Day, Span }
 
 pub const muted = Style { dim: true }
 pub const strong = Style { bold: true }
@@ -19,7 +19,30 @@ pub table Mark | symbol: Str | style: Style                        | meaning: St
 
 pub fn Mark.run(self) -> Run { Run { text: @symbol, style: @style } }
 
+spec fn touches(span: Span, day: Int) -> Bool {
+  span.start < (day + 1) * 1440 and day * 1440 < span.end
+}
+
 pub fn day_mark(findings: [Finding], day: Day) -> Mark {
+  // Nothing hides a conflict, and no day looks better than it is.
+  claim (result == :unresolved)
+    == any finding in findings { finding is :unresolved(doubt) and touches(doubt.span, day) }
+
+  claim result == :unresolved
+    or (result is :whole_day | :part_day)
+      == any finding in findings { finding is :stretch(span) and touches(span, day) }
+
+  claim if result == :whole_day {
+    any finding in findings {
+      finding is :stretch(span) and span.start <= day * 1440 and (day + 1) * 1440 <= span.end
+    }
+  }
+
+  claim if result is :near_miss | :apart {
+    (result == :near_miss)
+      == any finding in findings { finding is :near_miss(miss) and touches(miss.stretch, day) }
+  }
+
   whole = wall.whole_days(day, day)
   today = findings.filter(finding => finding.span().overlaps(whole))
   if today.any(finding => finding is :unresolved(_)) { return :unresolved }
