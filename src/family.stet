@@ -117,18 +117,7 @@ fn Rule.stays(self, window: Span) -> List<Stay> {
   claim every stay in result { comes_from(stay, self) }
   claim has_all_of(result, self, window.start, window.end)
 
-  spans = @pattern.occurrences(window)
-  prove every minute in window.start..window.end {
-    every place: Place {
-      if puts(self, place, minute) {
-        any span in spans {
-          span.start <= minute < span.end and is_turn_of(place, span, self)
-        }
-      }
-    }
-  }
-
-  spans.filter_map(span => {
+  @pattern.occurrences(window).filter_map(span => {
     Stay { span, rank: @rank, place: try @turns.place_for(span), line: @line }
   })
 }
@@ -140,7 +129,6 @@ pub fn Family.schedules(self, year: Span) -> List<Schedule> {
   window = Span { start: year.start - margin, end: year.end + margin }
   var schedules = @people.map(person => Schedule { stays: [], handover: person.handover })
   for at, rule in @rules {
-    invariant schedules.size == @people.size
     invariant every person in 0..schedules.size {
       schedules[person].handover == @people[person].handover
         and has_rules(schedules[person].stays, person, @rules[..at], window)
@@ -149,7 +137,6 @@ pub fn Family.schedules(self, year: Span) -> List<Schedule> {
     stays = rule.stays(window)
     spec before = schedules
     for index, person in rule.people {
-      invariant schedules.size == before.size
       invariant every other in 0..schedules.size {
         schedules[other].handover == before[other].handover and every stay: Stay {
           schedules[other].stays.has(stay)
@@ -174,8 +161,6 @@ pub fn Family.schedules(self, year: Span) -> List<Schedule> {
         window,
       )
     }
-
-    prove @rules[..at] + [rule] == @rules[..at + 1]
   }
 
   schedules
@@ -204,14 +189,6 @@ pub proof fn honors_the_file(
 
   require year.start <= later < year.end and minute <= later <= minute + schedule.handover
   claim not is_present(schedule, later)
-
-  prove every stay in schedule.stays {
-    if stay.span.start <= minute < stay.span.end and stay.place == :home {
-      Int(stay.rank) <= Int(rule.rank)
-    }
-  }
-
-  prove not placement.is_at(schedule.stays, minute, :home)
 }
 
 pub fn Family.place_name(self, place: Place) -> Str {

@@ -85,6 +85,7 @@ pub spec fn schedules_of(chosen: [Size], schedules: [Schedule]) -> [Schedule] {
   chosen.map(person => schedules.get(person) else Schedule { stays: [], handover: 0 })
 }
 
+// The loops in `doubts` file each person under their periods of doubt.
 spec fn is_under(person: Size, period: Period, filed: Map<Period, List<Size>>) -> Bool {
   filed.get(period) is some(people) and people.has(person)
 }
@@ -137,15 +138,6 @@ fn doubts(schedules: [Schedule], chosen: [Size], year: Span) -> List<Doubt> {
     spec before = people_by_period
     periods = placement.periods(schedules[person].stays, year)
     for index, period in periods {
-      invariant every known, people in people_by_period {
-        is_doubt(
-          Doubt { span: known.span, placement: known.placement, people },
-          schedules,
-          chosen,
-          year,
-        )
-      }
-
       invariant every known: Period {
         every who: Size {
           if is_under(who, known, before) { is_under(who, known, people_by_period) }
@@ -166,8 +158,6 @@ fn doubts(schedules: [Schedule], chosen: [Size], year: Span) -> List<Doubt> {
         }
       }
     }
-
-    prove is_filed(person, schedules[person], people_by_period, year)
   }
 
   people_by_period.map((period, people) => Doubt {

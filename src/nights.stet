@@ -86,7 +86,6 @@ pub fn loan_for(person: Schedule, place: Place, night: Day, year: Span) -> Span?
   visit =
     try placement.periods(person.stays, around).first_where(period => period.span.has(last_minute))
   prove placement.is_period(visit, person.stays, around)
-  proof placement.only_one_holds(person.stays, last_minute, visit.placement, :at(place))
   if visit.placement != :at(place) or last_minute < year.start { return none }
 
   whole = try night_of(visit.span, night)

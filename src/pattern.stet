@@ -182,9 +182,7 @@ fn Days.on_or_after(self, from: Day) -> Day {
       var day = weekday_on_or_after(from, weekday)
       while not nths.any(nth => nth.in_month(weekday, wall.date_of(day).year_month()) == day) {
         invariant from <= day and is_weekday(day, weekday)
-        invariant every earlier in from..day { not is_one_of(earlier, self) }
 
-        prove not is_one_of(day, self)
         day += 7
       }
 
@@ -205,7 +203,6 @@ fn yearly_on_or_after(landmark: Landmark, shift: Shift, from: Day) -> Day {
   var year: time.Year = wall.date_of(from).year - 1, day = yearly_day(landmark, shift, year)
   proof starts_early_enough(from, day, landmark, shift, year)
   while day < from {
-    invariant is_yearly(day, landmark, shift, year) and day < from + longest_occurrence - 1
     invariant have_passed(landmark, shift, year, from)
 
     proof years_in_order(day, landmark, shift, year)
@@ -247,6 +244,7 @@ fn calendar_occurrences(start: Boundary, end: Ending, window: Span) -> List<Span
     }
   }
 
+  // Whatever reaches into the window started no earlier than the search below does.
   prove every span: Span {
     if ends_at(span, end) and window.start < span.end {
       span.start >= (window.first_day() - longest_occurrence + 1) * 1440

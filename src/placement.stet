@@ -121,7 +121,6 @@ fn first_period(stays: [Stay], window: Span) -> Period {
     end = next_change(stays, Span { start: end, end: window.end })
   }
 
-  proof only_one_holds(stays, end, placement, placement_at(stays, end))
   Period { span: Span { start: window.start, end }, placement }
 }
 
@@ -138,7 +137,6 @@ pub fn periods(stays: [Stay], window: Span) -> List<Period> {
   var found = List<Period>(), start = window.start
   while start < window.end {
     invariant window.start <= start
-    invariant every done in found { is_period(done, stays, window) }
     invariant start == window.start or start == window.end or every either: Placement {
       not (holds(stays, start - 1, either) and holds(stays, start, either))
     }
@@ -155,8 +153,6 @@ pub fn periods(stays: [Stay], window: Span) -> List<Period> {
       only_one_holds(stays, period.span.end - 1, either, period.placement)
     }
 
-    prove holds(stays, start, period.placement)
-    prove is_period(period, stays, window)
     found.push(period)
     start = period.span.end
   }

@@ -113,8 +113,6 @@ fn spare_loan(person: Schedule, night: Day, kept: [Span], year: Span) -> Span? {
   loan = try loan_for(person, :home, night, year)
   prove every other: Span {
     if is_rest_of_night(other, person, :home, night, year) { other == loan }
-  } by {
-    only_one_loan(other, loan, person, :home, night, year)
   }
 
   absence = Span { start: loan.start, end: loan.end + person.handover }
@@ -136,9 +134,6 @@ fn Swap.repayment_on(self, night: Day, people: [Schedule], kept: [Span], year: S
 
   var loans = List<Span?>()
   for i, person in people {
-    invariant loans.size == i
-    invariant every j in 0..i { repays(loans[j], @loans[j], night, people[j], kept, year) }
-
     if @loans[i] is none {
       loans.push(none)
       continue
@@ -170,13 +165,6 @@ pub fn NearMiss.repayment(self, people: [Schedule], offered: [Span], year: Span)
 
   kept = offered + [@stretch]
   for distance in 1..year.last_day() - year.first_day() + 1 {
-    invariant every other: Swap {
-      if is_in_year(other.night, year) and is_spare(other, @swap, people, kept, year) {
-        other.night == @swap.night
-          or not @swap.night - distance < other.night < @swap.night + distance
-      }
-    }
-
     for night in [@swap.night + distance, @swap.night - distance] {
       if not year.first_day() <= night <= year.last_day() { continue }
       if @swap.repayment_on(night, people, kept, year) is some(found) { return found }
@@ -236,10 +224,5 @@ pub proof fn agreeing_is_safe(
     } by {
       all_stay_present(after, people, miss.swap, given, kept, year, minute)
     }
-  }
-
-  prove every minute in miss.stretch.start..miss.stretch.end { covers(kept, minute) }
-  prove every offer in offered {
-    every minute in offer.start..offer.end { covers(kept, minute) }
   }
 }

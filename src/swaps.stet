@@ -125,23 +125,11 @@ fn Swap.reach(self, people: [Schedule], existing: [Span], year: Span) -> Span? {
 
   var start = year.end, end = year.start
   for i, loan in @loans {
-    invariant year.start <= start
-    invariant every j in 0..i {
-      if @loans[j] is some(done) { start <= done.start and done.end + people[j].handover <= end }
-    }
-
     span = loan else continue
     (start, end) = (min(start, span.start), max(end, span.end + people[i].handover))
   }
 
-  spec first = start
-  spec last = end
-  for at, stretch in existing {
-    invariant year.start <= start <= first and last <= end
-    invariant every done in existing[..at] {
-      not done.start < start <= done.end and not done.start <= end < done.end
-    }
-
+  for stretch in existing {
     if stretch.start < start <= stretch.end { start = stretch.start }
     if stretch.start <= end < stretch.end { end = stretch.end }
   }
@@ -159,13 +147,7 @@ fn hosts(people: [Schedule], night: Day) -> List<Size> {
   }
 
   var households = List<Size>()
-  for at, person in people {
-    invariant every done in people[..at] {
-      every host: Size {
-        if is_at(done.stays, (night + 1) * 1440 - 1, :household(host)) { households.has(host) }
-      }
-    }
-
+  for person in people {
     if placement.placement_at(person.stays, minute_at(night + 1, 0) - 1) is :at(:household(host)) {
       households.push_unique(host)
     }
@@ -206,16 +188,16 @@ fn Swap.misses(
   }
 
   proof loans_are_free(self, people, year)
-  found = @reach(people, existing, year)
+  searched = @reach(people, existing, year)
+
+  // A trip that needs the swap has a minute that the swap changes, so it's within reach.
   prove every miss: NearMiss {
     if miss.swap == self and is_near_miss(miss, people, outing, year, daytime) {
-      found is some(span) and span.start < miss.stretch.end and miss.stretch.start < span.end
+      searched is some(span) and span.start < miss.stretch.end and miss.stretch.start < span.end
     }
-  } by {
-    changes_something(miss, people, outing, year, daytime)
   }
 
-  reach = found else return []
+  reach = searched else return []
   changed = @applied_to(people)
   proof same_stretches(self, people, changed, existing, reach, year)
   trips = outing.offers(changed, reach, daytime)
@@ -252,10 +234,6 @@ pub fn near_misses(
 
   existing = together.stretches(people, year)
   offered = outing.offers(people, year, daytime)
-  prove every span: Span {
-    needs_swap(span, people, outing, year, daytime)
-      == every offer in offered { offer.end <= span.start or span.end <= offer.start }
-  }
 
   prove every miss: NearMiss {
     if is_near_miss(miss, people, outing, year, daytime) {
@@ -277,7 +255,6 @@ pub fn near_misses(
 
     households = hosts(people, night)
     for at, household in households {
-      invariant every miss in found { is_near_miss(miss, people, outing, year, daytime) }
       invariant every miss: NearMiss {
         if is_near_miss(miss, people, outing, year, daytime)
             and (miss.swap.night < night

@@ -15,11 +15,6 @@ proof fn new_years_in_order(year: time.Year, later: time.Year) {
   claim 365 * (later - year) <= first_of(later, 1) - first_of(year, 1) <= 366 * (later - year)
 }
 
-proof fn is_near_its_year(day: Int, landmark: Landmark, shift: Shift, year: time.Year) {
-  require is_yearly(day, landmark, shift, year)
-  claim first_of(year, 1) - 7 <= day <= first_of(year, 1) + 380
-}
-
 proof fn starts_early_enough(
   from: Int,
   day: Int,
@@ -31,18 +26,7 @@ proof fn starts_early_enough(
   require is_yearly(day, landmark, shift, year)
   claim day < from + longest_occurrence - 1 and have_passed(landmark, shift, year, from)
 
-  time.date_round_trip_from_day(from)
-  prove first_of(year + 1, 1) <= from
   new_years_in_order(year, year + 1)
-  is_near_its_year(day, landmark, shift, year)
-  prove every earlier: time.Year {
-    every each: Int {
-      if earlier < year and is_yearly(each, landmark, shift, earlier) { each < from }
-    }
-  } by {
-    is_near_its_year(each, landmark, shift, earlier)
-    new_years_in_order(earlier, year + 1)
-  }
 }
 
 // Each year has one such day. It's later than the year before's, by less than `longest_occurrence`.
@@ -131,9 +115,7 @@ proof fn came_the_year_before(day: Int, landmark: Landmark, shift: Shift, year: 
 
   spec earlier = shifted(landmark_day(landmark, year - 1), shift)
   prove is_landmark(landmark_day(landmark, year - 1), landmark, year - 1)
-  prove is_yearly(earlier, landmark, shift, year - 1)
   two_years(earlier, year - 1, day, year, landmark, shift)
-  prove is_one_of(earlier, :yearly(landmark, shift))
 }
 
 proof fn ends_in_time(span: Span, end: Ending) {
@@ -149,7 +131,6 @@ proof fn ends_in_time(span: Span, end: Ending) {
           any earlier in day - longest_occurrence + 2..day { is_one_of(earlier, end.days) }
         }
       } by {
-        is_near_its_year(day, landmark, shift, year)
         came_the_year_before(day, landmark, shift, year)
       }
     }

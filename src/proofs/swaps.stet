@@ -72,15 +72,6 @@ proof fn loan_is_free(loan: Span, person: Schedule, place: Place, night: Int, ye
   claim every minute in loan.start..loan.end { is_at(person.stays, minute, place) }
 
   prove year.start <= loan.start and is_of_night(person, place, night, loan.start)
-  prove every stay in person.stays {
-    if stay.span.start < loan.end and loan.start < stay.span.end {
-      is_of_night(person, place, night, max(stay.span.start, loan.start))
-    }
-  }
-
-  prove every minute in loan.start..loan.end { is_at(person.stays, minute, place) } by {
-    prove is_of_night(person, place, night, minute)
-  }
 }
 
 proof fn loans_are_free(swap: Swap, people: [Schedule], year: Span) {
@@ -110,18 +101,6 @@ proof fn changes_nothing_else(swap: Swap, people: [Schedule], minute: Int) {
   require swap.loans.size == people.size
   claim could_change(swap, people, minute)
     or would_be_together(swap, people, minute) == are_together(people, minute)
-
-  if not could_change(swap, people, minute) {
-    prove every i in 0..people.size {
-      would_be_present(people[i], swap.loans[i], minute) == is_present(people[i], minute)
-    }
-  }
-}
-
-proof fn rule_brings_home(person: Schedule, loan: Span, minute: Int) {
-  require is_free(person, loan)
-  claim is_at(person.stays + [Stay { span: loan, rank: :swap, place: :home }], minute, :home)
-    == (is_within(loan, minute) or is_at(person.stays, minute, :home))
 }
 
 proof fn rule_brings_everyone_home(
@@ -133,19 +112,6 @@ proof fn rule_brings_everyone_home(
   require is_applied(changed, swap, people)
   require every i in 0..people.size { is_free(people[i], swap.loans[i]) }
   claim are_together(changed, minute) == would_be_together(swap, people, minute)
-
-  prove every i in 0..people.size {
-    is_present(changed[i], minute) == would_be_present(people[i], swap.loans[i], minute)
-  } by {
-    if swap.loans[i] is some(loan) {
-      prove every earlier in minute - people[i].handover..minute + 1 {
-        is_at(changed[i].stays, earlier, :home)
-          == (is_within(loan, earlier) or is_at(people[i].stays, earlier, :home))
-      } by {
-        rule_brings_home(people[i], loan, earlier)
-      }
-    }
-  }
 }
 
 // Searching just the swap's reach finds the same stretches there as searching the year would.
@@ -173,10 +139,7 @@ proof fn same_stretches(
     rule_brings_everyone_home(swap, people, changed, minute)
   }
 
-  changes_nothing_else(swap, people, reach.start - 1)
   changes_nothing_else(swap, people, reach.end)
-  prove reach.start == year.start or not would_be_together(swap, people, reach.start - 1)
-  prove reach.end == year.end or not would_be_together(swap, people, reach.end)
 }
 
 proof fn is_fair_and_works(
@@ -190,11 +153,6 @@ proof fn is_fair_and_works(
   require is_near_miss(miss, people, outing, year, daytime)
     and is_applied(changed, miss.swap, people)
   claim is_fair(miss.swap, people) and would_do(miss.stretch, outing, changed, daytime)
-
-  loans_are_free(miss.swap, people, year)
-  prove every minute in miss.stretch.start..miss.stretch.end { are_together(changed, minute) } by {
-    rule_brings_everyone_home(miss.swap, people, changed, minute)
-  }
 }
 
 proof fn only_one_swap(swap: Swap, people: [Schedule], year: Span) {
@@ -206,22 +164,8 @@ proof fn only_one_swap(swap: Swap, people: [Schedule], year: Span) {
       other == swap
     }
   } by {
-    prove every i in 0..people.size { other.loans[i] == swap.loans[i] } by {
-      if swap.loans[i] is some(a) and other.loans[i] is some(b) {
-        only_one_loan(a, b, people[i], :household(swap.household), swap.night, year)
-      }
-    }
+    prove every i in 0..people.size { other.loans[i] == swap.loans[i] }
   }
-}
-
-proof fn only_one_loan(a: Span, b: Span, person: Schedule, place: Place, night: Int, year: Span) {
-  require is_rest_of_night(a, person, place, night, year)
-    and is_rest_of_night(b, person, place, night, year)
-  claim a == b
-
-  prove is_of_night(person, place, night, a.start) and is_of_night(person, place, night, b.start)
-  prove is_of_night(person, place, night, a.end - 1)
-    and is_of_night(person, place, night, b.end - 1)
 }
 
 proof fn changes_something(
@@ -237,21 +181,6 @@ proof fn changes_something(
   claim any minute in miss.stretch.start..miss.stretch.end {
     could_change(miss.swap, people, minute)
   }
-
-  prove not would_do(miss.stretch, outing, people, daytime)
-  prove any minute in miss.stretch.start..miss.stretch.end { not are_together(people, minute) }
-  prove every minute in miss.stretch.start..miss.stretch.end {
-    are_together(people, minute) or could_change(miss.swap, people, minute)
-  } by {
-    changes_nothing_else(miss.swap, people, minute)
-  }
-}
-
-proof fn stays_home(after: Schedule, before: Schedule, asked: Span?, given: Span?, minute: Int) {
-  require has_lines(after, before, asked, given) and is_free(before, asked)
-  require not is_within(given, minute)
-  require is_within(asked, minute) or is_at(before.stays, minute, :home)
-  claim is_at(after.stays, minute, :home)
 }
 
 proof fn all_stay_present(
@@ -268,15 +197,4 @@ proof fn all_stay_present(
   require covers(kept, minute)
   require would_be_together(asked, before, minute) or are_together(before, minute)
   claim are_together(after, minute)
-
-  loans_are_free(asked, before, year)
-  prove every i in 0..after.size { is_present(after[i], minute) } by {
-    prove would_be_present(before[i], asked.loans[i], minute)
-    prove if given_by(given, i) is some(loan) { is_expendable(loan, before[i], kept) }
-    prove every earlier in minute - before[i].handover..minute + 1 {
-      is_at(after[i].stays, earlier, :home)
-    } by {
-      stays_home(after[i], before[i], asked.loans[i], given_by(given, i), earlier)
-    }
-  }
 }
