@@ -21,6 +21,7 @@
 4. When rules of equal rank disagree, I'm told so. The program never picks one, and never counts
    on that time.
 5. A near miss asks one household for one night, and if they agree the trip really is possible.
+   Adding the lines that it shows, with the night in return, costs me no stretch that was offered.
 6. The rule that a day shows for a child is the one that placed them there.
 7. A line of my file that can't be understood is reported, and never skipped or guessed at.
 
@@ -48,6 +49,12 @@
 - A swap is for the chosen people only, even if a brother or sister is at the same household.
 - The night that's suggested in return is the nearest one at home under a `usual` or `rotation`
   rule that costs neither the trip nor an offered stretch.
-- Names of people and places ignore case, and can't hold a comma or a bar.
+- Names of people and places ignore case. They can't hold a comma, a bar, a tab, a control character
+  or a mark that changes the direction of text. A person's can't hold "handover", and a place's
+  can't end in " in odd years" or " in even years".
+- In a rule's time, a comma can only be between the weeks of a month, or before a time, `to`,
+  `every`, `from` or `until`. `2nd last Fri`, a week that's named twice and a number with a sign
+  are refused. So is a rule that starts every day and ends on a weekday, as `15:00 to Thu 08:00` does.
+- Lines end in LF or CR LF. One with any other line break inside it is refused, even a comment.
 - A mistake in the file stops the program from starting, with exit code 1 and the first bad line.
   After `r`, the earlier rules stay on the screen under a warning until the file is mended.

@@ -77,24 +77,48 @@ holiday  Christmas  | Dec 24 12:00 to Dec 26 12:00 | Dana's in odd years, home i
 | Around a holiday | `Wed before 4th Thu of Nov 18:00 to Sun 18:00`, `Easter to Mon after Easter` |
 | For a while | `Wed 15:00 to 19:00 from 2027-09-01 until 2028-06-30` |
 
-A day with no time means all of that day.
+A day with no time means all of that day. Put a comma or `and` between the weeks of a monthly rule.
 
 ## What's proved, and what's tested
-Given the times at which each rule applies, these are proved for every input:
-- A stretch is offered only if it has room for the outing, and each chosen person is home, with
-  their handover over, for every minute of it. Every such time in the year is inside an offer.
-- The highest rank places a person. A holiday wins over lower ranks while it lasts, and changes
-  nobody's place before or after it.
-- If the highest rules disagree, the person is unresolved, and that time isn't offered.
-- A near miss asks one household for one night, and only for time that's theirs. With that swap
-  added, its stretch works.
-- The deciding rules that are worked out for a day are exactly the highest ones at each minute.
+The proofs start from the rules as they were read from your file, and stop at the lists that the
+screens draw. These hold for every input on which the program doesn't stop with an error:
 
-It's also proved that an `every N weeks` or `every N days` rotation keeps its beat from its first
-date, and misses no turn.
+- **When a rule applies.** Each kind of rule in the table applies on just the days that it names,
+  from its start until its end next comes round, within its `from` and `until`. A cycle keeps its
+  beat from its first date. The date of Easter itself is only tested.
+- **Whose rule it is.** Each person gets their own rules and no others, with the place for the odd
+  or even year in which an occurrence starts. That reaches far enough before the year to catch the
+  longest handover.
+- **Where each person is.** The highest rank places them. A holiday wins over lower ranks while it
+  lasts, and changes nobody's place before or after it.
+- **Stretches.** The offers are exactly the whole stretches of the year that have room for the
+  outing, and in which each chosen person is home, with their handover over, for every minute.
+- **Conflicts.** Each minute of the year at which a chosen person's highest rules disagree, or none
+  applies, is listed for that person, and isn't offered. Nothing else is listed as unresolved.
+- **Near misses.** They're exactly the stretches with room for the outing that one whole night from
+  one household would make, and that touch no offer. The stretch is within the year. The swap takes
+  only that household's time, and none that has passed or was swapped already.
+- **The night in return.** It's the nearest ordinary night at home that's free to give, and one is
+  found if there is one. If both nights are added as `swap` rules for those times and people, the
+  trip works in that same year, and no offered time is lost. That the lines on the screen read back
+  as those rules is only tested.
+- **Nothing is stale.** After any key or reload, the findings are those of the rules, people and
+  outing that the program then holds.
+- **A day.** The deciding rules that are worked out for it are exactly the highest ones at each
+  minute. Given its month's findings, its mark is `?` just if one that's unresolved touches it, and
+  `●` only if a stretch covers it.
 
-The rest is only tested: reading the file, the dates of the other kinds of rule, `from`, `until` and
-odd or even years, which people get which rules, passing the chosen people to the search, that no
-near miss or conflict is left off the list, the night that's suggested in return, which rules are
-shown as overridden, and all of the screens. The search and the calendar are compared with slow
-models on random inputs. An index or an overflow that isn't proved safe is checked at run time.
+The rest is only tested:
+
+| What | How |
+|-|-|
+| Reading when a rule applies | Against a second reader, on drawn lines with and without a slip |
+| Reading the rest of the file | Drawn families are written down and read back, and then damaged |
+| Refusing yearly days that change places | Examples |
+| The date of Easter | Against a second algorithm, in every year |
+| The swap lines | Copied from the screen into drawn families' files, and read again |
+| The rules that a day names | Against drawn families' rules |
+| That no finding is listed twice | The whole search is compared with an hour-by-hour model |
+| Where the year starts and ends, what each key does, who stays chosen after `r`, which rules are shown as overridden, and the rest of the screens | Examples, and random keys |
+
+An index, an overflow or a limit on a value that isn't proved safe is checked at run time.
