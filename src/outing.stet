@@ -129,7 +129,7 @@ pub fn Outing.offers(self, people: [Schedule], year: Span, daytime: Daytime) -> 
 }
 
 // A time that separate spans cover is within just one of them.
-proof fn within_one(spans: [Span], time: Span) {
+pub proof fn within_one(spans: [Span], time: Span) {
   require every i in 0..spans.size {
     every j in 0..i { spans[j].end < spans[i].start }
   }

@@ -2,7 +2,7 @@
 part repayment, proofs/swaps
 
 import ./nights { can_lend, is_of_night, is_one_night, is_rest_of_night, loan_for }
-import ./outing { Daytime, Outing, has_room, would_do }
+import ./outing { Daytime, Outing, has_room, within_one, would_do }
 import ./placement { Place, Stay, is_at }
 import ./together { Schedule, are_together, covers, is_present, is_stretch }
 import ./wall { Day, Span, minute_at, minutes_per_day }
@@ -233,7 +233,20 @@ pub fn near_misses(
   }
 
   existing = together.stretches(people, year)
-  offered = outing.offers(people, year, daytime)
+  offered = existing.filter(stretch => outing.fits(stretch, daytime))
+  prove every offer in offered {
+    year.start <= offer.start and offer.end <= year.end and would_do(offer, outing, people, daytime)
+  }
+
+  prove every time: Span {
+    if year.start <= time.start
+        and time.end <= year.end
+        and would_do(time, outing, people, daytime) {
+      any offer in offered { offer.start <= time.start and time.end <= offer.end }
+    }
+  } by {
+    within_one(existing, time)
+  }
 
   prove every miss: NearMiss {
     if is_near_miss(miss, people, outing, year, daytime) {
