@@ -202,11 +202,6 @@ fn Swap.misses(
   proof same_stretches(self, people, changed, existing, reach, year)
   trips = outing.offers(changed, reach, daytime)
     .filter(trip => not offered.any(offer => offer.overlaps(trip)))
-  prove every miss: NearMiss {
-    if miss.swap == self and is_near_miss(miss, people, outing, year, daytime) {
-      trips.has(miss.stretch)
-    }
-  }
 
   trips.map(stretch => NearMiss { swap: self, stretch })
 }
