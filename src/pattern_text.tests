@@ -62,6 +62,11 @@ test complaint {
   "Fri from 2027-02-01 until 2027-01-01"     => "its 'until' date is before it begins"
 }
 
+test "a week from Friday to Friday isn't taken for one Friday" {
+  expect complaint("Fri to Fri every 2 weeks from 2027-01-01")
+    == "it could end that same Friday or a week later; give both times, as in 'Fri 18:00 to Fri 18:00' for a week"
+}
+
 const vocabulary: List<Text> = "to to to every from until before after of and always easter fri sun last 5th dec feb 2 31 weeks days 00:00 17:00 24:00 0000-01-01 2027-03-05 9999-12-31".words()
   .map(word => Text(word))
 
