@@ -67,6 +67,39 @@ test "a week from Friday to Friday isn't taken for one Friday" {
     == "it could end that same Friday or a week later; give both times, as in 'Fri 18:00 to Fri 18:00' for a week"
 }
 
+// The harm to avoid is a week away that shrinks to a day, which would leave the child looking free.
+test "a rule that runs to a weekday reaches a later day, unless two times say that it doesn't" {
+  (start, repeat) = each(
+    ("Wed", ""),
+    ("Fri", "every 2 weeks from 2027-03-05"),
+    ("1st and 3rd Thu", ""),
+    ("last Mon of May", ""),
+    ("Easter", ""),
+    ("Sat before Easter", ""),
+    ("Tue after Jul 4", ""),
+    ("Dec 24", ""),
+    ("2027-03-05", ""),
+    ("2027-03-06", "every 10 days"),
+  )
+  (start_time, end_time) = each(("", ""), ("18:00", ""), ("", "18:00"))
+
+  var refused = 0
+  for weekday in wall.weekday_names {
+    expect complaint("{start} 09:00 to {weekday} 18:00 {repeat}") == "accepted"
+
+    text = "{start} {start_time} to {weekday} {end_time} {repeat}"
+    found = parse_pattern(text) catch _ {
+      refused += 1
+      continue
+    }
+
+    occurrences = found.occurrences(span("2027-01-01", "2029-01-01"))
+    expect (text, occurrences.any(one => one.last_day() > one.first_day())) == (text, true)
+  }
+
+  expect refused <= 1
+}
+
 const vocabulary: List<Text> = "to to to every from until before after of and always easter fri sun last 5th dec feb 2 31 weeks days 00:00 17:00 24:00 0000-01-01 2027-03-05 9999-12-31".words()
   .map(word => Text(word))
 
