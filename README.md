@@ -78,6 +78,7 @@ holiday  Christmas  | Dec 24 12:00 to Dec 26 12:00 | Dana's in odd years, home i
 | For a while | `Wed 15:00 to 19:00 from 2027-09-01 until 2028-06-30` |
 
 A day with no time means all of that day. Put a comma or `and` between the weeks of a monthly rule.
+A rule that ends on the weekday that it starts on needs both times, so `Fri to Fri` is refused.
 
 ## What's proved, and what's tested
 The proofs start from the rules as they were read from your file, and stop at the lists that the

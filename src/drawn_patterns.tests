@@ -151,6 +151,18 @@ fn cycle(start: Point, end: Point, days: Int, from: Int?) -> Shape? {
   }
 }
 
+// With a time left out, it would always end on the day that it starts, which it names again.
+fn is_unclear(start: Point, end: Point) -> Bool {
+  :weekly(weekday) = end.days else return false
+  if (start.clock is not none and end.clock is not none) or end.clock == 0 { return false }
+  if start.date is some(day) { return weekday_on(day) == weekday }
+  each_start = Pattern {
+    shape: :calendar(Boundary { days: start.days, clock: 0 }, Boundary { days: :daily, clock: 1 }),
+  }
+
+  each_start.occurrences(wall.whole_days(0, 800)).all(one => weekday_on(one.first_day()) == weekday)
+}
+
 fn model(text: Str) -> Pattern? {
   var words = Words { left: text.lower_ascii().replace(",", " , ").words().map(word => Text(word)) }
   if words.left == ["always"] { return Pattern { shape: :always } }
@@ -159,6 +171,7 @@ fn model(text: Str) -> Pattern? {
   has_end = words.skip_clause("to")
   end = if has_end { try words.point() } else { Point {} }
   if start.clock == 1440 or (start.clock is not none and not has_end) { return none }
+  if is_unclear(start, end) { return none }
 
   var days: Int? = none
   if words.skip_clause("every") {

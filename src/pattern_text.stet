@@ -16,6 +16,8 @@ type WrittenDay = dated(Day) | recurring(Days)
 // A start or an end, as it was written.
 type Point { day: WrittenDay, clock: ClockTime? }
 
+const sunday = 6
+
 pub fn mistake(message: Str) -> Mistake { Mistake { message } }
 
 pub fn parse_clock(word: Str) -> ClockTime {
@@ -120,6 +122,31 @@ fn parse_point(words: [Str]) -> Point {
   Point { day: :recurring(parse_days(day_words)), clock }
 }
 
+// Returns none if the day falls on different weekdays, as 24 December does.
+fn WrittenDay.weekday(self) -> Weekday? {
+  match self {
+    :dated(day) => wall.weekday_of(day)
+    :recurring(:weekly(weekday) | :monthly(_, weekday)) => weekday
+    :recurring(:yearly(_, :before(weekday) | :after(weekday))) => weekday
+    :recurring(:yearly(:nth(_, weekday, _), :on)) => weekday
+    :recurring(:yearly(:easter, :on)) => sunday
+    :recurring(:daily | :yearly(:date(_, _), :on)) => none
+  }
+}
+
+// "Fri to Fri" would end on the Friday that it starts, though a parent is likelier to mean a week.
+fn check_end_is_clear(start: Point, end: Point) {
+  if end.day is :recurring(:weekly(weekday))
+      and start.day.weekday() == weekday
+      and (start.clock is none or end.clock is none)
+      and end.clock != 0 {
+    name = wall.weekday_names[weekday]
+    fail mistake(
+      "it could end that same {name} or a week later; give both times, as in '{name[..3]} 18:00 to {name[..3]} 18:00' for a week"
+    )
+  }
+}
+
 // A day with no time means all of that day.
 fn parse_ends(words: [Str]) -> (Point, Point) {
   to = words.find("to") else {
@@ -130,7 +157,9 @@ fn parse_ends(words: [Str]) -> (Point, Point) {
 
   start = parse_point(words[..to])
   if start.clock == minutes_per_day { fail mistake("start at 00:00 on the next day, not at 24:00") }
-  (start, parse_point(words[to + 1..]))
+  end = parse_point(words[to + 1..])
+  check_end_is_clear(start, end)
+  (start, end)
 }
 
 // An end such as "1st Sun" is refused, since it's sometimes before the "1st Fri" that it follows.

@@ -12,21 +12,22 @@ fn complaint(text: Str) -> Text {
 }
 
 test meaning {
-  "always"                                       => "Mon 1 Mar 00:00 – Tue 29 Feb 24:00"
-  "2027-07-01 to 2027-07-14"                     => "Thu 1 Jul 00:00 – Wed 14 Jul 24:00"
-  "2027-03-05 17:00 to Sun 18:00"                => "Fri 5 Mar 17:00 – Sun 7 Mar 18:00"
-  "9:00 to 15:00"                                => "Mon 1 Mar 09:00 – 15:00; Tue 2 Mar 09:00 – 15:00"
-  "Wednesday 15:00 to 19:30"                     => "Wed 3 Mar 15:00 – 19:30; Wed 10 Mar 15:00 – 19:30"
-  "Wed 15:00 to 08:00 until 2027-03-03"          => "Wed 3 Mar 15:00 – Thu 4 Mar 08:00"
+  "always"                                         => "Mon 1 Mar 00:00 – Tue 29 Feb 24:00"
+  "2027-07-01 to 2027-07-14"                       => "Thu 1 Jul 00:00 – Wed 14 Jul 24:00"
+  "2027-03-05 17:00 to Sun 18:00"                  => "Fri 5 Mar 17:00 – Sun 7 Mar 18:00"
+  "9:00 to 15:00"                                  => "Mon 1 Mar 09:00 – 15:00; Tue 2 Mar 09:00 – 15:00"
+  "Wednesday 15:00 to 19:30"                       => "Wed 3 Mar 15:00 – 19:30; Wed 10 Mar 15:00 – 19:30"
+  "Wed 15:00 to 08:00 until 2027-03-03"            => "Wed 3 Mar 15:00 – Thu 4 Mar 08:00"
   "Fri 17:00 to Sun 18:00 every 2 weeks from 2027-01-01" => "Fri 12 Mar 17:00 – Sun 14 Mar 18:00; Fri 26 Mar 17:00 – Sun 28 Mar 18:00"
   "Fri 18:00 to Fri 18:00 every 2 weeks from 2027-02-26 until 2027-03-11" => "Fri 26 Feb 18:00 – Fri 5 Mar 18:00"
-  "2027-03-02 to 2027-03-03 every 4 days"        => "Tue 2 Mar 00:00 – Wed 3 Mar 24:00; Sat 6 Mar 00:00 – Sun 7 Mar 24:00"
-  "1st, 3rd and 5th Fri from 2027-04-10"         => "Fri 16 Apr 00:00 – 24:00; Fri 30 Apr 00:00 – 24:00"
-  "Dec 24 12:00 to 26 December 12:00"            => "Fri 24 Dec 12:00 – Sun 26 Dec 12:00"
-  "Jul 5, 12:00 to Jul 9, 18:00"                 => "Mon 5 Jul 12:00 – Fri 9 Jul 18:00"
-  "second Sun of May"                            => "Sun 9 May 00:00 – 24:00"
-  "Wed before 4th Thu of Nov 18:00 to Sun 18:00" => "Wed 24 Nov 18:00 – Sun 28 Nov 18:00"
-  "Fri before Easter to Mon after Easter"        => "Fri 26 Mar 00:00 – Mon 29 Mar 24:00"
+  "2027-03-02 to 2027-03-03 every 4 days"          => "Tue 2 Mar 00:00 – Wed 3 Mar 24:00; Sat 6 Mar 00:00 – Sun 7 Mar 24:00"
+  "1st, 3rd and 5th Fri from 2027-04-10"           => "Fri 16 Apr 00:00 – 24:00; Fri 30 Apr 00:00 – 24:00"
+  "Dec 24 12:00 to 26 December 12:00"              => "Fri 24 Dec 12:00 – Sun 26 Dec 12:00"
+  "Jul 5, 12:00 to Jul 9, 18:00"                   => "Mon 5 Jul 12:00 – Fri 9 Jul 18:00"
+  "Fri to Fri 00:00 every 2 weeks from 2027-03-05" => "Fri 5 Mar 00:00 – Thu 11 Mar 24:00; Fri 19 Mar 00:00 – Thu 25 Mar 24:00"
+  "second Sun of May"                              => "Sun 9 May 00:00 – 24:00"
+  "Wed before 4th Thu of Nov 18:00 to Sun 18:00"   => "Wed 24 Nov 18:00 – Sun 28 Nov 18:00"
+  "Fri before Easter to Mon after Easter"          => "Fri 26 Mar 00:00 – Mon 29 Mar 24:00"
 }
 
 test complaint {
