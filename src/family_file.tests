@@ -74,6 +74,14 @@ test complaint {
   "daytime 8:00 to 20:00\ndaytime 9:00 to 20:00" => "line 11: the daytime is already set"
 }
 
+// It starts on 26 December 2026, 1 January 2028 and 30 December 2028, which are all in even years.
+test "the Saturday after Christmas can't go to one household for three winters running" {
+  holiday = "holiday X | Sat after Dec 25 10:00 to Sun 18:00"
+  expect complaint("{holiday} | Dana's in odd years, home in even years")
+    == "it starts in December in some years and in January in others, so it can't take turns by year; write each year's dates"
+  expect complaint("{holiday} | Dana's") == "accepted"
+}
+
 test "a handover is whole minutes, up to a week" {
   expect parse_handover("handover 168h") == 10_080 and parse_handover("handover 0m") == 0
   expect parse_handover(
