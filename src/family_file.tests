@@ -1,5 +1,5 @@
-import ./helpers { minute }
-import ./placement
+import ./helpers { minute, span }
+import ./placement { Stay }
 import ./wall { Span }
 
 const opening = """
@@ -80,6 +80,36 @@ test "the Saturday after Christmas can't go to one household for three winters r
   expect complaint("{holiday} | Dana's in odd years, home in even years")
     == "it starts in December in some years and in January in others, so it can't take turns by year; write each year's dates"
   expect complaint("{holiday} | Dana's") == "accepted"
+}
+
+// Returns each occurrence of the holiday in 30 years, which have every kind of calendar.
+fn holidays(when: Str, places: Str) -> List<Stay> {
+  read = parse("household Dana's\narrangement A | Ava\nholiday X | {when} | {places}")
+  read.schedules(span("2027-06-01", "2057-06-01"))[0].stays
+}
+
+// The harm to avoid is a household that has a holiday twice running when the file says to swap it.
+test "a holiday that takes turns alternates, and is refused only if odd and even years wouldn't" {
+  month = each("Dec", "Jan")
+  var landmarks = List.filled_by(31, day => "{month} {day + 1}")
+  for weekday in wall.weekday_names {
+    landmarks.append(["1st", "2nd", "3rd", "4th", "last"].map(nth => "{nth} {weekday} of {month}"))
+  }
+
+  shifts = wall.weekday_names.flat_map(weekday => ["{weekday} before", "{weekday} after"]) + [""]
+  for when in (landmarks + ["Easter"]).flat_map(day => shifts.map(shift => "{shift} {day}")) {
+    stays = holidays(when, "Dana's in odd years, home in even years") catch _ {
+      are_odd = holidays(when, "home").map(stay => family.starts_in_odd_year(stay.span))
+      expect (when, has_repeat(are_odd)) == (when, true)
+      continue
+    }
+
+    expect (when, has_repeat(stays.map(stay => stay.place == :home))) == (when, false)
+  }
+}
+
+fn has_repeat(turns: [Bool]) -> Bool {
+  List.filled_by(turns.size - 1, at => turns[at] == turns[at + 1]).has(true)
 }
 
 test "a handover is whole minutes, up to a week" {
