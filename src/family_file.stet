@@ -187,8 +187,15 @@ fn Reader.read_rule(edit self, rank: Rank, fields: [Str], line: Size) {
 
   pattern = parse_pattern(fields[1])
   turns = parse_turns(@family, fields[2])
-  if pattern.shape is :always and turns.odd_years != turns.even_years {
+  takes_turns = turns.odd_years != turns.even_years
+  if takes_turns and pattern.shape is :always {
     fail mistake("'always' can't take turns by year; write 'Jan 1 to Dec 31'")
+  }
+
+  if takes_turns and pattern.strays_across_new_year() {
+    fail mistake(
+      "it starts in December in some years and in January in others, so it can't take turns by year; write each year's dates"
+    )
   }
 
   people = if fields.get(3) is some(text) { parse_people(@family, text) } else { @current }

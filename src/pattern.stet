@@ -285,6 +285,17 @@ pub fn changes_order(start: Boundary, end: Ending) -> Bool {
   longest - shortest > 183 * minutes_per_day
 }
 
+// A yearly rule that starts on "the Saturday after 25 December" sometimes starts in January. Some
+// calendar years then have two of its occurrences, and others have none.
+pub fn Pattern.strays_across_new_year(self) -> Bool {
+  :calendar(start, _) = @shape else return false
+  :yearly(landmark, shift) = start.days else return false
+
+  // These 28 years have every kind of calendar.
+  months = List.filled_by(28, at => wall.date_of(yearly_day(landmark, shift, 2000 + at)).month)
+  months.has(12) and months.has(1)
+}
+
 // The span is the cycle's first, moved on by this many whole cycles.
 pub spec fn is_turn(span: Span, cycle: Cycle, turn: Int) -> Bool {
   span.start == cycle.first.start + turn * cycle.days * 1440
