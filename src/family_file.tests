@@ -112,6 +112,11 @@ fn has_repeat(turns: [Bool]) -> Bool {
   List.filled_by(turns.size - 1, at => turns[at] == turns[at + 1]).has(true)
 }
 
+test "a daytime leaves some night, so that one Saturday isn't two nights" {
+  expect complaint("daytime 00:00 to 24:00") == "the daytime has to leave some time for the night"
+  expect complaint(each("daytime 00:01 to 24:00", "daytime 00:00 to 23:59")) == "accepted"
+}
+
 test "a handover is whole minutes, up to a week" {
   expect parse_handover("handover 168h") == 10_080 and parse_handover("handover 0m") == 0
   expect parse_handover(
