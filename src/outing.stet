@@ -45,6 +45,9 @@ pub fn Unit.longest_in(self, span: Span, daytime: Daytime) -> Int {
   claim result == 0 or any day: Int { fits_on(day, result, self, span, daytime) }
   claim every day: Int { not fits_on(day, result + 1, self, span, daytime) }
 
+  // Whatever the daytime, a day at home isn't two nights, and two days aren't three.
+  claim if self == :nights { (result - 1) * 1440 < span.end - span.start }
+
   first_morning = (span.start - daytime.start).ceil_div(minutes_per_day)
   first_evening = (span.start - daytime.end).ceil_div(minutes_per_day)
   last_morning = (span.end - daytime.start).floor_div(minutes_per_day)
