@@ -43,7 +43,7 @@
 - A yearly rule is refused if some years lack its day (29 February, a fifth Monday), or if its start
   and end change places in some years. It can't take turns if it starts in December in some years
   and in January in others, as `Sat after Dec 25` does. Easter is the Western one.
-- A handover is at most a week, and a cycle at most seven years.
+- A handover is at most a week, and a cycle at most seven years. The daytime has to leave some night.
 - A swap that would only lengthen an offered stretch isn't a near miss. A swap never settles a
   conflict, takes time that has passed, or undoes another `swap` rule. It may take a holiday night,
   and then it names the holiday.

@@ -6,6 +6,7 @@ import ./outing { Daytime }
 import ./pattern_text { Mistake, mistake, parse_clock, parse_pattern }
 import ./placement { Place, Rank }
 import ./together { Handover }
+import ./wall
 
 type Reader {
   family: Family = Family {},
@@ -101,6 +102,10 @@ fn Reader.read_daytime(edit self, text: Str) {
     text.words().list() else fail mistake("write it like 'daytime 08:00 to 20:00'")
   (start, end) = (parse_clock(first), parse_clock(last))
   if end <= start { fail mistake("the daytime has to end after it starts") }
+  if end - start == wall.minutes_per_day {
+    fail mistake("the daytime has to leave some time for the night")
+  }
+
   @family.daytime = Daytime { start, end }
   @has_daytime = true
 }

@@ -2,8 +2,8 @@
 import ./together { Schedule, is_present }
 import ./wall { ClockTime, Span, minutes_per_day, minutes_per_hour }
 
-// The part of each day in which the family does things. The rest is night.
-pub data Daytime { start: ClockTime, end: ClockTime } where start < end
+// The part of each day in which the family does things. The rest is night, and there's some.
+pub data Daytime { start: ClockTime, end: ClockTime } where 0 < end - start < minutes_per_day
 
 pub table Unit | singular: Str | plural: Str {
   hours        | "hour"        | "hours"
