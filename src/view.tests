@@ -184,6 +184,40 @@ test "writing down a near miss as it's shown makes its stretch work, and costs n
   expect tried > 0
 }
 
+// Returns the file with the lines for its first near miss, as copied from a screen of 80 by 24.
+fn with_copied_lines(text: Str, keys: Str) -> Text {
+  screen = frame_after(keys + "\r", text).text()
+  rows = screen.lines()
+  first = rows.find_where(row => row.contains("swap Agreed")) else panic("no line is shown")
+  "{text}\n{rows[first..rows.size - 2].join("\n")}"
+}
+
+const eight_nights = "++++++"
+
+test "a swap for children with long names can be copied from the screen" {
+  text = """
+    household Grandma and Grandpa's
+    arrangement A | Elizabeth, Frances
+    usual Here | always | home
+    rotation Midweek | Wed 15:00 to Thu 08:00 | Grandma and Grandpa's
+    """
+  expect screen_after(eight_nights, with_copied_lines(text, eight_nights))
+    .contains("Next Sat 9 Jan 00:00 – Wed 20 Jan 15:00, 11 nights")
+}
+
+test "so can a swap that takes a line for each of three children" {
+  text = """
+    household Dana's
+    arrangement A | Ava, Ben, Cleo
+    usual Here | always | home
+    rotation Midweek | Wed 15:00 to Thu 08:00 | Dana's | for Ava
+    rotation Midweek | Wed 17:00 to Thu 08:00 | Dana's | for Ben
+    rotation Midweek | Wed 18:00 to Thu 08:00 | Dana's | for Cleo
+    """
+  expect screen_after(eight_nights, with_copied_lines(text, eight_nights))
+    .contains("Next Sat 9 Jan 00:00 – Wed 20 Jan 15:00, 11 nights")
+}
+
 const every_key: [Str; 22] = [
   up,
   down,
