@@ -6,10 +6,23 @@ import ./outing { Daytime }
 import ./pattern_text { parse_pattern }
 import ./placement { Place, Rank }
 
-// Some of these are like each other, or like the file's own words.
+// Some of these are like each other, or like the file's own words, and some are wide.
 const names: List<Text> = [
-  "Ava", "Ava Rose", "Ava  Rose", "Zoë", "Zoe", "for Ben", "Ben", "#1", "李", "Odd Years",
-  "Jo & Sam", "home 2", "swap",
+  "Ava",
+  "Ava Rose",
+  "Ava  Rose",
+  "Zoë",
+  "Zoe",
+  "for Ben",
+  "Ben",
+  "#1",
+  "李",
+  "Odd Years",
+  "Jo & Sam",
+  "home 2",
+  "swap",
+  "Grandma and Grandpa Oyelaran's",
+  "山田さんのおばあちゃん",
 ]
 
 const whens: List<Text> = [

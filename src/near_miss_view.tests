@@ -4,17 +4,24 @@ import ./drawn_files { drawn_family }
 import ./family_file
 import ./helpers { minute, span }
 import ./outing { Unit }
+import ./view
 
 // The time that one person is to spend at one place.
 data Move { person: Size, span: Span, place: Place }
 
+// Returns whole rows of the screen, from the first swap down to the legend and the keys.
 fn shown_lines(app: App, miss: NearMiss) -> List<Text> {
-  var session = ui.Session.new((160, 30))
-  frame = session.render((edit provider) => with ui.View = edit provider {
-    ui.column(() => show(app, miss))
-  })
+  var looking = copy app, session = ui.Session.new((80, 24))
+  looking.go_to_day(miss.stretch.first_day())
+  looking.select(looking.month_findings().find(:near_miss(miss)) else panic("it isn't listed"))
+  looking.screen = :month
+  screen = session
+    .render((edit provider) => with ui.View = edit provider { view.show(edit looking) })
+    .text()
 
-  frame.text().lines().filter(line => line.starts_with("swap Agreed |")).map(line => Text(line))
+  rows = screen.lines()
+  first = rows.find_where(row => row.contains("swap Agreed |")) else return []
+  rows[first..rows.size - 2].map(row => Text(row))
 }
 
 fn promised_moves(app: App, miss: NearMiss) -> List<Move> {
