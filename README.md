@@ -63,6 +63,7 @@ holiday  Christmas  | Dec 24 12:00 to Dec 26 12:00 | Dana's in odd years, home i
 - A rule is `RANK Name | when | where`. It's for the arrangement above it, or for the people in a
   closing `| for Ava, Ben`. A higher rank wins, and from low to high they're `usual`, `rotation`,
   `vacation`, `holiday`, `exception` and `swap`.
+- A `swap` line that ends in a bar or a comma goes on in the next line.
 
 | When | Example |
 |-|-|

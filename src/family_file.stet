@@ -15,12 +15,35 @@ type Reader {
   has_daytime: Bool = false,
 }
 
+type Line { number: Size, text: Text }
+
+// A swap may be wider than the screen that it's copied from. Ending in a bar or a comma, it would
+// be a mistake by itself, so half of a swap is never taken for a whole one.
+fn goes_on(line: Str) -> Bool {
+  line.words().first() is some(keyword)
+    and keyword.lower_ascii() == "swap"
+    and (line.ends_with("|") or line.ends_with(","))
+}
+
+fn whole_lines(text: Str) -> List<Line> {
+  var found = List<Line>()
+  for index, line in text.lines() {
+    if edit found.last() is some(last) and goes_on(last.text) {
+      last.text.add(" {unicode.trim(line)}")
+    } else {
+      found.push(Line { number: index + 1, text: unicode.trim(line) })
+    }
+  }
+
+  found
+}
+
 // A file with any mistake is refused, since a skipped rule could make an absent child look present.
 pub fn parse(text: Str) -> Family {
   var reader = Reader {}
-  for index, line in text.trim_prefix("\u{feff}").lines() {
-    reader.read_line(unicode.trim(line), index + 1) catch e {
-      fail mistake("line {index + 1}: {e.message}")
+  for line in whole_lines(text.trim_prefix("\u{feff}")) {
+    reader.read_line(line.text, line.number) catch e {
+      fail mistake("line {line.number}: {e.message}")
     }
   }
 

@@ -117,6 +117,22 @@ test "a daytime leaves some night, so that one Saturday isn't two nights" {
   expect complaint(each("daytime 00:01 to 24:00", "daytime 00:00 to 23:59")) == "accepted"
 }
 
+test "a swap goes on after a bar or a comma, and keeps the number of its first line" {
+  whole = "Swap X | 2027-03-05 | Camp | for Ava, Zoë"
+  mark = each("|", ",")
+  expect parse(opening + whole.replace(mark, "{mark}  \n  ")) == parse(opening + whole)
+}
+
+test "half of a swap is refused, whatever comes after it" {
+  half = "swap X | 2027-03-05 |" + each("", " Camp |", " Camp | for Ava,")
+  next = each("", "\nfor Ava", "# Zoë", "place Zoo", "swap Y | 2027-03-06 | home")
+  expect parse("{opening}{half}\n{next}") fails Mistake { .. }
+}
+
+test "no other line goes on" {
+  expect complaint("arrangement X | Ben,\nplace Zoo") == "a person's name is missing"
+}
+
 test "a handover is whole minutes, up to a week" {
   expect parse_handover("handover 168h") == 10_080 and parse_handover("handover 0m") == 0
   expect parse_handover(
