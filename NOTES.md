@@ -48,6 +48,8 @@
   conflict, takes time that has passed, or undoes another `swap` rule. It may take a holiday night,
   and then it names the holiday.
 - A swap is for the chosen people only, even if a brother or sister is at the same household.
+- A swap's lines are shown whole or not at all, so a window may be too small for them. They close
+  when the question changes or the file has been read again.
 - The night that's suggested in return is the nearest one at home under a `usual` or `rotation`
   rule that costs neither the trip nor an offered stretch.
 - Names of people and places ignore case. They can't hold a comma, a bar, a tab, a control character

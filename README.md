@@ -23,7 +23,12 @@ program never writes to your file.
 
  Swap the night of Thu 4 Mar with Marisol's, and there's room for 3 nights.
  Eli and Fay would be home instead of: School nights (usual, line 36).
- You could give Sat 20 Feb in return. If they agree, add this and press r:
+ You could give Sat 20 Feb in return. Press s for the lines to add.
+```
+
+If they agree, `s` shows what to copy to the end of your file:
+
+```
  swap Agreed | 2027-03-04 12:00 to Fri 16:00 | home | for Eli, Fay
  swap Agreed | 2027-02-20 12:00 to Sun 18:00 | Marisol's | for Eli, Fay
 ```
@@ -38,6 +43,7 @@ program never writes to your file.
 | ↑ ↓ | Choose a month or one of its findings, or scroll a day |
 | ← →, `[` `]` | Move by a day, and in the month's screen by a month |
 | Page Up, Page Down | Scroll a finding's details |
+| `s` | Show the lines to add for the selected near miss |
 | `r`, `q` | Read the file again, quit |
 
 ## The family's file
@@ -118,7 +124,7 @@ The rest is only tested:
 | Reading the rest of the file | Drawn families are written down and read back, and then damaged |
 | Refusing yearly days that change places | Examples |
 | The date of Easter | Against a second algorithm, in every year |
-| The swap lines | Copied from the screen into drawn families' files, and read again |
+| The swap lines | Copied from screens of many sizes into drawn families' files, and read again |
 | The rules that a day names | Against drawn families' rules |
 | That no finding is listed twice | The whole search is compared with an hour-by-hour model |
 | Where the year starts and ends, what each key does, who stays chosen after `r`, which rules are shown as overridden, and the rest of the screens | Examples, and random keys |

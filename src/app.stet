@@ -9,7 +9,7 @@ import ./swaps { NearMiss, Swap, is_safe_to_agree }
 import ./together { Schedule }
 import ./wall { Day, Span }
 
-pub type Screen = year | month | day
+pub type Screen = year | month | day | swap
 
 // The large parts are frozen, since the state is copied for each key.
 pub type App {
@@ -81,6 +81,9 @@ fn App.ask(edit self, take chosen: List<Size>, outing: Outing) {
   (@chosen, @outing) = (chosen, outing)
   @findings = Frozen.of(findings.search(@schedules, @chosen, @outing, @year, @family.daytime))
   @select_nearest()
+
+  // The near miss that was open may be gone, and another's lines mustn't take its place.
+  if @screen == :swap { @screen = :month }
 }
 
 pub fn App.toggle(edit self, person: Size) {
@@ -142,6 +145,16 @@ pub fn App.repayment(self, miss: NearMiss) -> Swap? {
   }
 
   given
+}
+
+// Brothers and sisters usually share their hours, and so can share a line.
+pub fn App.people_by_loan(self, swap: Swap) -> Map<Span, List<Size>> {
+  var people = Map<Span, List<Size>>()
+  for i, loan in swap.loans {
+    if loan is some(span) { people.get_or_insert(span, []).push(@chosen[i]) }
+  }
+
+  people
 }
 
 pub fn App.month(self) -> time.YearMonth { wall.date_of(@day).year_month() }

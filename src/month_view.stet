@@ -43,6 +43,10 @@ pub fn show(edit app: App) {
   if ui.is_pressed(:char('[')) { app.step_month(-1) }
   if ui.is_pressed(:char(']')) { app.step_month(1) }
   if ui.is_pressed(:enter) { app.screen = :day }
+  if app.selected_finding() is some(:near_miss(_)) and ui.is_pressed(:char('s')) {
+    app.screen = :swap
+  }
+
   if ui.is_pressed(:escape) { app.screen = :year }
 }
 

@@ -1,22 +1,11 @@
-// What to ask another household for, and what to write down if they agree.
+// What to ask another household for, and what to give in return.
 import extra/term_ui as ui
 import ./app { App }
-import ./marks { Mark, muted }
-import ./placement { Place }
+import ./marks { Mark }
 import ./reasons
-import ./swaps { NearMiss, Swap }
+import ./swaps { NearMiss }
 import ./wall { Span }
 import ./wording
-
-// Brothers and sisters usually share their hours, and so can share a line.
-fn people_by_loan(app: App, loans: [Span?]) -> Map<Span, List<Size>> {
-  var people = Map<Span, List<Size>>()
-  for i, loan in loans {
-    if loan is some(span) { people.get_or_insert(span, []).push(app.chosen[i]) }
-  }
-
-  people
-}
 
 pub fn show(app: App, miss: NearMiss) {
   household = app.family.households[miss.swap.household]
@@ -29,28 +18,19 @@ pub fn show(app: App, miss: NearMiss) {
     ui.text("The search ends here, so the days after it might do without a swap.")
   }
 
-  for span, people in people_by_loan(app, miss.swap.loans) {
+  for span, people in app.people_by_loan(miss.swap) {
     ui.text(
       "{wording.names(app.family, people)} would be home instead of: {rules_during(app, people, span)}."
     )
   }
 
-  repayment = app.repayment(miss)
   ui.text(
-    if repayment is some(swap) {
-      "You could give {wall.day_text(swap.night)} in return. If they agree, add this and press r:"
+    if app.repayment(miss) is some(swap) {
+      "You could give {wall.day_text(swap.night)} in return. Press s for the lines to add."
     } else {
-      "There's no spare night to give in return. If they agree, add this and press r:"
+      "There's no spare night to give in return. Press s for the lines to add."
     }
   )
-  swap_lines(app, miss.swap, :home)
-  if repayment is some(swap) { swap_lines(app, swap, :household(swap.household)) }
-}
-
-fn swap_lines(app: App, swap: Swap, place: Place) {
-  for span, people in people_by_loan(app, swap.loans) {
-    ui.text(wording.swap_line(app.family, people, span, place), style: muted)
-  }
 }
 
 // Names the rules that a swap would set aside, so that nobody asks for a holiday without knowing.

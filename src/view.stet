@@ -5,6 +5,7 @@ import ./day_view
 import ./marks { muted, strong }
 import ./month_view
 import ./question_view
+import ./swap_view
 import ./wall
 import ./year_view
 
@@ -12,6 +13,7 @@ table screen_keys(screen: Screen) -> Str {
   :year  => "↑↓ month  Enter open"
   :month => "↑↓ choose  ←→ day  [ ] month  Enter open  Esc year"
   :day   => "↑↓ scroll  ←→ day  Esc month"
+  :swap  => "Esc month"
 }
 
 // This runs again after every key, so it changes the state only inside a handler.
@@ -28,6 +30,7 @@ pub fn show(edit app: App) {
       :year => year_view.show(edit app)
       :month => month_view.show(edit app)
       :day => day_view.show(edit app)
+      :swap => swap_view.show(edit app)
     }
 
     ui.label("{screen_keys(app.screen)}  w who  r reload  q quit", style: muted)

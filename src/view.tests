@@ -151,9 +151,19 @@ test "a near miss says which household to ask, for which night, and what to writ
     "Swap the night of Thu 4 Feb with Marisol's, and there's room for 3 nights."
   )
   expect screen.contains("Eli and Fay would be home instead of: School nights (usual, line 36).")
-  expect screen.contains("swap Agreed | 2027-02-04 12:00 to Fri 16:00 | home | for Eli, Fay")
-  expect screen.contains("You could give Sat 30 Jan in return.")
-  expect screen.contains("swap Agreed | 2027-01-30 12:00 to Sun 18:00 | Marisol's | for Eli, Fay")
+  expect screen.contains("You could give Sat 30 Jan in return. Press s")
+
+  lines = screen_after("+\r]s")
+  expect lines.contains("Swap the night of Thu 4 Feb for Sat 30 Jan with Marisol's.")
+  expect lines.contains("swap Agreed | 2027-02-04 12:00 to Fri 16:00 | home | for Eli, Fay")
+  expect lines.contains("swap Agreed | 2027-01-30 12:00 to Sun 18:00 | Marisol's | for Eli, Fay")
+}
+
+test "the lines open only for a near miss, and close at Esc or another question" {
+  expect screen_after("\r]s") == screen_after("\r]")
+  key = each("+", "1", "h")
+  expect screen_after("+\r]s" + key) == screen_after("+\r]" + key)
+  expect screen_after("+\r]s" + escape) == screen_after("+\r]")
 }
 
 test "a near miss is for the chosen people only" {
@@ -164,7 +174,7 @@ test "a near miss is for the chosen people only" {
 test "writing down a near miss as it's shown makes its stretch work, and costs no other" {
   var app = app_for(example_text), session = ui.Session.new((120, 40))
   app.lengthen_outing(each(1, 3, 16))
-  app.screen = :month
+  app.screen = :swap
   var tried = 0
   for month in app.year.months() {
     app.go_to_month(month)
@@ -186,10 +196,10 @@ test "writing down a near miss as it's shown makes its stretch work, and costs n
 
 // Returns the file with the lines for its first near miss, as copied from a screen of 80 by 24.
 fn with_copied_lines(text: Str, keys: Str) -> Text {
-  screen = frame_after(keys + "\r", text).text()
+  screen = frame_after(keys + "\rs", text).text()
   rows = screen.lines()
   first = rows.find_where(row => row.contains("swap Agreed")) else panic("no line is shown")
-  "{text}\n{rows[first..rows.size - 2].join("\n")}"
+  "{text}\n{rows[first..rows.size - 1].join("\n")}"
 }
 
 const eight_nights = "++++++"
@@ -218,7 +228,7 @@ test "so can a swap that takes a line for each of three children" {
     .contains("Next Sat 9 Jan 00:00 – Wed 20 Jan 15:00, 11 nights")
 }
 
-const every_key: [Str; 22] = [
+const every_key: [Str; 23] = [
   up,
   down,
   left,
@@ -239,6 +249,7 @@ const every_key: [Str; 22] = [
   "-",
   "h",
   "d",
+  "s",
   "\x1b[F",
   "\x1b[6~",
 ]

@@ -35,10 +35,17 @@ pub fn rule_says(known: Family, stay: Stay) -> Text {
   "{rule_name(known, stay)} says {known.place_name(stay.place)}"
 }
 
-// Returns a line for the family's file that puts these people in this place.
-pub fn swap_line(known: Family, people: [Size], span: Span, place: Place) -> Text {
+// Returns a line for the family's file that puts these people in this place. Its pieces can be
+// joined by spaces or by line breaks, since each but the last ends in a bar or a comma.
+pub fn swap_pieces(known: Family, people: [Size], span: Span, place: Place) -> List<Text> {
   start = "{date_of(span.first_day())} {clock_text(span.start_clock())}"
   end = "{wall.weekday_names[wall.weekday_of(span.last_day())][..3]} {clock_text(span.end_clock())}"
-  who = people.map(person => known.people[person].name).join(", ")
-  "swap Agreed | {start} to {end} | {known.place_name(place)} | for {who}"
+  var pieces: List<Text> = ["swap Agreed |", "{start} to {end} |", "{known.place_name(place)} |"]
+  for at, person in people {
+    (before, after) =
+      (if at == 0 { "for " } else { "" }, if at < people.size - 1 { "," } else { "" })
+    pieces.push("{before}{known.people[person].name}{after}")
+  }
+
+  pieces
 }

@@ -4,24 +4,27 @@ import ./drawn_files { drawn_family }
 import ./family_file
 import ./helpers { minute, span }
 import ./outing { Unit }
+import ./swaps { NearMiss }
 import ./view
+import ./wall { Span }
 
 // The time that one person is to spend at one place.
 data Move { person: Size, span: Span, place: Place }
 
-// Returns whole rows of the screen, from the first swap down to the legend and the keys.
-fn shown_lines(app: App, miss: NearMiss) -> List<Text> {
-  var looking = copy app, session = ui.Session.new((80, 24))
+// Returns whole rows of the screen, from the first swap down to the keys.
+fn shown_lines(app: App, miss: NearMiss, size: (Int, Int) = (80, 24)) -> List<Text> {
+  var looking = copy app, session = ui.Session.new(size)
   looking.go_to_day(miss.stretch.first_day())
   looking.select(looking.month_findings().find(:near_miss(miss)) else panic("it isn't listed"))
   looking.screen = :month
+  session.send_keys("s")
   screen = session
     .render((edit provider) => with ui.View = edit provider { view.show(edit looking) })
     .text()
 
   rows = screen.lines()
   first = rows.find_where(row => row.contains("swap Agreed |")) else return []
-  rows[first..rows.size - 2].map(row => Text(row))
+  rows[first..rows.size - 1].map(row => Text(row))
 }
 
 fn promised_moves(app: App, miss: NearMiss) -> List<Move> {
@@ -108,6 +111,19 @@ test "the drawn families have near misses, with and without a night in return" {
   were_repaid = List.filled_by(100, seed => agree_to_some(u64(seed))).join([])
   expect were_repaid.count(is_repaid => is_repaid) >= 15
   expect were_repaid.count(is_repaid => not is_repaid) >= 5
+}
+
+test "a screen of any size shows all of the lines or none" (seed: u64, columns: u8, rows: u8) {
+  var rng = random.new(seed)
+  text = drawn_family(rng.next()).lines.join("\n")
+  var app = drawn_question(text, edit rng)
+  miss = rng.choice(near_misses(app)) else return
+  lines = shown_lines(app, miss, (columns / 2, rows / 10))
+  if lines.is_empty() { return }
+
+  before = copy app
+  app.reload(family_file.parse("{text}\n{lines.join("\n")}"), app.year)
+  expect added_moves(before, app) == promised_moves(before, miss)
 }
 
 // Returns whether the file allows these names. If it does, the lines have to read back.
