@@ -270,3 +270,14 @@ test "for an outing of hours, a long stretch is measured in days" {
   expect screen_after("h").contains("Longest Mon 5 Jul 10:15 – Thu 22 Jul 18:00, 16 days")
   expect screen_after("h\r]").contains("with Marisol's, and there's room for 4 hours.")
 }
+
+test "the longest stretch is the one with the most nights, and not the most minutes" {
+  text = """
+    household Dana's
+    arrangement A | Ava
+    usual There | always | Dana's
+    exception Two nights | 2027-02-05 19:00 to Sun 09:00 | home
+    exception One night | 2027-03-05 20:30 to Mon 07:30 | home
+    """
+  expect screen_after("-", text).contains("Longest Fri 5 Feb 19:00 – Sun 7 Feb 09:00, 2 nights")
+}
