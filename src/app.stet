@@ -125,6 +125,21 @@ pub fn App.stretches(self) -> List<Span> {
   @findings.filter(finding => finding is :stretch(_)).map(finding => finding.span())
 }
 
+pub fn App.longest_stretch(self) -> Span? {
+  claim if result is some(longest) { @findings.has(:stretch(longest)) }
+
+  // No offered stretch has room for a longer outing.
+  claim every span: Span {
+    if @findings.has(:stretch(span)) {
+      result is some(longest)
+        and @outing.unit.longest_in(span, @family.daytime)
+          <= @outing.unit.longest_in(longest, @family.daytime)
+    }
+  }
+
+  @stretches().min_by(span => span.start - span.end)
+}
+
 pub fn App.repayment(self, miss: NearMiss) -> Swap? {
   claim if @findings.has(:near_miss(miss)) {
     is_safe_to_agree(

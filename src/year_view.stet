@@ -69,10 +69,7 @@ fn highlights(app: App) {
   }
 
   stretches = app.stretches()
-  (some(next), some(longest)) = (
-    stretches.first(),
-    stretches.min_by(span => span.start - span.end),
-  ) else {
+  (some(next), some(longest)) = (stretches.first(), app.longest_stretch()) else {
     ui.label("No stretch is long enough. Try a near miss, a shorter outing or fewer people.")
     return
   }
