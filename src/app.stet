@@ -125,6 +125,8 @@ pub fn App.stretches(self) -> List<Span> {
   @findings.filter(finding => finding is :stretch(_)).map(finding => finding.span())
 }
 
+// A tie goes to the most whole days, which is how `length_of` measures hours that fill a daytime,
+// and then to the most minutes.
 pub fn App.longest_stretch(self) -> Span? {
   claim if result is some(longest) { @findings.has(:stretch(longest)) }
 
@@ -137,7 +139,10 @@ pub fn App.longest_stretch(self) -> Span? {
     }
   }
 
-  @stretches().min_by(span => span.start - span.end)
+  @stretches().max_by(span => {
+    days = Unit.days.longest_in(span, @family.daytime)
+    (@outing.unit.longest_in(span, @family.daytime), days, span.end - span.start)
+  })
 }
 
 pub fn App.repayment(self, miss: NearMiss) -> Swap? {

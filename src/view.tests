@@ -281,3 +281,14 @@ test "the longest stretch is the one with the most nights, and not the most minu
     """
   expect screen_after("-", text).contains("Longest Fri 5 Feb 19:00 – Sun 7 Feb 09:00, 2 nights")
 }
+
+test "for an outing of hours, it's the one with the most days" {
+  text = """
+    household Dana's
+    arrangement A | Ava
+    usual There | always | Dana's
+    exception One day | 2027-02-05 08:30 to Sun 19:30 | home
+    exception Two days | 2027-03-05 08:00 to Sat 20:00 | home
+    """
+  expect screen_after("h", text).contains("Longest Fri 5 Mar 08:00 – Sat 6 Mar 20:00, 2 days")
+}
