@@ -110,6 +110,12 @@ test "details that don't fit can be scrolled" {
   expect screen_after("\r\x1b[6~", text).contains("This time isn't offered")
 }
 
+test "another conflict's details start from the top, and so say who it's about" {
+  text = "place Camp\narrangement A | Ava, Ben\n"
+    + "usual Here | always | home\nusual There | always | Camp\n".repeat(4)
+  expect screen_after("\r\x1b[6~1", text).contains("Rules of equal rank disagree about Ben.")
+}
+
 test "a day opens into the rule that places each child" {
   screen = screen_after(down + "\r\r")
   expect screen.contains("Fri 5 Feb 2027")
