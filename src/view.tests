@@ -272,6 +272,26 @@ test "no keys or screen size lose the cursor" (presses: Presses, columns: u8, ro
   }
 }
 
+// The screen is so short that the details of any near miss can be scrolled.
+fn look(edit app: App, keys: Str) -> Text {
+  var session = ui.Session.new((80, 19))
+  session.send_keys(keys, uses_alt: false)
+  session.render((edit provider) => with ui.View = edit provider { show(edit app) }).text()
+}
+
+test "whatever key selects another finding, scrolling before it makes no difference" {
+  var app = app_for(example_text)
+  top = look(edit app, "+\r]")
+  var scrolled = copy app, unscrolled = copy app
+  expect look(edit scrolled, "\x1b[6~") != top
+
+  key = each(every_key)
+  screen = look(edit scrolled, "\x1b[6~" + key)
+  if scrolled.selected_finding() != app.selected_finding() {
+    expect screen == look(edit unscrolled, key)
+  }
+}
+
 test "for an outing of hours, a long stretch is measured in days" {
   expect screen_after("h").contains("Longest Mon 5 Jul 10:15 – Thu 22 Jul 18:00, 16 days")
   expect screen_after("h\r]").contains("with Marisol's, and there's room for 4 hours.")
