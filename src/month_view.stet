@@ -23,9 +23,10 @@ pub fn show(edit app: App) {
   ui.separator()
 
   // Each finding's details start from the top.
-  ui.component("{app.month()} {app.selected}", () => {
+  selected = app.selected_finding()
+  ui.component(selected.map(finding => "{finding}") else "", () => {
     ui.scroll("details", takes_focus: false, () => {
-      if app.selected_finding() is some(finding) { details(app, finding) }
+      if selected is some(finding) { details(app, finding) }
     })
 
     // The list of findings has the focus, and would take these keys.
@@ -43,9 +44,7 @@ pub fn show(edit app: App) {
   if ui.is_pressed(:char('[')) { app.step_month(-1) }
   if ui.is_pressed(:char(']')) { app.step_month(1) }
   if ui.is_pressed(:enter) { app.screen = :day }
-  if app.selected_finding() is some(:near_miss(_)) and ui.is_pressed(:char('s')) {
-    app.screen = :swap
-  }
+  if selected is some(:near_miss(_)) and ui.is_pressed(:char('s')) { app.screen = :swap }
 
   if ui.is_pressed(:escape) { app.screen = :year }
 }
