@@ -5,7 +5,7 @@ import unicode { name_key }
 import ./family { Family, are_schedules }
 import ./findings { Finding, is_answer, schedules_of }
 import ./outing { Count, Outing, Unit }
-import ./swaps { NearMiss, Swap, is_safe_to_agree }
+import ./swaps { NearMiss, Swap, is_in_year, is_preferred, is_safe_to_agree, is_spare }
 import ./together { Schedule }
 import ./wall { Day, Span }
 
@@ -145,6 +145,14 @@ pub fn App.longest_stretch(self) -> Span? {
   })
 }
 
+// The chosen people could give this other night of the year, and keep the trip and each stretch.
+spec fn App.is_spare_for(self, given: Swap, miss: NearMiss) -> Bool {
+  people = schedules_of(@chosen, @schedules)
+  is_in_year(given.night, @year)
+    and given.night != miss.swap.night
+    and is_spare(given, miss.swap, people, @stretches() + [miss.stretch], @year)
+}
+
 pub fn App.repayment(self, miss: NearMiss) -> Swap? {
   claim if @findings.has(:near_miss(miss)) {
     is_safe_to_agree(
@@ -155,6 +163,14 @@ pub fn App.repayment(self, miss: NearMiss) -> Swap? {
       @year,
       @family.daytime,
     )
+  }
+
+  // It's a spare night, and none is nearer. There's one unless no night is spare.
+  claim if result is some(given) { @is_spare_for(given, miss) }
+  claim every other: Swap {
+    if is_in_year(miss.swap.night, @year) and @is_spare_for(other, miss) {
+      result is some(given) and is_preferred(given.night, other.night, miss.swap.night)
+    }
   }
 
   (people, offered) = (@chosen.map(person => @schedules[person]), @stretches())

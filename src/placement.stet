@@ -173,3 +173,4 @@ pub proof fn overrides_without_shifting(stays: [Stay], added: Stay, minute: Minu
 }
 
 claim Int(Rank.usual) < Int(Rank.rotation) < Int(Rank.vacation) < Int(Rank.holiday)
+claim Int(Rank.holiday) < Int(Rank.exception) < Int(Rank.swap)
