@@ -11,6 +11,23 @@
   break without a conflict.
 - **Whose roof?** Only the family's own home counts. Children who are together at another
   household aren't a stretch.
+- **Should the night in return spare a trip that was agreed earlier?** It spares only the stretches
+  that are offered for the present people and outing. So after agreeing a trip of 3 nights, a search
+  for 4 can suggest giving one of those nights away, with no warning. It could instead keep clear of
+  any stay at home that has a swapped night in it.
+- **Should `from` and `until` cut an occurrence?** They don't, so `Sep 1 to Jun 30 from 2027-01-01`
+  first applies that September, and the child counts as home all spring. Cutting would suit a school
+  year, but would also end a last weekend early.
+- **Should an end that may be a slip be refused?** `Fri 15:00 to Fri 18:00 every 2 weeks` is three
+  hours and not a week, and `Dec 24 18:00 to Dec 24 00:00` lasts nearly a year. Both are accepted,
+  and either can put a child at home by mistake.
+- **Whose year is `Sat after Dec 25`?** It's sometimes in January, so we refuse to let it take
+  turns. It could go by the year of the day that it's reckoned from, which would reverse the turns
+  of `Fri before Jan 1`.
+- **Is a visit that ends at midnight a night?** We count it as one, so `Sat 09:00 to 24:00` can be
+  swapped, and a real night is suggested in return.
+- **Should a handover allow for a clock change?** It doesn't, so on the night when the clocks go
+  forward, a child who's on the way can count as home an hour early.
 
 ## Rules that must always hold
 1. If a stretch is offered, everyone I chose is home for every minute of it, and nobody is still
@@ -26,12 +43,13 @@
 7. A line of my file that can't be understood is reported, and never skipped or guessed at.
 
 ## Other rules
-- Times are by the wall clock, so every day has 24 hours. A handover across a clock change is an
-  hour out.
+- Times are by the wall clock, so every day has 24 hours.
 - The year ends at the midnight before its starting date comes round again, and a stretch is cut off
   there. It has to start between the years 10 and 9990. `r` moves its start to the present.
 - The program opens with everyone chosen and an outing of 2 nights. With nobody chosen, nothing is
   offered. After `r`, anyone who's new in the file is chosen.
+- The "Longest" stretch has room for the longest outing in the chosen unit. A tie goes to the most
+  whole days, and then to the most minutes.
 - Rules of equal rank that name the same place don't conflict, and a higher rank settles a conflict.
 - Time that no rule covers is shown as unresolved too. A handover follows any time that isn't at
   home, including unresolved time.

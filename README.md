@@ -101,6 +101,7 @@ screens draw. These hold for every input on which the program doesn't stop with 
   lasts, and changes nobody's place before or after it.
 - **Stretches.** The offers are exactly the whole stretches of the year that have room for the
   outing, and in which each chosen person is home, with their handover over, for every minute.
+  None has room for a longer outing than the one that's called the longest.
 - **Conflicts.** Each minute of the year at which a chosen person's highest rules disagree, or none
   applies, is listed for that person, and isn't offered. Nothing else is listed as unresolved.
 - **Near misses.** They're exactly the stretches with room for the outing that one whole night from
@@ -108,8 +109,8 @@ screens draw. These hold for every input on which the program doesn't stop with 
   only that household's time, and none that has passed or was swapped already.
 - **The night in return.** It's the nearest ordinary night at home that's free to give, and one is
   found if there is one. If both nights are added as `swap` rules for those times and people, the
-  trip works in that same year, and no offered time is lost. That the lines on the screen read back
-  as those rules is only tested.
+  trip works in that same year, and no time that's offered for the same people and outing is lost.
+  That the lines on the screen read back as those rules is only tested.
 - **Nothing is stale.** After any key or reload, the findings are those of the rules, people and
   outing that the program then holds.
 - **A day.** The deciding rules that are worked out for it are exactly the highest ones at each
@@ -123,6 +124,7 @@ The rest is only tested:
 | Reading when a rule applies | Against a second reader, on drawn lines with and without a slip |
 | Reading the rest of the file | Drawn families are written down and read back, and then damaged |
 | Refusing yearly days that change places | Examples |
+| That a yearly holiday which takes turns alternates | Each day in December and January, and Easter, over 30 years |
 | The date of Easter | Against a second algorithm, in every year |
 | The swap lines | Copied from screens of many sizes into drawn families' files, and read again |
 | The rules that a day names | Against drawn families' rules |
