@@ -113,17 +113,19 @@ test "the drawn families have near misses, with and without a night in return" {
   expect were_repaid.count(is_repaid => not is_repaid) >= 5
 }
 
-test "a screen of any size shows all of the lines or none" (seed: u64, columns: u8, rows: u8) {
+test "a screen of any size shows all of the lines or none" (seed: u64) {
   var rng = random.new(seed)
   text = drawn_family(rng.next()).lines.join("\n")
-  var app = drawn_question(text, edit rng)
-  miss = rng.choice(near_misses(app)) else return
-  lines = shown_lines(app, miss, (columns / 2, rows / 10))
-  if lines.is_empty() { return }
+  before = drawn_question(text, edit rng)
+  miss = rng.choice(near_misses(before)) else return
+  columns = rng.below(128)
+  for rows in 0..=24 {
+    lines = shown_lines(before, miss, (columns, rows))
+    if lines.is_empty() { continue }
 
-  before = copy app
-  app.reload(family_file.parse("{text}\n{lines.join("\n")}"), app.year)
-  expect added_moves(before, app) == promised_moves(before, miss)
+    after = App.new(family_file.parse("{text}\n{lines.join("\n")}"), before.year)
+    expect added_moves(before, after) == promised_moves(before, miss)
+  }
 }
 
 // Returns whether the file allows these names. If it does, the lines have to read back.
