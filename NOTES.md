@@ -1,16 +1,6 @@
 # Notes
 
 ## Open questions about the spec
-- **What are "handover hours"?** We take both meanings. A rule changes hands at a time of day, so
-  half a day at home isn't a day. And a handover takes time, which starts at the rule's hour and
-  during which the child isn't home yet.
-- **How long is a swapped night?** A visit is shared out among its nights at noon. Its first night
-  also takes the visit's beginning, and its last night the visit's end. So swapping the only night
-  of a visit swaps all of it, and a visit with no night can't be swapped.
-- **Do vacations rank with holidays?** We put them below, so Christmas Day can interrupt a winter
-  break without a conflict.
-- **Whose roof?** Only the family's own home counts. Children who are together at another
-  household aren't a stretch.
 - **Should the night in return spare a trip that was agreed earlier?** It spares only the stretches
   that are offered for the present people and outing. So after agreeing a trip of 3 nights, a search
   for 4 can suggest giving one of those nights away, with no warning. It could instead keep clear of
@@ -21,13 +11,6 @@
 - **Should an end that may be a slip be refused?** `Fri 15:00 to Fri 18:00 every 2 weeks` is three
   hours and not a week, and `Dec 24 18:00 to Dec 24 00:00` lasts nearly a year. Both are accepted,
   and either can put a child at home by mistake.
-- **Whose year is `Sat after Dec 25`?** It's sometimes in January, so we refuse to let it take
-  turns. It could go by the year of the day that it's reckoned from, which would reverse the turns
-  of `Fri before Jan 1`.
-- **Is a visit that ends at midnight a night?** We count it as one, so `Sat 09:00 to 24:00` can be
-  swapped, and a real night is suggested in return.
-- **Should a handover allow for a clock change?** It doesn't, so on the night when the clocks go
-  forward, a child who's on the way can count as home an hour early.
 
 ## Rules that must always hold
 1. If a stretch is offered, everyone I chose is home for every minute of it, and nobody is still
@@ -43,7 +26,11 @@
 7. A line of my file that can't be understood is reported, and never skipped or guessed at.
 
 ## Other rules
-- Times are by the wall clock, so every day has 24 hours.
+- Times are by the wall clock, so every day has 24 hours. Handovers go by it too.
+- A handover is both an hour of the day and the time that it takes to get home. A rule changes hands
+  at its hour, so half a day at home isn't a day, and the child counts once that time has passed.
+- Only the family's own home counts. Children who are together at another household aren't a stretch.
+- Vacations rank below holidays, so Christmas Day can interrupt a winter break without a conflict.
 - The year ends at the midnight before its starting date comes round again, and a stretch is cut off
   there. It has to start between the years 10 and 9990. `r` moves its start to the present.
 - The program opens with everyone chosen and an outing of 2 nights. With nobody chosen, nothing is
@@ -59,9 +46,12 @@
 - A rotation doesn't apply before its first date. A repeating rule ends the first time that its end
   comes round, so `Dec 26 to Dec 24` lasts nearly a year.
 - A yearly rule is refused if some years lack its day (29 February, a fifth Monday), or if its start
-  and end change places in some years. It can't take turns if it starts in December in some years
-  and in January in others, as `Sat after Dec 25` does. Easter is the Western one.
+  and end change places in some years. Easter is the Western one.
+- A yearly start that strays across New Year, as `Sat after Dec 25` does, can't take turns.
 - A handover is at most a week, and a cycle at most seven years. The daytime has to leave some night.
+- A visit is shared among its nights at noon. Its first night also takes the visit's beginning, and
+  its last night the visit's end. A visit that ends at midnight, as `Sat 09:00 to 24:00` does, is a
+  night, and a visit with no night can't be swapped.
 - A swap that would only lengthen an offered stretch isn't a near miss. A swap never settles a
   conflict, takes time that has passed, or undoes another `swap` rule. It may take a holiday night,
   and then it names the holiday.

@@ -65,7 +65,8 @@ holiday  Christmas  | Dec 24 12:00 to Dec 26 12:00 | Dana's in odd years, home i
 - A `household` can be asked to swap a night, and a `place` can't. Name them before you use them.
 - `daytime` is when outings happen, and the rest is night. It's 08:00 to 20:00 if you leave it out.
 - An `arrangement` names its people, who may be adults too. `handover` is how long they take to get
-  home, so with 30m a child whose weekend away ends at 18:00 counts from 18:30.
+  home, so with 30m a child whose weekend away ends at 18:00 counts from 18:30. Handovers go by the
+  wall clock, so one can be an hour out when the clocks change.
 - A rule is `RANK Name | when | where`. It's for the arrangement above it, or for the people in a
   closing `| for Ava, Ben`. A higher rank wins, and from low to high they're `usual`, `rotation`,
   `vacation`, `holiday`, `exception` and `swap`.
