@@ -11,17 +11,19 @@ import ./wall { Span }
 // The time that one person is to spend at one place.
 data Move { person: Size, span: Span, place: Place }
 
-// Returns whole rows of the screen, from the first swap down to the keys.
-fn shown_lines(app: App, miss: NearMiss, size: (Int, Int) = (80, 24)) -> List<Text> {
+// Returns the screen after these keys, with the near miss selected in its month.
+fn screen_for(app: App, miss: NearMiss, keys: Str, size: (Int, Int) = (80, 24)) -> Text {
   var looking = copy app, session = ui.Session.new(size)
   looking.go_to_day(miss.stretch.first_day())
   looking.select(looking.month_findings().find(:near_miss(miss)) else panic("it isn't listed"))
   looking.screen = :month
-  session.send_keys("s")
-  screen = session
-    .render((edit provider) => with ui.View = edit provider { view.show(edit looking) })
-    .text()
+  session.send_keys(keys)
+  session.render((edit provider) => with ui.View = edit provider { view.show(edit looking) }).text()
+}
 
+// Returns whole rows of the screen, from the first swap down to the keys.
+fn shown_lines(app: App, miss: NearMiss, size: (Int, Int) = (80, 24)) -> List<Text> {
+  screen = screen_for(app, miss, "s", size)
   rows = screen.lines()
   first = rows.find_where(row => row.contains("swap Agreed |")) else return []
   rows[first..rows.size - 1].map(row => Text(row))
@@ -157,4 +159,60 @@ test allows {
   "Rob", "Ava\tRose"                      => false
   "Rob", "Ava\x1b"                        => false
   "Rob", "Ava\u{200f}"                    => false
+}
+
+const weekends = """
+  usual Lives there | always | Dana's
+  rotation Weekend | Fri 16:00 to Sun 18:00 | home
+  vacation Break | 2027-03-12 16:00 to 2027-03-15 18:00 | home
+
+  """
+
+// The swap makes a trip of three nights, from Thursday 4 March.
+const with_a_trip = "household Dana's\narrangement Weekends | Ava\n{weekends}"
+  + "swap Agreed | 2027-03-04 12:00 to Fri 16:00 | home\n"
+
+// Looks for four nights with the last person in the file, and returns the near miss of 11 March.
+fn four_nights(text: Str) -> (App, NearMiss) {
+  var app = App.new(family_file.parse(text), span("2027-01-09", "2028-01-09"))
+  for person in 0..app.family.people.size - 1 { app.toggle(person) }
+  app.lengthen_outing(2)
+  trip = span("2027-03-11 12:00", "2027-03-15 18:00")
+  miss = near_misses(app).first_where(each => each.stretch == trip) else panic("it isn't listed")
+  (app, miss)
+}
+
+fn night_in_return(text: Str) -> Text {
+  (app, miss) = four_nights(text)
+  day_text((app.repayment(miss) else return "none").night)
+}
+
+test "the night in return leaves a shorter trip that was agreed earlier" {
+  expect night_in_return(with_a_trip) == "Fri 19 Mar"
+
+  (before, miss) = four_nights(with_a_trip)
+  var app = copy before
+  _ = agree(edit app, with_a_trip, miss)
+  app.lengthen_outing(-1)
+  expect app.stretches().has(span("2027-03-04 12:00", "2027-03-07 18:00"))
+}
+
+test "it keeps clear of the agreed time of someone who isn't chosen" {
+  expect night_in_return("{with_a_trip}arrangement Others | Ben\n{weekends}") == "Fri 19 Mar"
+}
+
+test "a swap that sends someone away makes no agreed time" {
+  away = "2027-03-05 16:00 to Sat 12:00 | Dana's"
+  expect night_in_return(with_a_trip.replace("2027-03-04 12:00 to Fri 16:00 | home", away))
+    == "Sat 6 Mar"
+}
+
+test "if only agreed nights are left, the near miss has no night in return" {
+  text = with_a_trip.replace("Weekend | Fri", "Weekend | 2027-03-05")
+  expect night_in_return(text) == "none"
+
+  (app, miss) = four_nights(text)
+  expect screen_for(app, miss, "").contains("There's no spare night to give in return.")
+  expect shown_lines(app, miss).map(line => line.trim())
+    == ["swap Agreed | 2027-03-11 12:00 to Fri 16:00 | home | for Ava"]
 }
