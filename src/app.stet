@@ -5,7 +5,9 @@ import unicode { name_key }
 import ./family { Family, are_schedules }
 import ./findings { Finding, is_answer, schedules_of }
 import ./outing { Count, Outing, Unit }
-import ./swaps { NearMiss, Swap, is_in_year, is_preferred, is_safe_to_agree, is_spare }
+import ./swaps {
+  NearMiss, Swap, is_in_year, is_preferred, is_safe_to_agree, is_spare, keeps_agreed_time,
+}
 import ./together { Schedule }
 import ./wall { Day, Span }
 
@@ -163,6 +165,11 @@ pub fn App.repayment(self, miss: NearMiss) -> Swap? {
       @year,
       @family.daytime,
     )
+  }
+
+  // Whatever the question is now, no trip that was agreed earlier is lost.
+  claim if @findings.has(:near_miss(miss)) {
+    keeps_agreed_time(miss.swap, result, schedules_of(@chosen, @schedules), @schedules, @year)
   }
 
   // It's a spare night, and none is nearer. There's one unless no night is spare.

@@ -101,6 +101,33 @@ pub spec fn is_safe_to_agree(
   }
 }
 
+// Whoever was at home at this minute still is, and whoever's handover was over isn't in another.
+pub spec fn costs_nothing_at(minute: Int, after: [Schedule], before: [Schedule]) -> Bool {
+  after.size == before.size and every i in 0..before.size {
+    (if is_at(before[i].stays, minute, :home) { is_at(after[i].stays, minute, :home) })
+      and if is_present(before[i], minute) { is_present(after[i], minute) }
+  }
+}
+
+// The lines cost the people that they're for nothing during the agreed time of anyone in the file.
+pub spec fn keeps_agreed_time(
+  asked: Swap,
+  given: Swap?,
+  people: [Schedule],
+  everyone: [Schedule],
+  year: Span,
+) -> Bool {
+  every after: List<Schedule> {
+    if is_agreed(after, people, asked, given) {
+      every minute in year.start..year.end {
+        if is_anyones_agreed_time(everyone, minute, year) {
+          costs_nothing_at(minute, after, people)
+        }
+      }
+    }
+  }
+}
+
 // Returns the person's night at home, if the family could spare it.
 fn spare_loan(person: Schedule, night: Day, kept: [Span], year: Span) -> Span? {
   claim every loan: Span {

@@ -5,6 +5,7 @@ import ./family_file
 import ./helpers { minute, span }
 import ./outing { Unit }
 import ./swaps { NearMiss }
+import ./together { Schedule }
 import ./view
 import ./wall { Span }
 
@@ -113,6 +114,50 @@ test "the drawn families have near misses, with and without a night in return" {
   were_repaid = List.filled_by(100, seed => agree_to_some(u64(seed))).join([])
   expect were_repaid.count(is_repaid => is_repaid) >= 15
   expect were_repaid.count(is_repaid => not is_repaid) >= 5
+}
+
+// Returns the person's stays at home that have some of a swap in the year. They go on beyond it.
+fn agreed_stays(person: Schedule, year: Span) -> List<Span> {
+  swapped = person.stays.filter(
+    stay => stay.rank == :swap and stay.place == :home and stay.span.overlaps(year)
+  )
+  placement.periods(person.stays, wall.whole_days(year.first_day() - 2, year.last_day() + 2))
+    .filter(period => period.placement == :at(:home) and period.span.overlaps(year))
+    .map(period => period.span)
+    .filter(home => swapped.any(stay => stay.span.overlaps(home)))
+}
+
+// Agrees to up to four near misses, each for other people and another outing. Returns how many had
+// a night in return while there was agreed time to lose.
+fn agree_to_other_questions(seed: u64) -> Int {
+  var rng = random.new(seed), text = drawn_family(rng.next()).lines.join("\n"), at_risk = 0
+  for _ in 0..4 {
+    before = drawn_question(text, edit rng)
+    miss = rng.choice(near_misses(before)) else continue
+    var after = copy before
+    text = agree(edit after, text, miss)
+
+    stays = before.schedules.flat_map(person => agreed_stays(person, before.year))
+    for stay in stays {
+      for at, person in before.schedules {
+        kept = together.stretches([after.schedules[at]], stay)
+        expect together.stretches([person], stay)
+          .all(had => kept.any(has => has.start <= had.start and had.end <= has.end))
+      }
+    }
+
+    if not stays.is_empty() and before.repayment(miss) is not none { at_risk += 1 }
+  }
+
+  at_risk
+}
+
+test "the lines cost nobody a minute of agreed time, whatever is asked next" (seed: u64) {
+  _ = agree_to_other_questions(seed)
+}
+
+test "the drawn families give nights in return while they have agreed time" {
+  expect List.filled_by(100, seed => agree_to_other_questions(u64(seed))).sum() >= 10
 }
 
 test "a screen of any size shows all of the lines or none" (seed: u64) {

@@ -1,6 +1,7 @@
 // Near misses: trips that one night, swapped with one household, would make possible.
 part repayment, proofs/swaps
 
+import ./agreed { is_anyones_agreed_time }
 import ./nights { can_lend, is_of_night, is_one_night, is_rest_of_night, loan_for }
 import ./outing { Daytime, Outing, has_room, within_one, would_do }
 import ./placement { Place, Stay, is_at }
