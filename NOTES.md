@@ -1,10 +1,6 @@
 # Notes
 
 ## Open questions about the spec
-- **Should the night in return spare a trip that was agreed earlier?** It spares only the stretches
-  that are offered for the present people and outing. So after agreeing a trip of 3 nights, a search
-  for 4 can suggest giving one of those nights away, with no warning. It could instead keep clear of
-  any stay at home that has a swapped night in it.
 - **Should `from` and `until` cut an occurrence?** They don't, so `Sep 1 to Jun 30 from 2027-01-01`
   first applies that September, and the child counts as home all spring. Cutting would suit a school
   year, but would also end a last weekend early.
@@ -24,6 +20,8 @@
    Adding the lines that it shows, with the night in return, costs me no stretch that was offered.
 6. The rule that a day shows for a child is the one that placed them there.
 7. A line of my file that can't be understood is reported, and never skipped or guessed at.
+8. Adding the lines that a near miss shows never costs anyone any agreed time at home, whoever is
+   chosen and however long the outing.
 
 ## Other rules
 - Times are by the wall clock, so every day has 24 hours. Handovers go by it too.
@@ -59,7 +57,10 @@
 - A swap's lines are shown whole or not at all, so a window may be too small for them. They close
   when the question changes or the file has been read again.
 - The night that's suggested in return is the nearest one at home under a `usual` or `rotation`
-  rule that costs neither the trip nor an offered stretch.
+  rule that costs neither the trip nor an offered stretch, and keeps clear of agreed time.
+- Agreed time starts at the hour when the rules bring someone home, so it includes their handover.
+  It comes from the file as it stands, without the swap that's being asked for. Unresolved time
+  breaks it, and a `swap` rule that another disputes makes none while it's disputed.
 - Names of people and places ignore case. They can't hold a comma, a bar, a tab, a control character
   or a mark that changes the direction of text. A person's can't hold "handover", and a place's
   can't end in " in odd years" or " in even years".

@@ -33,6 +33,15 @@ If they agree, `s` shows what to copy to the end of your file:
  swap Agreed | 2027-02-20 12:00 to Sun 18:00 | Marisol's | for Eli, Fay
 ```
 
+The night in return spares trips that you've agreed. A person's unbroken time at home is *agreed* if
+a `swap` rule has them at home for some of it within the year that's searched. Neither the night in
+return nor the handover after it touches agreed time, whoever in the file it belongs to, chosen or
+not. A swap that sends someone away makes no agreed time. If no night is left, the near miss still
+shows, and says that there's no spare night.
+
+That rule has its limits: a trip that needed no swap isn't known, and a long stay with a swap in it
+is spared whole.
+
 ## Keys
 | Key | What it does |
 |-|-|
@@ -111,7 +120,8 @@ screens draw. These hold for every input on which the program doesn't stop with 
 - **The night in return.** It's the nearest ordinary night at home that's free to give, and one is
   found if there is one. If both nights are added as `swap` rules for those times and people, the
   trip works in that same year, and no time that's offered for the same people and outing is lost.
-  That the lines on the screen read back as those rules is only tested.
+  Nor does anyone lose a minute at home during anyone's agreed time in that year, whatever the
+  people and outing. That the lines on the screen read back as those rules is only tested.
 - **Nothing is stale.** After any key or reload, the findings are those of the rules, people and
   outing that the program then holds.
 - **A day.** The deciding rules that are worked out for it are exactly the highest ones at each

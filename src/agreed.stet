@@ -1,6 +1,7 @@
 // Time at home that a swap has a part in. The family may have planned a trip on any of it.
 import ./nights { is_there }
-import ./together { Schedule }
+import ./placement { Period, is_period }
+import ./together { Schedule, covers }
 import ./wall { Span }
 
 pub spec fn is_swapped_home(person: Schedule, minute: Int) -> Bool {
@@ -20,4 +21,72 @@ pub spec fn is_agreed_time(person: Schedule, minute: Int, year: Span) -> Bool {
 
 pub spec fn is_anyones_agreed_time(everyone: [Schedule], minute: Int, year: Span) -> Bool {
   any person in everyone { is_agreed_time(person, minute, year) }
+}
+
+// The spans cover the year's agreed time, whoever it belongs to, and nothing else.
+pub spec fn are_agreed_times(spans: [Span], everyone: [Schedule], year: Span) -> Bool {
+  (every span in spans { year.start <= span.start and span.end <= year.end })
+    and every minute in year.start..year.end {
+      covers(spans, minute) == is_anyones_agreed_time(everyone, minute, year)
+    }
+}
+
+fn times_of(person: Schedule, year: Span) -> List<Span> {
+  claim every span in result { year.start <= span.start and span.end <= year.end }
+  claim every minute in year.start..year.end {
+    covers(result, minute) == is_agreed_time(person, minute, year)
+  }
+
+  swapped = person.stays.filter(stay => stay.rank == :swap and stay.place == :home)
+  if swapped.is_empty() { return [] }
+
+  periods = placement.periods(person.stays, year)
+  prove every period in periods {
+    every minute in period.span.start..period.span.end {
+      is_agreed_time(person, minute, year)
+        == (period.placement == :at(:home) and has_swap(person, period.span))
+    }
+  } by {
+    is_agreed_whole(person, period, minute, year)
+  }
+
+  periods
+    .filter(period => {
+      period.placement == :at(:home) and swapped.any(stay => stay.span.overlaps(period.span))
+    })
+    .map(period => period.span)
+}
+
+spec fn has_swap(person: Schedule, span: Span) -> Bool {
+  any stay in person.stays {
+    stay.rank == :swap
+      and stay.place == :home
+      and stay.span.start < span.end
+      and span.start < stay.span.end
+  }
+}
+
+// A period is agreed from end to end, or not at all.
+proof fn is_agreed_whole(person: Schedule, period: Period, minute: Int, year: Span) {
+  require is_period(period, person.stays, year) and period.span.start <= minute < period.span.end
+  claim is_agreed_time(person, minute, year)
+    == (period.placement == :at(:home) and has_swap(person, period.span))
+
+  placement.only_one_holds(person.stays, minute, period.placement, :at(:home))
+  prove every stay in person.stays {
+    if period.placement == :at(:home)
+        and stay.rank == :swap
+        and stay.place == :home
+        and stay.span.overlaps(period.span) {
+      swapped = max(stay.span.start, period.span.start)
+      is_swapped_home(person, swapped)
+        and is_there(person, :home, min(minute, swapped), max(minute, swapped))
+    }
+  }
+}
+
+pub fn times(everyone: [Schedule], year: Span) -> List<Span> {
+  claim are_agreed_times(result, everyone, year)
+
+  everyone.flat_map(person => times_of(person, year))
 }

@@ -2,6 +2,7 @@
 // drawing.
 import time
 import unicode { name_key }
+import ./agreed { are_agreed_times }
 import ./family { Family, are_schedules }
 import ./findings { Finding, is_answer, schedules_of }
 import ./outing { Count, Outing, Unit }
@@ -18,6 +19,8 @@ pub type App {
   pub readonly family: Frozen<Family>,
   pub readonly year: Span,
   pub readonly schedules: Frozen<List<Schedule>>,
+  // Everyone's agreed time, whether they're chosen or not.
+  agreed_times: Frozen<List<Span>>,
   // Positions in the family's list of people, in order.
   pub readonly chosen: List<Size>,
   pub readonly outing: Outing = Outing { count: 2, unit: :nights },
@@ -39,6 +42,7 @@ pub type App {
 
   // The screens draw these, so they're never left over from an earlier file or question.
   claim are_schedules(@schedules, @family, @year)
+  claim are_agreed_times(@agreed_times, @schedules, @year)
   claim is_answer(@findings, @schedules, @chosen, @outing, @year, @family.daytime)
 
 fn everyone(of: Family) -> List<Size> {
@@ -50,7 +54,15 @@ fn everyone(of: Family) -> List<Size> {
 pub fn App.new(take family: Family, year: Span) -> App {
   schedules = Frozen.of(family.schedules(year))
   chosen = everyone(family)
-  var app = App { family: Frozen.of(family), year, schedules, chosen: [], day: year.first_day() }
+  var app = App {
+    family: Frozen.of(family),
+    year,
+    schedules,
+    agreed_times: Frozen.of(agreed.times(schedules, year)),
+    chosen: [],
+    day: year.first_day(),
+  }
+
   app.ask(chosen, app.outing)
   app
 }
@@ -67,6 +79,7 @@ pub fn App.reload(edit self, take family: Family, year: Span) {
   // The old positions and findings mean nothing in the new family.
   (@chosen, @findings) = ([], Frozen.of([]))
   @schedules = Frozen.of(family.schedules(year))
+  @agreed_times = Frozen.of(agreed.times(@schedules, year))
   @family = Frozen.of(family)
   @year = year
   @day = @day.clamp(year.first_day(), year.last_day())
@@ -147,12 +160,13 @@ pub fn App.longest_stretch(self) -> Span? {
   })
 }
 
-// The chosen people could give this other night of the year, and keep the trip and each stretch.
+// The chosen people could give this other night of the year, and keep the trip, each stretch and
+// all agreed time.
 spec fn App.is_spare_for(self, given: Swap, miss: NearMiss) -> Bool {
   people = schedules_of(@chosen, @schedules)
   is_in_year(given.night, @year)
     and given.night != miss.swap.night
-    and is_spare(given, miss.swap, people, @stretches() + [miss.stretch], @year)
+    and is_spare(given, miss.swap, people, @stretches() + @agreed_times + [miss.stretch], @year)
 }
 
 pub fn App.repayment(self, miss: NearMiss) -> Swap? {
@@ -180,11 +194,12 @@ pub fn App.repayment(self, miss: NearMiss) -> Swap? {
     }
   }
 
-  (people, offered) = (@chosen.map(person => @schedules[person]), @stretches())
+  (people, protected) = (@chosen.map(person => @schedules[person]), @stretches() + @agreed_times)
   prove people == schedules_of(@chosen, @schedules)
-  given = miss.repayment(people, offered, @year)
+  given = miss.repayment(people, protected, @year)
   proof if @findings.has(:near_miss(miss)) {
-    swaps.agreeing_is_safe(miss, given, people, offered, @outing, @year, @family.daytime)
+    swaps.agreeing_is_safe(miss, given, people, protected, @outing, @year, @family.daytime)
+    swaps.agreeing_keeps_agreed_time(miss, given, people, protected, @schedules, @year)
   }
 
   given

@@ -173,24 +173,24 @@ fn Swap.repayment_on(self, night: Day, people: [Schedule], kept: [Span], year: S
 }
 
 // Returns the nearest night to give the household in return, which costs neither this trip nor any
-// stretch that's offered. Of two that are as near, it's the later.
-pub fn NearMiss.repayment(self, people: [Schedule], offered: [Span], year: Span) -> Swap? {
+// protected time. Of two that are as near, it's the later.
+pub fn NearMiss.repayment(self, people: [Schedule], protected: [Span], year: Span) -> Swap? {
   claim if result is some(given) {
     is_in_year(given.night, year)
       and given.night != @swap.night
-      and is_spare(given, @swap, people, offered + [@stretch], year)
+      and is_spare(given, @swap, people, protected + [@stretch], year)
   }
 
   claim every other: Swap {
     if is_in_year(@swap.night, year)
         and is_in_year(other.night, year)
         and other.night != @swap.night
-        and is_spare(other, @swap, people, offered + [@stretch], year) {
+        and is_spare(other, @swap, people, protected + [@stretch], year) {
       result is some(given) and is_preferred(given.night, other.night, @swap.night)
     }
   }
 
-  kept = offered + [@stretch]
+  kept = protected + [@stretch]
   for distance in 1..year.last_day() - year.first_day() + 1 {
     for night in [@swap.night + distance, @swap.night - distance] {
       if not year.first_day() <= night <= year.last_day() { continue }
@@ -206,18 +206,18 @@ pub proof fn agreeing_is_safe(
   miss: NearMiss,
   given: Swap?,
   people: [Schedule],
-  offered: [Span],
+  protected: [Span],
   outing: Outing,
   year: Span,
   daytime: Daytime,
 ) {
   require is_near_miss(miss, people, outing, year, daytime)
   require if given is some(swap) {
-    is_spare(swap, miss.swap, people, offered + [miss.stretch], year)
+    is_spare(swap, miss.swap, people, protected + [miss.stretch], year)
   }
 
   require every span: Span {
-    if is_stretch(span, people, year) and has_room(span, outing, daytime) { offered.has(span) }
+    if is_stretch(span, people, year) and has_room(span, outing, daytime) { protected.has(span) }
   }
 
   claim is_safe_to_agree(miss, given, people, outing, year, daytime)
@@ -226,13 +226,13 @@ pub proof fn agreeing_is_safe(
     if year.start <= time.start
         and time.end <= year.end
         and would_do(time, outing, people, daytime) {
-      any offer in offered { offer.start <= time.start and time.end <= offer.end }
+      any span in protected { span.start <= time.start and time.end <= span.end }
     }
   } by {
     together.is_in_a_stretch(time, people, year)
   }
 
-  spec kept = offered + [miss.stretch]
+  spec kept = protected + [miss.stretch]
   prove every after: List<Schedule> {
     if is_agreed(after, people, miss.swap, given) {
       every minute: Int {
@@ -250,6 +250,41 @@ pub proof fn agreeing_is_safe(
       }
     } by {
       all_stay_present(after, people, miss.swap, given, kept, year, minute)
+    }
+  }
+}
+
+// The other harm is to lose a trip that was agreed for other people, or for another outing.
+pub proof fn agreeing_keeps_agreed_time(
+  miss: NearMiss,
+  given: Swap?,
+  people: [Schedule],
+  protected: [Span],
+  everyone: [Schedule],
+  year: Span,
+) {
+  require if given is some(swap) {
+    is_spare(swap, miss.swap, people, protected + [miss.stretch], year)
+  }
+
+  require every minute in year.start..year.end {
+    if is_anyones_agreed_time(everyone, minute, year) { covers(protected, minute) }
+  }
+
+  claim keeps_agreed_time(miss.swap, given, people, everyone, year)
+
+  spec kept = protected + [miss.stretch]
+  prove every after: List<Schedule> {
+    if is_agreed(after, people, miss.swap, given) {
+      every minute: Int {
+        if covers(kept, minute) { costs_nothing_at(minute, after, people) }
+      }
+    }
+  } by {
+    prove every minute: Int {
+      if covers(kept, minute) { costs_nothing_at(minute, after, people) }
+    } by {
+      kept_time_is_safe(after, people, miss.swap, given, kept, year, minute)
     }
   }
 }

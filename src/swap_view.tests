@@ -258,6 +258,6 @@ test "if only agreed nights are left, the near miss has no night in return" {
 
   (app, miss) = four_nights(text)
   expect screen_for(app, miss, "").contains("There's no spare night to give in return.")
-  expect shown_lines(app, miss).map(line => line.trim())
-    == ["swap Agreed | 2027-03-11 12:00 to Fri 16:00 | home | for Ava"]
+  expect shown_lines(app, miss).join("\n").trim()
+    == "swap Agreed | 2027-03-11 12:00 to Fri 16:00 | home | for Ava"
 }
