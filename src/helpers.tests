@@ -10,6 +10,16 @@ pub const right = "\x1b[C"
 pub const left = "\x1b[D"
 pub const escape = "\x1b"
 
+// Returns a file in which Ava lives at home, apart from these times. They're on line 4.
+pub fn away(when: Str) -> Text {
+  """
+    household Dana's
+    arrangement A | Ava
+    usual Lives here | always | home
+    rotation Away | {when} | Dana's
+    """
+}
+
 pub fn day(text: Str) -> Day {
   (time.Date.parse(text) else panic("not a date")).day_number()
 }

@@ -4,7 +4,7 @@ import system { FakeDisk, FakeEnv, FakeLog, FakeStdin, FakeStdout }
 import tasks
 import unix { FakeTerminal }
 import extra/tui
-import ./helpers
+import ./helpers { away }
 
 fn disk_with_family() -> FakeDisk {
   var disk = FakeDisk.new()
@@ -98,4 +98,20 @@ test "the year starts now, by the local clock" {
 test "a year at the calendar's end is refused" {
   Env.arguments = ["family.txt", "--from", "9999-01-01"]
   expect main() == 1 and Log.lines.any(line => line.contains("between the years 10 and 9990"))
+}
+
+// Expects the rule to stop the program from starting, and returns why.
+fn refusal(when: Str) -> Text {
+  run_as_written()
+  Env.arguments = ["family.txt", "--from", "2027-01-09"]
+  write_family(away(when))
+  Stdin.after(1s, "q")
+  expect main() == 1 and Stdout.out.is_empty()
+  "{Log.lines[0]}".trim_prefix("everyone-home: family.txt: ")
+}
+
+test "a school year that 'from' or 'until' falls in is refused, and not dropped" {
+  (keyword, date) = each(("from", "2027-01-01"), ("from", "2027-06-30"), ("until", "2027-03-31"))
+  expect refusal("Sep 1 to Jun 30 {keyword} {date}")
+    == "line 4: its '{keyword}' date, {date}, falls partway through it; move that date, and write the part year as a rule with its own dates"
 }

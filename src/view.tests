@@ -1,7 +1,7 @@
 // A Session runs the view with no terminal.
 import extra/tui
 import ./family_file
-import ./helpers { down, escape, example_text, left, right, span, up }
+import ./helpers { away, down, escape, example_text, left, right, span, up }
 
 fn app_for(text: Str) -> App {
   App.new(family_file.parse(text), span("2027-01-09", "2028-01-09"))
@@ -317,4 +317,13 @@ test "for an outing of hours, it's the one with the most days" {
     exception Two days | 2027-03-05 08:00 to Sat 20:00 | home
     """
   expect screen_after("h", text).contains("Longest Fri 5 Mar 08:00 – Sat 6 Mar 20:00, 2 days")
+}
+
+test "whole school years can have dates, and a last weekend stays whole" {
+  expect screen_after("", away("Sep 1 to Jun 30 from 2026-09-01 until 2027-06-30"))
+    .contains("Next Thu 1 Jul 00:00")
+  expect screen_after("", away("Sep 1 to Jun 30 from 2027-07-01"))
+    .contains("Next Sat 9 Jan 00:00 – Tue 31 Aug 24:00")
+  expect screen_after("", away("Fri 17:00 to Sun 18:00 until 2027-01-15"))
+    .contains("Longest Sun 17 Jan 18:00")
 }
