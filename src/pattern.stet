@@ -118,6 +118,24 @@ pub spec fn is_occurrence(span: Span, pattern: Pattern) -> Bool {
   }
 }
 
+// A yearly pattern applies at each minute of its times between `first_day` and `last_day`, and at
+// no other. The years that are left out are too near the calendar's ends to be searched.
+pub spec fn keeps_to_its_dates(pattern: Pattern) -> Bool {
+  if pattern.shape is :calendar(start, end) and start.days is :yearly(_, _) {
+    every span: Span {
+      every minute in span.start..span.end {
+        day = minute.floor_div(1440)
+        if starts_at(span, start)
+            and ends_at(span, end)
+            and first_of(5, 1) <= day < first_of(9995, 1) {
+          is_occurrence(span, pattern)
+            == ((pattern.first_day else day) <= day <= (pattern.last_day else day))
+        }
+      }
+    }
+  }
+}
+
 fn weekday_on_or_after(day: Day, weekday: Weekday) -> Day {
   claim day <= result < day + 7 and is_weekday(result, weekday)
 

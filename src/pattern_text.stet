@@ -258,6 +258,8 @@ fn is_pause(words: [Str], at: Size) -> Bool {
 }
 
 pub fn parse_pattern(text: Str) -> Pattern {
+  claim if succeeds { pattern.keeps_to_its_dates(result) }
+
   plain = text.lower_ascii().replace(",", " , ")
   written = plain.words().list()
   var words = List<Str>()

@@ -1,4 +1,4 @@
-import ./helpers { span }
+import ./helpers { day, span }
 
 // Returns the first two occurrences from March 2027 on.
 fn meaning(text: Str) -> Text {
@@ -99,6 +99,35 @@ test "a rule that runs to a weekday reaches a later day, unless two times say th
   }
 
   expect refused <= 1
+}
+
+fn applies_at(found: Pattern, minute: Int) -> Bool {
+  not found.occurrences(Span { start: minute, end: minute + 1 }).is_empty()
+}
+
+// The harm to avoid is a part year that's dropped, or one that runs on past its date.
+test "a yearly rule can have just those dates that neither drop its time nor are overrun" {
+  when = each(
+    "Sep 1 to Jun 30",
+    "Dec 25",
+    "Dec 24 18:00 to 08:00",
+    "Dec 24 12:00 to Dec 26 00:00",
+    "Feb 28 23:59 to Mar 1 00:01",
+    "Jul 1 12:00 to Jul 1 12:00",
+    "Jan 1 to Dec 31",
+    "Fri before Jan 1 to Mon 18:00",
+    "Fri before Easter to Mon after Easter",
+  )
+  unlimited = parse_pattern(when)
+  for number in day("2027-06-01")..day("2028-06-01") {
+    (date, whole_day) = (wall.date_of(number), wall.whole_days(number, number))
+    from = Pattern { ..unlimited, first_day: number }
+    loses_time = applies_at(unlimited, whole_day.start) and not applies_at(from, whole_day.start)
+    expect (date, complaint("{when} from {date}") != "accepted") == (date, loses_time)
+
+    runs_on = applies_at(Pattern { ..unlimited, last_day: number }, whole_day.end)
+    expect (date, complaint("{when} until {date}") != "accepted") == (date, runs_on)
+  }
 }
 
 const vocabulary: List<Text> = "to to to every from until before after of and always easter fri sun last 5th dec feb 2 31 weeks days 00:00 17:00 24:00 0000-01-01 2027-03-05 9999-12-31".words()
