@@ -1,9 +1,6 @@
 # Notes
 
 ## Open questions about the spec
-- **Should `from` and `until` cut an occurrence?** They don't, so `Sep 1 to Jun 30 from 2027-01-01`
-  first applies that September, and the child counts as home all spring. Cutting would suit a school
-  year, but would also end a last weekend early.
 - **Should an end that may be a slip be refused?** `Fri 15:00 to Fri 18:00 every 2 weeks` is three
   hours and not a week, and `Dec 24 18:00 to Dec 24 00:00` lasts nearly a year. Both are accepted,
   and either can put a child at home by mistake.
@@ -22,6 +19,8 @@
 7. A line of my file that can't be understood is reported, and never skipped or guessed at.
 8. Adding the lines that a near miss shows never costs anyone any agreed time at home, whoever is
    chosen and however long the outing.
+9. A yearly rule that's accepted never applies before its `from` day or after its `until` day, and
+   loses no time between them.
 
 ## Other rules
 - Times are by the wall clock, so every day has 24 hours. Handovers go by it too.
@@ -40,7 +39,10 @@
   home, including unresolved time.
 - The year and the months show conflicts only for the chosen people. A day shows everyone.
 - Odd or even goes by the year in which an occurrence starts, so a break that runs into January
-  stays with one household. `from` and `until` go by its start too, and don't cut it short.
+  stays with one household.
+- A yearly rule is refused if an occurrence starts before its `from` day and reaches into that day,
+  or starts on or before its `until` day and runs past that day's end, whoever's turn that year is.
+  If both dates fall partway through, the message names the `from` date.
 - A rotation doesn't apply before its first date. A repeating rule ends the first time that its end
   comes round, so `Dec 26 to Dec 24` lasts nearly a year.
 - A yearly rule is refused if some years lack its day (29 February, a fifth Monday), or if its start

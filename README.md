@@ -97,13 +97,20 @@ holiday  Christmas  | Dec 24 12:00 to Dec 26 12:00 | Dana's in odd years, home i
 A day with no time means all of that day. Put a comma or `and` between the weeks of a monthly rule.
 A rule that ends on the weekday that it starts on needs both times, so `Fri to Fri` is refused.
 
+A yearly rule is refused if its `from` or `until` date falls partway through it, as in
+`Sep 1 to Jun 30 from 2027-01-01`. Write the part year as a rule of its own,
+`2027-01-01 to 2027-06-30`, and the rest as `Sep 1 to Jun 30 from 2027-09-01`. In other kinds of
+rule, `from` and `until` go by when each occurrence starts, so a last weekend stays whole.
+
 ## What's proved, and what's tested
 The proofs start from the rules as they were read from your file, and stop at the lists that the
 screens draw. These hold for every input on which the program doesn't stop with an error:
 
 - **When a rule applies.** Each kind of rule in the table applies on just the days that it names,
-  from its start until its end next comes round, within its `from` and `until`. A cycle keeps its
-  beat from its first date. The date of Easter itself is only tested.
+  from its start until its end next comes round, if it starts within its `from` and `until`. A cycle
+  keeps its beat from its first date. The date of Easter itself is only tested.
+- **A yearly rule's dates.** One that's accepted never applies before its `from` day or after its
+  `until` day, and loses no time between them, in any year that can be searched.
 - **Whose rule it is.** Each person gets their own rules and no others, with the place for the odd
   or even year in which an occurrence starts. That reaches far enough before the year to catch the
   longest handover.
@@ -134,6 +141,7 @@ The rest is only tested:
 |-|-|
 | Reading when a rule applies | Against a second reader, on drawn lines with and without a slip |
 | Reading the rest of the file | Drawn families are written down and read back, and then damaged |
+| That a yearly rule's `from` or `until` is refused only if it falls partway through | Each day of a year, and of the calendar's first and last years |
 | Refusing yearly days that change places | Examples |
 | That a yearly holiday which takes turns alternates | Each day in December and January, and Easter, over 30 years |
 | The date of Easter | Against a second algorithm, in every year |

@@ -163,6 +163,16 @@ fn is_unclear(start: Point, end: Point) -> Bool {
   each_start.occurrences(wall.whole_days(0, 800)).all(one => weekday_on(one.first_day()) == weekday)
 }
 
+fn occurrences_on(shape: Shape, day: Int) -> List<Span> {
+  Pattern { shape }.occurrences(wall.whole_days(day, day))
+}
+
+// An occurrence that touches the first day began before it, or one on the last day runs past it.
+fn is_cut(shape: Shape, first_day: Int?, last_day: Int?) -> Bool {
+  (first_day is some(first) and occurrences_on(shape, first).any(one => one.first_day() < first))
+    or (last_day is some(last) and occurrences_on(shape, last).any(one => one.last_day() > last))
+}
+
 fn model(text: Str) -> Pattern? {
   var words = Words { left: text.lower_ascii().replace(",", " , ").words().map(word => Text(word)) }
   if words.left == ["always"] { return Pattern { shape: :always } }
@@ -194,7 +204,12 @@ fn model(text: Str) -> Pattern? {
     return Pattern { shape: try cycle(start, end, length, first_day), first_day, last_day }
   }
 
-  day = start.date else return Pattern { shape: try calendar(start, end), first_day, last_day }
+  day = start.date else {
+    shape = try calendar(start, end)
+    if start.days is :yearly(_, _) and is_cut(shape, first_day, last_day) { return none }
+    return Pattern { shape, first_day, last_day }
+  }
+
   if first_day is not none or last_day is not none { return none }
   Pattern { shape: :once(try occurrence(day, start, end)) }
 }

@@ -118,16 +118,17 @@ pub spec fn is_occurrence(span: Span, pattern: Pattern) -> Bool {
   }
 }
 
+// This takes in every day that a search of the years 10 to 9991 can reach.
+pub spec fn is_far_from_the_ends(day: Int) -> Bool { first_of(5, 1) <= day < first_of(9995, 1) }
+
 // A yearly pattern applies at each minute of its times between `first_day` and `last_day`, and at
-// no other. The years that are left out are too near the calendar's ends to be searched.
+// no other.
 pub spec fn keeps_to_its_dates(pattern: Pattern) -> Bool {
   if pattern.shape is :calendar(start, end) and start.days is :yearly(_, _) {
     every span: Span {
       every minute in span.start..span.end {
         day = minute.floor_div(1440)
-        if starts_at(span, start)
-            and ends_at(span, end)
-            and first_of(5, 1) <= day < first_of(9995, 1) {
+        if starts_at(span, start) and ends_at(span, end) and is_far_from_the_ends(day) {
           is_occurrence(span, pattern)
             == ((pattern.first_day else day) <= day <= (pattern.last_day else day))
         }
@@ -312,6 +313,43 @@ pub fn Pattern.strays_across_new_year(self) -> Bool {
   // These 28 years have every kind of calendar.
   months = List.filled_by(28, at => wall.date_of(yearly_day(landmark, shift, 2000 + at)).month)
   months.has(12) and months.has(1)
+}
+
+// From any other day, a search for yearly days could run off the calendar.
+const first_searchable = time.Date { year: 2, month: 3, day: 1 }.day_number()
+const last_searchable = time.Date { year: 9997, month: 12, day: 31 }.day_number()
+
+// The calendar repeats after these 1,200 years. So does Easter, for the days outside that range.
+const same_calendar = 3 * 146_097
+
+fn searchable_like(day: Day) -> Day {
+  if day < first_searchable {
+    day + same_calendar
+  } else if day > last_searchable {
+    day - same_calendar
+  } else {
+    day
+  }
+}
+
+// Returns whether the shape is yearly, and has an occurrence that starts before this day and
+// reaches into it.
+pub fn runs_into(shape: Shape, day: Day) -> Bool {
+  claim if not result { is_clear_of(shape, day) }
+
+  :calendar(start, end) = shape else return false
+  if start.days is not :yearly(_, _) { return false }
+  midnight = minute_at(searchable_like(day), 0)
+  found = calendar_occurrences(start, end, Span { start: midnight, end: midnight + 1 })
+  prove every span: Span {
+    if ends_at(span, end) and span.end > start_of_year_two {
+      span.end - span.start <= longest_occurrence * 1440
+    }
+  } by {
+    ends_in_time(span, end)
+  }
+
+  found.any(span => span.start < midnight)
 }
 
 // The span is the cycle's first, moved on by this many whole cycles.

@@ -247,6 +247,26 @@ fn take_cycle(edit words: List<Str>) -> CycleDays? {
   CycleDays.of(days else 0) else fail mistake("it has to repeat after 1 day to 7 years")
 }
 
+fn partway(keyword: Str, day: Day) -> Mistake {
+  mistake(
+    "its '{keyword}' date, {wall.date_of(day)}, falls partway through it; move that date, and write the part year as a rule with its own dates"
+  )
+}
+
+// `from` and `until` go by an occurrence's start, so they'd drop or overrun a part of a school
+// year.
+fn check_years_are_whole(found: Pattern) {
+  claim if succeeds { pattern.keeps_to_its_dates(found) }
+
+  if found.first_day is some(day) and pattern.runs_into(found.shape, day) {
+    fail partway("from", day)
+  }
+
+  if found.last_day is some(day) and pattern.runs_into(found.shape, day + 1) {
+    fail partway("until", day)
+  }
+}
+
 // A comma can be a pause before a time or a clause, as in "Jul 5, 12:00". Any other counts as a
 // word.
 fn is_pause(words: [Str], at: Size) -> Bool {
@@ -288,5 +308,7 @@ pub fn parse_pattern(text: Str) -> Pattern {
     fail mistake("its 'until' date is before it begins")
   }
 
-  Pattern { shape, first_day, last_day }
+  found = Pattern { shape, first_day, last_day }
+  check_years_are_whole(found)
+  found
 }

@@ -1,3 +1,4 @@
+import time
 import ./helpers { day, span }
 
 // Returns the first two occurrences from March 2027 on.
@@ -127,6 +128,25 @@ test "a yearly rule can have just those dates that neither drop its time nor are
 
     runs_on = applies_at(Pattern { ..unlimited, last_day: number }, whole_day.end)
     expect (date, complaint("{when} until {date}") != "accepted") == (date, runs_on)
+  }
+}
+
+test "that goes for dates at either end of the calendar too" {
+  year = each(0, 1, 2, 3, 9997, 9998, 9999)
+  easter = time.Date { year, month: 3, day: 22 }.day_number() + pattern.days_to_easter(year)
+  for number in day("{year.zero_pad(4)}-01-01")..=day("{year.zero_pad(4)}-12-31") {
+    date = wall.date_of(number)
+    is_in_summer = date.month is 7 | 8
+    for (when, is_clear) in [
+      ("Sep 1 to Jun 30 from", is_in_summer or (date.month, date.day) == (9, 1)),
+      ("Sep 1 to Jun 30 until", is_in_summer or (date.month, date.day) == (6, 30)),
+      ("Easter to Mon from", number != easter + 1),
+      ("Easter to Mon until", number != easter),
+      ("Fri before Jan 1 until", true),
+      ("Sat after Dec 31 from", true),
+    ] {
+      expect (when, date, complaint("{when} {date}") == "accepted") == (when, date, is_clear)
+    }
   }
 }
 

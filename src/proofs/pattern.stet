@@ -137,3 +137,18 @@ proof fn ends_in_time(span: Span, end: Ending) {
     else => prove is_one_of(day - 1, end.days)
   }
 }
+
+// If the shape is yearly, no occurrence that matters starts before this day and reaches into it.
+pub spec fn is_clear_of(shape: Shape, day: Int) -> Bool {
+  if shape is :calendar(start, end) and start.days is :yearly(_, _) {
+    every span: Span {
+      every minute in span.start..span.end {
+        if starts_at(span, start)
+            and ends_at(span, end)
+            and is_far_from_the_ends(minute.floor_div(1440)) {
+          not span.start < day * 1440 < span.end
+        }
+      }
+    }
+  }
+}
