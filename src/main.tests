@@ -115,3 +115,13 @@ test "a school year that 'from' or 'until' falls in is refused, and not dropped"
   expect refusal("Sep 1 to Jun 30 {keyword} {date}")
     == "line 4: its '{keyword}' date, {date}, falls partway through it; move that date, and write the part year as a rule with its own dates"
 }
+
+test "a week from Friday afternoon to Friday evening isn't taken for three hours" {
+  expect refusal("Fri 15:00 to Fri 18:00 every 2 weeks from 2027-01-01")
+    == "line 4: it could end that same Friday or a week later; before 'every', write 'Fri 15:00 to 18:00' for the same day, or '2027-01-01 15:00 to 2027-01-08 18:00' for a week"
+}
+
+test "an evening that ends at 00:00 isn't taken for nearly a year" {
+  expect refusal("Dec 24 18:00 to Dec 24 00:00")
+    == "line 4: it ends earlier in the day than it starts, so it would last nearly a year; write 24:00 for the midnight that ends the day, or end it on another day"
+}

@@ -31,6 +31,20 @@ test meaning {
   "Fri before Easter to Mon after Easter"          => "Fri 26 Mar 00:00 – Mon 29 Mar 24:00"
 }
 
+test "an end that can be read only one way is accepted" {
+  expect meaning("Fri 15:00 to 18:00 every 2 weeks from 2027-01-01")
+    == "Fri 12 Mar 15:00 – 18:00; Fri 26 Mar 15:00 – 18:00"
+  expect meaning("2027-01-01 15:00 to 2027-01-08 18:00 every 14 days")
+    == "Fri 26 Feb 15:00 – Fri 5 Mar 18:00; Fri 12 Mar 15:00 – Fri 19 Mar 18:00"
+  expect meaning("Mon 15:00 to Mon 08:00 every 2 weeks from 2027-01-04")
+    == "Mon 1 Mar 15:00 – Mon 8 Mar 08:00; Mon 15 Mar 15:00 – Mon 22 Mar 08:00"
+  expect meaning("Fri 15:00 to Fri 18:00") == "Fri 5 Mar 15:00 – 18:00; Fri 12 Mar 15:00 – 18:00"
+  expect meaning("Dec 24 18:00 to 24:00") == "Fri 24 Dec 18:00 – 24:00"
+  expect meaning("Jul 1 12:00 to Jul 1 12:00")
+    == "Wed 1 Jul 12:00 – Thu 1 Jul 12:00; Thu 1 Jul 12:00 – Sat 1 Jul 12:00"
+  expect meaning("2027-03-05 12:00 to Fri 24:00") == "Fri 5 Mar 12:00 – 24:00"
+}
+
 test complaint {
   ""                                         => "a day or a time is missing"
   "Fri to"                                   => "a day or a time is missing"
