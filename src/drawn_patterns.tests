@@ -134,7 +134,9 @@ fn calendar(start: Point, end: Point) -> Shape? {
     :yearly(_, _) => start.days is :yearly(_, _) and not pattern.changes_order(opening, closing)
   }
 
-  if can_end { :calendar(opening, closing) } else { none }
+  is_backward =
+    start.days is :yearly(_, _) and end.days == start.days and closing.clock < opening.clock
+  if can_end and not is_backward { :calendar(opening, closing) } else { none }
 }
 
 fn cycle(start: Point, end: Point, days: Int, from: Int?) -> Shape? {
@@ -144,6 +146,8 @@ fn cycle(start: Point, end: Point, days: Int, from: Int?) -> Shape? {
   }
 
   first = try occurrence(day, start, end)
+  names_it_twice = start.days is :weekly(_) and end.days == start.days
+  if days >= 14 and names_it_twice and first.last_day() == day { return none }
   if days > 2557 or first.end - first.start > days * 1440 {
     none
   } else {
@@ -234,7 +238,8 @@ fn expand(edit rng: random.Rng, form: Str) -> List<Text> {
 }
 
 table choices(word: Str) -> Str {
-  "WHEN"      => "always/DATED/DATED/DATED CYCLE LIMITS/RECURRING LIMITS/RECURRING LIMITS/WEEKLY"
+  "WHEN"      => "always/DATED/DATED/DATED CYCLE LIMITS/RECURRING LIMITS/RECURRING LIMITS/WEEKLY/TWICE"
+  "TWICE"     => "Fri AT to Fri AT CYCLE from 2027-01-01/Dec 24 AT to 24 Dec AT/Easter AT to Easter AT"
   "DATED"     => "DATE/DATE AT to END/DATE AT to DATE AT"
   "WEEKLY"    => "Fri AT to END every NUMBER weeks from 2027-01-01/WEEKDAY CYCLE from DATE until DATE"
   "RECURRING" => "DAYS/DAYS AT to END/CLOCK to END/YEARLY AT to YEARLY AT"

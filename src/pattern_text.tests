@@ -116,6 +116,64 @@ test "a rule that runs to a weekday reaches a later day, unless two times say th
   expect refused <= 1
 }
 
+const clocks = ["00:00", "00:01", "15:00", "15:01", "23:59", "24:00"]
+
+fn first_in_2027(text: Str) -> Span {
+  parse_pattern(text)
+      .occurrences(span("2027-01-01", "2028-01-01"))
+      .first_where(one => one.first_day() >= day("2027-01-01"))
+    else panic("it never starts")
+}
+
+// The harm to avoid is the same, for a rotation that gives both times.
+test "a rotation from a weekday to the same one is about a week, or says how to write each meaning" {
+  first = day("2027-01-01") + each(0..7)
+  weekday = wall.weekday_names[wall.weekday_of(first)]
+  repeat = "every {each("2 weeks", "14 days", "3 weeks", "52 weeks")} from {wall.date_of(first)}"
+  for opens in clocks[..5] {
+    for closes in clocks {
+      text = "{weekday} {opens} to {weekday[..3]} {closes} {repeat}"
+      message = complaint(text)
+      expect (text, message == "accepted") == (text, closes <= opens)
+
+      end = first * 1440 + parse_clock(closes)
+      week = Span { start: first * 1440 + parse_clock(opens), end: end + 7 * 1440 }
+      if message == "accepted" {
+        expect first_in_2027(text) == week
+        continue
+      }
+
+      [_, "every", _, same_day, _, next_week, _] =
+        message.split('\'').list() else panic("{message}")
+      expect first_in_2027("{same_day} {repeat}") == Span { start: week.start, end }
+      expect first_in_2027("{next_week} {repeat}") == week
+    }
+  }
+}
+
+// The harm to avoid is an evening that grows into nearly a year.
+test "a yearly rule from a day to the same one is part of that day, or a whole year" {
+  (start, end) = each(
+    ("Dec 24", "24 December"),
+    ("Jan 1", "Jan 1"),
+    ("Easter", "Easter"),
+    ("4th Thu of Nov", "fourth Thursday of November"),
+    ("Fri before Jul 4", "Fri before Jul 4"),
+  )
+  for opens in clocks[..5] {
+    for closes in clocks {
+      text = "{start} {opens} to {end} {closes}"
+      if closes < opens {
+        expect (text, complaint(text).contains("24:00")) == (text, true)
+        continue
+      }
+
+      one = first_in_2027(text)
+      expect one.first_day() == one.last_day() or (one.end - one.start) % 1440 == 0
+    }
+  }
+}
+
 fn applies_at(found: Pattern, minute: Int) -> Bool {
   not found.occurrences(Span { start: minute, end: minute + 1 }).is_empty()
 }
