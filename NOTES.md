@@ -1,9 +1,11 @@
 # Notes
 
 ## Open questions about the spec
-- **Should an end that may be a slip be refused?** `Fri 15:00 to Fri 18:00 every 2 weeks` is three
-  hours and not a week, and `Dec 24 18:00 to Dec 24 00:00` lasts nearly a year. Both are accepted,
-  and either can put a child at home by mistake.
+- **Should more ends that may be slips be refused?** We refuse just the ones that you named. These
+  are still accepted, and each can put a child at home by mistake:
+  - `2027-01-01 15:00 to Fri 18:00 every 2 weeks` is three hours, since its start names a date and
+    not a weekday. So is `1st and 3rd Fri 15:00 to Fri 18:00`, which has no `every`.
+  - `Dec 24 to Dec 24 00:00` is a whole year, since its end is no earlier in the day than its start.
 
 ## Rules that must always hold
 1. If a stretch is offered, everyone I chose is home for every minute of it, and nobody is still
@@ -45,6 +47,9 @@
   If both dates fall partway through, the message names the `from` date.
 - A rotation doesn't apply before its first date. A repeating rule ends the first time that its end
   comes round, so `Dec 26 to Dec 24` lasts nearly a year.
+- `every 14 days` counts as every two weeks when a rule names the same weekday at both ends. Any
+  yearly day that's named at both ends counts as the same date, so `Easter 18:00 to Easter 09:00` is
+  refused too.
 - A yearly rule is refused if some years lack its day (29 February, a fifth Monday), or if its start
   and end change places in some years. Easter is the Western one.
 - A yearly start that strays across New Year, as `Sat after Dec 25` does, can't take turns.

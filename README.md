@@ -96,6 +96,13 @@ holiday  Christmas  | Dec 24 12:00 to Dec 26 12:00 | Dana's in odd years, home i
 
 A day with no time means all of that day. Put a comma or `and` between the weeks of a monthly rule.
 A rule that ends on the weekday that it starts on needs both times, so `Fri to Fri` is refused.
+Two more ends could be read two ways, and are refused:
+
+- The same weekday at both ends with a later time at the end, if it repeats every two or more weeks.
+  In place of `Fri 15:00 to Fri 18:00`, write `Fri 15:00 to 18:00` for three hours, or
+  `2027-01-01 15:00 to 2027-01-08 18:00` for a week.
+- The same yearly date at both ends with an earlier time at the end. In place of
+  `Dec 24 18:00 to Dec 24 00:00`, write `Dec 24 18:00 to 24:00`.
 
 A yearly rule is refused if its `from` or `until` date falls partway through it, as in
 `Sep 1 to Jun 30 from 2027-01-01`. Write the part year as a rule of its own,
@@ -142,6 +149,7 @@ The rest is only tested:
 | Reading when a rule applies | Against a second reader, on drawn lines with and without a slip |
 | Reading the rest of the file | Drawn families are written down and read back, and then damaged |
 | That a yearly rule's `from` or `until` is refused only if it falls partway through | Each day of a year, and of the calendar's first and last years |
+| Refusing an end that could be read two ways | Pairs of times for each weekday and kind of yearly day, with the suggested weekday lines read back |
 | Refusing yearly days that change places | Examples |
 | That a yearly holiday which takes turns alternates | Each day in December and January, and Easter, over 30 years |
 | The date of Easter | Against a second algorithm, in every year |

@@ -105,7 +105,6 @@ fn refusal(when: Str) -> Text {
   run_as_written()
   Env.arguments = ["family.txt", "--from", "2027-01-09"]
   write_family(away(when))
-  Stdin.after(1s, "q")
   expect main() == 1 and Stdout.out.is_empty()
   "{Log.lines[0]}".trim_prefix("everyone-home: family.txt: ")
 }
@@ -124,4 +123,26 @@ test "a week from Friday afternoon to Friday evening isn't taken for three hours
 test "an evening that ends at 00:00 isn't taken for nearly a year" {
   expect refusal("Dec 24 18:00 to Dec 24 00:00")
     == "line 4: it ends earlier in the day than it starts, so it would last nearly a year; write 24:00 for the midnight that ends the day, or end it on another day"
+}
+
+test "after r, each of those is shown whole, over the earlier rules" {
+  when = each(
+    "Sep 1 to Jun 30 from 2027-01-01",
+    "Fri 15:00 to Fri 18:00 every 2 weeks from 2027-01-01",
+    "Dec 24 18:00 to Dec 24 00:00",
+  )
+  message = refusal(when)
+  write_family(away("Sep 1 to Jun 30"))
+  for (time, keys) in [(3s, "r"), (5s, "q")] { Stdin.after(time, keys) }
+
+  _ = tasks.all(
+    () => { expect main() == 0 },
+    () => {
+      _ = tasks.sleep(2s)
+      write_family(away(when))
+      screen = screen_after(2s).words().list().join(" ")
+      expect screen.contains("Still showing the earlier rules. family.txt: {message}")
+      expect screen.contains("Next Thu 1 Jul 00:00")
+    },
+  )
 }

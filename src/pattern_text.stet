@@ -193,6 +193,12 @@ fn plain_shape(start: Point, end: Point) -> Shape {
         fail mistake("say which day it starts on, as in 'Wed 15:00 to Thu 08:00'")
       }
 
+      if days is :yearly(_, _) and closing.days == days and closing.clock < opening.clock {
+        fail mistake(
+          "it ends earlier in the day than it starts, so it would last nearly a year; write 24:00 for the midnight that ends the day, or end it on another day"
+        )
+      }
+
       if closing.days is :yearly(_, _) and pattern.changes_order(opening, closing) {
         fail mistake("in some years it would end before it starts")
       }
@@ -200,6 +206,22 @@ fn plain_shape(start: Point, end: Point) -> Shape {
       :calendar(opening, closing)
     }
   }
+}
+
+// In a rotation, "Fri 15:00 to Fri 18:00" would be three hours, though a parent may mean a week.
+fn same_day_or_a_week(first: Span) -> Mistake {
+  (name, date) =
+    (wall.weekday_names[wall.weekday_of(first.first_day())], wall.date_of(first.first_day()))
+  (opens, closes) = (wall.clock_text(first.start_clock()), wall.clock_text(first.end_clock()))
+  week: Text = if date.plus_days(7) is some(later) {
+    "'{date} {opens} to {later} {closes}'"
+  } else {
+    "both dates"
+  }
+
+  mistake(
+    "it could end that same {name} or a week later; before 'every', write '{name[..3]} {opens} to {closes}' for the same day, or {week} for a week"
+  )
 }
 
 fn cycle_shape(start: Point, end: Point, days: CycleDays, from: Day?) -> Shape {
@@ -220,6 +242,13 @@ fn cycle_shape(start: Point, end: Point, days: CycleDays, from: Day?) -> Shape {
   first = span_from(day, start, end)
   if first.end - first.start > days * minutes_per_day {
     fail mistake("it would start again before it has ended")
+  }
+
+  if days >= 14
+      and start.day is :recurring(:weekly(_))
+      and end.day == start.day
+      and first.last_day() == day {
+    fail same_day_or_a_week(first)
   }
 
   :cycle(Cycle { first, days })

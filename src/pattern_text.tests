@@ -101,7 +101,9 @@ test "a rule that runs to a weekday reaches a later day, unless two times say th
 
   var refused = 0
   for weekday in wall.weekday_names {
-    expect complaint("{start} 09:00 to {weekday} 18:00 {repeat}") == "accepted"
+    // Two times settle it, except in the rotation that names Friday at both ends.
+    is_clear = start != "Fri" or weekday != "Friday"
+    expect (complaint("{start} 09:00 to {weekday} 18:00 {repeat}") == "accepted") == is_clear
 
     text = "{start} {start_time} to {weekday} {end_time} {repeat}"
     found = parse_pattern(text) catch _ {
@@ -149,6 +151,11 @@ test "a rotation from a weekday to the same one is about a week, or says how to 
       expect first_in_2027("{next_week} {repeat}") == week
     }
   }
+}
+
+test "the calendar's last Friday has no date a week later to suggest" {
+  expect complaint("Fri 15:00 to Fri 18:00 every 2 weeks from 9999-12-31")
+    .ends_with("for the same day, or both dates for a week")
 }
 
 // The harm to avoid is an evening that grows into nearly a year.
