@@ -72,7 +72,6 @@ proof fn is_agreed_whole(person: Schedule, period: Period, minute: Int, year: Sp
   claim is_agreed_time(person, minute, year)
     == (period.placement == :at(:home) and has_swap(person, period.span))
 
-  placement.only_one_holds(person.stays, minute, period.placement, :at(:home))
   prove every stay in person.stays {
     if period.placement == :at(:home)
         and stay.rank == :swap

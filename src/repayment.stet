@@ -272,19 +272,4 @@ pub proof fn agreeing_keeps_agreed_time(
   }
 
   claim keeps_agreed_time(miss.swap, given, people, everyone, year)
-
-  spec kept = protected + [miss.stretch]
-  prove every after: List<Schedule> {
-    if is_agreed(after, people, miss.swap, given) {
-      every minute: Int {
-        if covers(kept, minute) { costs_nothing_at(minute, after, people) }
-      }
-    }
-  } by {
-    prove every minute: Int {
-      if covers(kept, minute) { costs_nothing_at(minute, after, people) }
-    } by {
-      kept_time_is_safe(after, people, miss.swap, given, kept, year, minute)
-    }
-  }
 }

@@ -198,18 +198,3 @@ proof fn all_stay_present(
   require would_be_together(asked, before, minute) or are_together(before, minute)
   claim are_together(after, minute)
 }
-
-proof fn kept_time_is_safe(
-  after: [Schedule],
-  before: [Schedule],
-  asked: Swap,
-  given: Swap?,
-  kept: [Span],
-  year: Span,
-  minute: Int,
-) {
-  require is_agreed(after, before, asked, given)
-  require if given is some(swap) { is_spare(swap, asked, before, kept, year) }
-  require covers(kept, minute)
-  claim costs_nothing_at(minute, after, before)
-}
