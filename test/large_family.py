@@ -12,8 +12,9 @@ import time
 HOUSEHOLDS = 20
 WEEKDAYS = ["Mon", "Tue", "Wed", "Thu", "Fri", "Sat", "Sun"]
 MONTHS = "Jan Feb Mar Apr May Jun Jul Aug Sep Oct Nov Dec".split()
+DATES = "from 2020-01-01 until 9999-12-31"
 
-# Sixty children, who each go out every day and have a holiday every month.
+# Sixty children, who each go out every day, and have a holiday and a swap every month.
 lines = [f"household House {n}" for n in range(HOUSEHOLDS)] + ["place School"]
 for n in range(HOUSEHOLDS):
     lines += [
@@ -22,7 +23,8 @@ for n in range(HOUSEHOLDS):
         f"rotation Visit | {WEEKDAYS[n % 4]} 17:{n:02} to Fri 08:00 | House {n}",
         f"exception Lessons | 09:{n:02} to 10:00 | School",
     ]
-    lines += [f"holiday Trip | {month} {n + 1} 12:00 to 11:00 | House {n}" for month in MONTHS]
+    lines += [f"holiday Trip | {month} {n + 1} 12:00 to 11:00 {DATES} | House {n}" for month in MONTHS]
+    lines += [f"swap Agreed | 2027-{month:02}-25 12:00 to 08:30 | home" for month in range(1, 13)]
 with open("family.txt", "w") as file:
     file.write("\n".join(lines))
 
@@ -53,6 +55,9 @@ try:
     press("h", "Longest")
     press("\r", "January")
     press("\r", "handover")
+    press("n-", "until")
+    press("\x1b", "Swap")
+    press("s", "Agreed")
     os.write(keyboard, b"q")
     try:
         while os.read(keyboard, 65536):
