@@ -1,16 +1,13 @@
 # Notes
 
 ## Open questions about the spec
-- **Should more ends that may be slips be refused?** We refuse just the ones that you named. These
-  are still accepted, and each can put a child at home by mistake:
-  - `2027-01-01 15:00 to Fri 18:00 every 2 weeks` is three hours, since its start names a date and
-    not a weekday. So is `1st and 3rd Fri 15:00 to Fri 18:00`, which has no `every`.
-  - `Dec 24 to Dec 24 00:00` is a whole year, since its end is no earlier in the day than its start.
+None.
 
 ## Rules that must always hold
 1. If a stretch is offered, everyone I chose is home for every minute of it, and nobody is still
    being handed over.
 2. No stretch that's long enough for my outing is left out, and none that's too short is offered.
+   A commitment that counts ends a stretch.
 3. A holiday beats the ordinary rotation while it lasts, and the weeks after it are as they would
    have been.
 4. When rules of equal rank disagree, I'm told so. The program never picks one, and never counts
@@ -23,6 +20,12 @@
    chosen and however long the outing.
 9. A yearly rule that's accepted never applies before its `from` day or after its `until` day, and
    loses no time between them.
+10. While commitments count, no stretch or near miss includes a minute at which someone I chose is
+    busy, and no free stretch that's long enough is left out.
+11. Commitments never change where anyone is. With them set aside, the stretches, near misses and
+    conflicts are those of the same file without them.
+12. A file without commitments gives the same answers as it did before there were any, including
+    each night in return.
 
 ## Other rules
 - Times are by the wall clock, so every day has 24 hours. Handovers go by it too.
@@ -50,6 +53,8 @@
 - `every 14 days` counts as every two weeks when a rule names the same weekday at both ends. Any
   yearly day that's named at both ends counts as the same date, so `Easter 18:00 to Easter 09:00` is
   refused too.
+- No other doubtful end is refused. `2027-01-01 15:00 to Fri 18:00 every 2 weeks` and
+  `1st and 3rd Fri 15:00 to Fri 18:00` are three hours, and `Dec 24 to Dec 24 00:00` is a whole year.
 - A yearly rule is refused if some years lack its day (29 February, a fifth Monday), or if its start
   and end change places in some years. Easter is the Western one.
 - A yearly start that strays across New Year, as `Sat after Dec 25` does, can't take turns.
@@ -63,17 +68,31 @@
 - A swap is for the chosen people only, even if a brother or sister is at the same household.
 - A swap's lines are shown whole or not at all, so a window may be too small for them. They close
   when the question changes or the file has been read again.
-- The night that's suggested in return is the nearest one at home under a `usual` or `rotation`
-  rule that costs neither the trip nor an offered stretch, and keeps clear of agreed time.
+- A night can be given in return if it's at home under a `usual` or `rotation` rule, costs neither
+  the trip nor an offered stretch, and keeps clear of agreed time. The nearest of the same kind, free
+  or not, is suggested if it's at most 28 days away, and otherwise the nearest of either kind. A tie
+  goes to the later night. The stretches that it spares are those offered as `b` stands.
 - Agreed time starts at the hour when the rules bring someone home, so it includes their handover.
   It comes from the file as it stands, without the swap that's being asked for. Unresolved time
-  breaks it, and a `swap` rule that another disputes makes none while it's disputed.
+  breaks it, a commitment doesn't, and a `swap` rule that another disputes makes none while it's
+  disputed.
+- `busy` and `off` lines can go anywhere, even above the people that they name, and don't end an
+  arrangement. A commitment is spelled as in its first `busy` line.
+- Someone is busy wherever they are, so a day names the commitments of a child who's away. A handover
+  runs on during a commitment.
+- A commitment that's set aside is counted on each calendar day on which it overlaps the stretch, so
+  a night shift is on two. Time that's lifted isn't counted.
+- `b` does nothing while the file has no commitments.
+- In a day's bar, unresolved time shows as that even if the person is busy.
 - Names of people and places ignore case. They can't hold a comma, a bar, a tab, a control character
   or a mark that changes the direction of text. A person's can't hold "handover", and a place's
   can't end in " in odd years" or " in even years".
 - In a rule's time, a comma can only be between the weeks of a month, or before a time, `to`,
   `every`, `from` or `until`. `2nd last Fri`, a week that's named twice and a number with a sign
   are refused. So is a rule that starts every day and ends on a weekday, as `15:00 to Thu 08:00` does.
+- `weekdays` can only start a time, and is refused wherever "each day" is. By itself, it's the whole
+  of each day from Monday to Friday.
 - Lines end in LF or CR LF. One with any other line break inside it is refused, even a comment.
 - A mistake in the file stops the program from starting, with exit code 1 and the first bad line.
+  A `busy` or `off` line isn't blamed for a name that a bad `arrangement` or `busy` line mentions.
   After `r`, the earlier rules stay on the screen under a warning until the file is mended.
