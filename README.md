@@ -104,6 +104,10 @@ Two more ends could be read two ways, and are refused:
 - The same yearly date at both ends with an earlier time at the end. In place of
   `Dec 24 18:00 to Dec 24 00:00`, write `Dec 24 18:00 to 24:00`.
 
+Other ends are taken as they're written, so take care: **an end is the first time that it comes
+round** after the start. `2027-01-01 15:00 to Fri 18:00 every 2 weeks` starts on a Friday, so it's
+three hours and not a week, and the child would count as home for the rest of that week.
+
 A yearly rule is refused if its `from` or `until` date falls partway through it, as in
 `Sep 1 to Jun 30 from 2027-01-01`. Write the part year as a rule of its own,
 `2027-01-01 to 2027-06-30`, and the rest as `Sep 1 to Jun 30 from 2027-09-01`. In other kinds of

@@ -45,6 +45,14 @@ test "an end that can be read only one way is accepted" {
   expect meaning("2027-03-05 12:00 to Fri 24:00") == "Fri 5 Mar 12:00 – 24:00"
 }
 
+test "any other end is the first time that it comes round" {
+  expect meaning("2027-01-01 15:00 to Fri 18:00 every 2 weeks")
+    == "Fri 12 Mar 15:00 – 18:00; Fri 26 Mar 15:00 – 18:00"
+  expect meaning("1st and 3rd Fri 15:00 to Fri 18:00")
+    == "Fri 5 Mar 15:00 – 18:00; Fri 19 Mar 15:00 – 18:00"
+  expect first_in_2027("Dec 24 to Dec 24 00:00") == span("2027-12-24", "2028-12-24")
+}
+
 test complaint {
   ""                                         => "a day or a time is missing"
   "Fri to"                                   => "a day or a time is missing"
