@@ -86,6 +86,7 @@ holiday  Christmas  | Dec 24 12:00 to Dec 26 12:00 | Dana's in odd years, home i
 | All the time | `always` |
 | Once | `2027-08-22 14:00 to 2027-08-27 16:00` |
 | Each day | `09:00 to 15:00` |
+| Each day from Monday to Friday | `weekdays 08:30 to 15:00`, `weekdays 20:00 to 07:00` (which ends on Saturday morning) |
 | Each week | `Wed 15:00 to Thu 08:00` |
 | Week on, week off | `Mon 15:00 to Mon 15:00 every 2 weeks from 2027-01-04` |
 | Any other cycle | `2027-01-04 18:00 to 2027-01-07 18:00 every 6 days` |

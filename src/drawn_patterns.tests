@@ -68,6 +68,7 @@ fn Words.landmark(edit self) -> Landmark? {
 }
 
 fn Words.days(edit self) -> Days? {
+  if @skip("weekdays") { return :weekdays }
   if position(@peek(), weekdays) is some(weekday) {
     _ = @next()
     if @skip("before") { return :yearly(try @landmark(), :before(weekday)) }
@@ -129,8 +130,8 @@ fn calendar(start: Point, end: Point) -> Shape? {
   closing = Boundary { days: end.days, clock: end.clock else 1440 }
   can_end = end.date is none and match end.days {
     :daily => true
-    :weekly(_) => start.days != :daily
-    :monthly(_, _) => false
+    :weekly(_) => start.days != :daily and start.days != :weekdays
+    :weekdays | :monthly(_, _) => false
     :yearly(_, _) => start.days is :yearly(_, _) and not pattern.changes_order(opening, closing)
   }
 
@@ -244,7 +245,7 @@ table choices(word: Str) -> Str {
   "WEEKLY"    => "Fri AT to END every NUMBER weeks from 2027-01-01/WEEKDAY CYCLE from DATE until DATE"
   "RECURRING" => "DAYS/DAYS AT to END/CLOCK to END/YEARLY AT to YEARLY AT"
   "END"       => "CLOCK/WEEKDAY AT"
-  "DAYS"      => "WEEKDAY/NTH WEEKDAY/NTH and NTH WEEKDAY/NTH , NTH , and NTH WEEKDAY/YEARLY"
+  "DAYS"      => "WEEKDAY/NTH WEEKDAY/NTH and NTH WEEKDAY/NTH , NTH , and NTH WEEKDAY/YEARLY/Weekdays"
   "YEARLY"    => "LANDMARK/LANDMARK/WEEKDAY before LANDMARK/WEEKDAY after LANDMARK"
   "LANDMARK"  => "Easter/MONTH NUMBER/NUMBER MONTH/NTH WEEKDAY of MONTH"
   "CYCLE"     => "every NUMBER days/every NUMBER weeks/, every NUMBER day/every NUMBER week"
@@ -257,7 +258,7 @@ table choices(word: Str) -> Str {
   "WEEKDAY"   => "Mon/Tues/Wednesday/thurs/FRI/Sat/Sunday"
   "MONTH"     => "Jan/Feb/March/apr/May/Jun/JULY/Aug/Sept/Oct/Nov/December"
   "SLIP"      => "JOINER/JOINER/NONSENSE/CLOCK/DATE/NUMBER/NTH/WEEKDAY/MONTH"
-  "JOINER"    => "and/,/to/of/before/after/every/from/until/weeks/always"
+  "JOINER"    => "and/,/to/of/before/after/every/from/until/weeks/always/weekdays"
   "NONSENSE"  => "0/+2/-2/2558/Ma/Fridays/24:01/8:5/8:60/8:30pm/2027-02-30/2027-1-4/24th/other/#"
   else        => ""
 }
@@ -288,6 +289,7 @@ test "a drawn line is read as the model reads it, or both refuse it" (seed: u64)
 test "so is every line of up to four of these words" {
   words = [
     "", "and", ",", "to", "of", "before", "fri", "2nd", "last", "dec", "24", "9:00", "2027-01-01",
+    "weekdays",
   ]
   first = each(words)
   for second in words {

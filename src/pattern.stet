@@ -7,6 +7,9 @@ import ./wall { ClockTime, Day, Minute, Span, minute_at, minutes_per_day, weekda
 // Monday is 0.
 pub type Weekday = Size where it <= 6
 
+const monday = 0
+const friday = 4
+
 pub table Nth | word: Str {
   first       | "1st"
   second      | "2nd"
@@ -21,7 +24,14 @@ pub type Landmark = date(time.Month, time.Day) | nth(Nth, Weekday, time.Month) |
 
 pub type Shift = on | before(Weekday) | after(Weekday)
 
-pub type Days = daily | weekly(Weekday) | monthly(Nths, Weekday) | yearly(Landmark, Shift)
+// `weekdays` is each day from Monday to Friday.
+pub type Days =
+  | daily
+  | weekdays
+  | weekly(Weekday)
+  | monthly(Nths, Weekday)
+  | yearly(Landmark, Shift)
+
 pub type Nths = List<Nth> where it.size > 0
 
 // Where an occurrence starts or ends.
@@ -33,7 +43,8 @@ pub type CycleDays = Int where 1 <= it <= 2557
 pub data Cycle { first: Span, days: CycleDays }
 
 // An occurrence can't end on a monthly day, which is sometimes before the one that it follows.
-pub type Ending = Boundary where it.days is not :monthly(_, _)
+// `weekdays` only says when one starts.
+pub type Ending = Boundary where it.days is not :monthly(_, _) | :weekdays
 
 pub type Shape = always | once(Span) | cycle(Cycle) | calendar(start: Boundary, end: Ending)
 
@@ -82,6 +93,7 @@ pub spec fn is_yearly(day: Int, landmark: Landmark, shift: Shift, year: time.Yea
 pub spec fn is_one_of(day: Int, days: Days) -> Bool {
   match days {
     :daily => true
+    :weekdays => not is_weekday(day, 5) and not is_weekday(day, 6)
     :weekly(weekday) => is_weekday(day, weekday)
     :monthly(nths, weekday) => {
       date = time.date_of_epoch_day(day)
@@ -196,6 +208,7 @@ fn Days.on_or_after(self, from: Day) -> Day {
 
   match self {
     :daily => from
+    :weekdays => if weekday_of(from) <= friday { from } else { weekday_on_or_after(from, monday) }
     :weekly(weekday) => weekday_on_or_after(from, weekday)
     :monthly(nths, weekday) => {
       var day = weekday_on_or_after(from, weekday)

@@ -1,6 +1,5 @@
 import ./helpers { day, span }
 
-const friday = 4
 const sunday = 6
 const midnight = Boundary { days: :daily, clock: 1440 }
 
@@ -130,6 +129,7 @@ fn is_described(days: Days, number: Day) -> Bool {
   week = [1, 2, 3, 4, 5, 6, 7]
   match days {
     :daily => true
+    :weekdays => date.weekday() <= 5
     :weekly(weekday) => date.weekday() == weekday + 1
     :monthly(nths, weekday) => nths.any(nth => is_nth(nth, weekday, date))
     :yearly(landmark, :on) => is_landmark(landmark, number)

@@ -98,6 +98,7 @@ fn parse_landmark(words: [Str]) -> Landmark {
 
 fn parse_days(words: [Str]) -> Days {
   last = words.last() else return :daily
+  if words is ["weekdays"] { return :weekdays }
   if words is [weekday, "before", ..] {
     return :yearly(parse_landmark(words[2..]), :before(parse_weekday(weekday)))
   }
@@ -130,7 +131,7 @@ fn WrittenDay.weekday(self) -> Weekday? {
     :recurring(:yearly(_, :before(weekday) | :after(weekday))) => weekday
     :recurring(:yearly(:nth(_, weekday, _), :on)) => weekday
     :recurring(:yearly(:easter, :on)) => sunday
-    :recurring(:daily | :yearly(:date(_, _), :on)) => none
+    :recurring(:daily | :weekdays | :yearly(:date(_, _), :on)) => none
   }
 }
 
@@ -189,7 +190,7 @@ fn plain_shape(start: Point, end: Point) -> Shape {
     :recurring(days) => {
       opening = Boundary { days, clock: start.clock else 0 }
       closing = end_boundary(end, is_yearly: days is :yearly(_, _))
-      if days is :daily and closing.days is :weekly(_) {
+      if days is :daily | :weekdays and closing.days is :weekly(_) {
         fail mistake("say which day it starts on, as in 'Wed 15:00 to Thu 08:00'")
       }
 

@@ -17,6 +17,9 @@ test meaning {
   "2027-07-01 to 2027-07-14"                       => "Thu 1 Jul 00:00 – Wed 14 Jul 24:00"
   "2027-03-05 17:00 to Sun 18:00"                  => "Fri 5 Mar 17:00 – Sun 7 Mar 18:00"
   "9:00 to 15:00"                                  => "Mon 1 Mar 09:00 – 15:00; Tue 2 Mar 09:00 – 15:00"
+  "weekdays 8:30 to 15:00 from 2027-03-05"         => "Fri 5 Mar 08:30 – 15:00; Mon 8 Mar 08:30 – 15:00"
+  "Weekdays 20:00 to 07:00 from 2027-03-05"        => "Fri 5 Mar 20:00 – Sat 6 Mar 07:00; Mon 8 Mar 20:00 – Tue 9 Mar 07:00"
+  "weekdays from 2027-03-06"                       => "Mon 8 Mar 00:00 – 24:00; Tue 9 Mar 00:00 – 24:00"
   "Wednesday 15:00 to 19:30"                       => "Wed 3 Mar 15:00 – 19:30; Wed 10 Mar 15:00 – 19:30"
   "Wed 15:00 to 08:00 until 2027-03-03"            => "Wed 3 Mar 15:00 – Thu 4 Mar 08:00"
   "Fri 17:00 to Sun 18:00 every 2 weeks from 2027-01-01" => "Fri 12 Mar 17:00 – Sun 14 Mar 18:00; Fri 26 Mar 17:00 – Sun 28 Mar 18:00"
@@ -70,6 +73,9 @@ test complaint {
   "Dec +24"                                  => "'+24' isn't a day that every December has"
   "Day before Easter"                        => "'day' isn't a day of the week"
   "15:00 to Thu 08:00"                       => "say which day it starts on, as in 'Wed 15:00 to Thu 08:00'"
+  "weekdays 15:00 to Thu 08:00"              => "say which day it starts on, as in 'Wed 15:00 to Thu 08:00'"
+  "Fri 15:00 to weekdays 08:00"              => "it has to end at a time, on a day of the week, or on a date written like its start"
+  "weekdays every 2 weeks from 2027-01-04"   => "to repeat like this, it has to start on a date such as 2027-03-05"
   "2027-02-30"                               => "'2027-02-30' isn't a date such as 2027-03-05"
   "Feb 29"                                   => "'29' isn't a day that every February has"
   "5th Mon of May"                           => "not every year has a '5th mon of may'; try 'last'"
@@ -237,7 +243,7 @@ test "that goes for dates at either end of the calendar too" {
   }
 }
 
-const vocabulary: List<Text> = "to to to every from until before after of and always easter fri sun last 5th dec feb 2 31 weeks days 00:00 17:00 24:00 0000-01-01 2027-03-05 9999-12-31".words()
+const vocabulary: List<Text> = "to to to every from until before after of and always weekdays easter fri sun last 5th dec feb 2 31 weeks days 00:00 17:00 24:00 0000-01-01 2027-03-05 9999-12-31".words()
   .map(word => Text(word))
 
 test "any words are either refused or can be laid over a year" (choices: [u8]) {
