@@ -1,5 +1,6 @@
 // Draws a family, writes it down as a parent might, and reads it back.
 import random
+import ./commitments { Commitment, Entry }
 import ./family { Family, Person, Rule, Turns }
 import ./family_file { parse }
 import ./outing { Daytime }
@@ -36,6 +37,24 @@ const whens: List<Text> = [
   "1st, 3rd and 5th Fri 16:00 to Sun 18:00",
   "Dec 28 12:00 to Jan 2 18:00",
   "2027-01-05 18:30 to 2027-01-07 09:15",
+]
+
+const busy_whens: List<Text> = [
+  "weekdays 08:30 to 15:00",
+  "weekdays 22:00 to 06:00 from 2026-12-30",
+  "Tue 14:00 to 17:00",
+  "Sat 00:00 to 00:01",
+  "Sun 23:59 to 24:00",
+  "2026-12-22 07:00 to 19:00 every 4 days",
+]
+
+const off_whens: List<Text> = [
+  "Dec 23 to Jan 3",
+  "Dec 24 12:00 to Dec 29 14:30",
+  "Wed",
+  "12:00 to 13:00",
+  "2027-01-05 03:00 to Fri 08:31",
+  "always",
 ]
 
 pub data Drawn { family: Family, lines: List<Text> }
@@ -95,6 +114,20 @@ fn Writer.any_place(edit self) -> (Place, Text) {
   (place, @in_any_case(name))
 }
 
+fn Writer.everyone(self) -> List<Size> {
+  List.filled_by(@family.people.size, person => Size(person))
+}
+
+fn Writer.some_of(edit self, people: [Size]) -> List<Size> {
+  @rng.sample(people, 1 + @rng.below(people.size))
+}
+
+fn Writer.closing_for(edit self, people: [Size]) -> Text {
+  var written = List<Text>()
+  for person in people { written.push(@in_any_case(@family.people[person].name)) }
+  "for {written.join(", ")}"
+}
+
 fn Writer.add_rule(edit self, rank: Rank, wording: Text) {
   ((one, one_name), (other, other_name)) = (@any_place(), @any_place())
   (turns, place_text): (Turns, Text) = match if wording == "always" { 7 } else { @rng.below(8) } {
@@ -114,16 +147,54 @@ fn Writer.add_rule(edit self, rank: Rank, wording: Text) {
   title = @pick(names)
   var fields: List<Text> = [title, wording, place_text], people = copy @current
   if wording != "always" and @rng.below(3) == 0 {
-    everyone = List.filled_by(@family.people.size, person => Size(person))
-    people = @rng.sample(everyone, 1 + @rng.below(everyone.size))
-    var written = List<Text>()
-    for person in people { written.push(@in_any_case(@family.people[person].name)) }
-    fields.push("for {written.join(", ")}")
+    people = @some_of(@everyone())
+    fields.push(@closing_for(people))
   }
 
   @write(rank.name, fields)
   pattern = parse_pattern(wording) catch e { panic("{e.message}") }
   @family.rules.push(Rule { line: @lines.size, rank, title, wording, pattern, turns, people })
+}
+
+fn Writer.add_entry(edit self, keyword: Str, fields: [Text], people: [Size]) -> Entry {
+  @write(keyword, fields)
+  pattern = parse_pattern(fields[1]) catch e { panic("{e.message}") }
+  Entry { line: @lines.size, pattern, people }
+}
+
+// Its `busy` and `off` lines come in any order.
+fn Writer.add_commitment(edit self) {
+  name = @pick(names.filter(each => @family.commitments.all(other => other.name != each)))
+  var groups = List<List<Size>>(), commitment = Commitment { name }, off_count = @rng.below(3)
+  for _ in 0..=@rng.below(2) { groups.push(@some_of(@everyone())) }
+  holders = @everyone().filter(person => groups.any(group => group.has(person)))
+  while groups.size + off_count > 0 {
+    if @rng.below(groups.size + off_count) < off_count {
+      var fields: List<Text> = [@in_any_case(name), @pick(off_whens)], people = copy holders
+      if @rng.below(2) == 0 {
+        people = @some_of(holders)
+        fields.push(@closing_for(people))
+      }
+
+      commitment.off.push(@add_entry("off", fields, people))
+      off_count -= 1
+    } else {
+      people = groups.remove(0)
+      spelled = if commitment.busy.is_empty() { name } else { @in_any_case(name) }
+      fields: List<Text> = [spelled, @pick(busy_whens), @closing_for(people)]
+      commitment.busy.push(@add_entry("busy", fields, people))
+    }
+  }
+
+  @family.commitments.push(commitment)
+}
+
+// Returns the same family as `drawn_family` does, with commitments after its other lines.
+pub fn drawn_busy_family(seed: u64) -> Drawn {
+  drawn = drawn_family(seed)
+  var writer = Writer { rng: random.new(~seed), family: drawn.family, lines: drawn.lines }
+  for _ in 0..=writer.rng.below(3) { writer.add_commitment() }
+  Drawn { family: writer.family, lines: writer.lines }
 }
 
 pub fn drawn_family(seed: u64) -> Drawn {
@@ -148,7 +219,7 @@ pub fn drawn_family(seed: u64) -> Drawn {
 }
 
 test "a family that's written down reads back as itself" (seed: u64) {
-  drawn = drawn_family(seed)
+  drawn = each(drawn_family(seed), drawn_busy_family(seed))
   expect parse(drawn.lines.join(each("\n", "\r\n"))) == drawn.family
 }
 
@@ -160,7 +231,7 @@ fn refusal(lines: [Text], separator: Str = "\n") -> Text {
 // A rule or an arrangement that has lost a bar would otherwise be for other people, or lose its
 // handover.
 test "a line is refused by its number if a bar is lost, doubled or typed as a comma" (seed: u64) {
-  lines = drawn_family(seed).lines
+  lines = drawn_busy_family(seed).lines
   for index, line in lines {
     if line.trim().starts_with("#") { continue }
     for at, byte in line.bytes {

@@ -1,7 +1,8 @@
-// The people, places and rules that a family's file describes.
+// The people, places, rules and commitments that a family's file describes.
 part proofs/family
 
 import time
+import ./commitments { Commitment }
 import ./outing { Daytime }
 import ./pattern { Pattern, is_occurrence }
 import ./placement { Place, Rank, Stay }
@@ -32,6 +33,7 @@ pub data Family {
   daytime: Daytime = Daytime { start: 8 * 60, end: 20 * 60 },
   people: List<Person> = [],
   rules: List<Rule> = [],
+  commitments: List<Commitment> = [],
 }
 
 // The longest handover can reach into the year from a week before it, and a night at either end

@@ -1,6 +1,7 @@
 // Reads a family's file. README.md describes its lines.
 import time
 import unicode { name_key }
+import ./commitments { Commitment, Entry }
 import ./family { Family, Person, Rule, Turns }
 import ./outing { Daytime }
 import ./pattern_text { Mistake, mistake, parse_clock, parse_pattern }
@@ -17,12 +18,27 @@ type Reader {
 
 type Line { number: Size, text: Text }
 
+// `busy` and `off` lines may be anywhere, so each is read after all that it could name.
+type Stage = rules | busy | off
+
+// A mistake that comes of not finding a name, or not finding it for the right person.
+type Missing { name: Text, message: Text }
+
+// A line is excused if its mistake may only follow from another line's.
+type Refusal { line: Line, message: Text, is_excused: Bool = false }
+
+fn keyword_of(line: Str) -> Text { (line.words().first() else "").lower_ascii() }
+
+table stage_of(keyword: Str) -> Stage {
+  "busy" => :busy
+  "off"  => :off
+  else   => :rules
+}
+
 // A swap may be wider than the screen that it's copied from. Ending in a bar or a comma, it would
 // be a mistake by itself, so half of a swap is never taken for a whole one.
 fn goes_on(line: Str) -> Bool {
-  line.words().first() is some(keyword)
-    and keyword.lower_ascii() == "swap"
-    and (line.ends_with("|") or line.ends_with(","))
+  keyword_of(line) == "swap" and (line.ends_with("|") or line.ends_with(","))
 }
 
 fn whole_lines(text: Str) -> List<Line> {
@@ -38,13 +54,37 @@ fn whole_lines(text: Str) -> List<Line> {
   found
 }
 
+// Returns whether a line that was refused may have been meant to give this one the name it misses.
+fn is_excused(line: Line, name: Str, refusals: [Refusal]) -> Bool {
+  stage = stage_of(keyword_of(line.text))
+  stage != :rules and refusals.any(refusal => {
+    keyword = keyword_of(refusal.line.text)
+    (keyword == "arrangement" or (keyword == "busy" and stage == :off))
+      and name_key(refusal.line.text).contains(name_key(name))
+  })
+}
+
 // A file with any mistake is refused, since a skipped rule could make an absent child look present.
 pub fn parse(text: Str) -> Family {
-  var reader = Reader {}
-  for line in whole_lines(text.trim_prefix("\u{feff}")) {
+  lines = whole_lines(text.trim_prefix("\u{feff}"))
+  var reader = Reader {}, refusals = List<Refusal>()
+  for line in lines.sorted_by(each => Int(stage_of(keyword_of(each.text)))) {
     reader.read_line(line.text, line.number) catch e {
-      fail mistake("line {line.number}: {e.message}")
+      refusal = match e {
+        Mistake(wrong) => Refusal { line, message: wrong.message }
+        Missing(missing) => Refusal {
+          line,
+          message: missing.message,
+          is_excused: is_excused(line, missing.name, refusals),
+        }
+      }
+
+      refusals.push(refusal)
     }
+  }
+
+  if refusals.min_by(refusal => (refusal.is_excused, refusal.line.number)) is some(first) {
+    fail mistake("line {first.line.number}: {first.message}")
   }
 
   if reader.family.people.is_empty() {
@@ -68,10 +108,14 @@ fn Reader.read_line(edit self, line: Str, number: Size) {
     "place" => @family.other_places.push(new_place(@family, rest))
     "daytime" => @read_daytime(rest)
     "arrangement" => @read_arrangement(parts(rest, '|'))
+    "busy" => @read_busy(parts(rest, '|'), number)
+    "off" => @read_off(parts(rest, '|'), number)
     else => {
       rank = Rank.from_name(keyword.lower_ascii()) else {
         ranks = Rank.all.map(each => each.name).join(", ")
-        fail mistake("'{keyword}' isn't household, place, daytime, arrangement or a rank ({ranks})")
+        fail mistake(
+          "'{keyword}' isn't household, place, daytime, arrangement, busy, off or a rank ({ranks})"
+        )
       }
 
       @read_rule(rank, parts(rest, '|'), number)
@@ -192,11 +236,13 @@ fn parse_turns(known: Family, text: Str) -> Turns {
   turns
 }
 
-fn parse_people(known: Family, text: Str) -> List<Size> {
+// `searched` tells the parent where the names were looked for.
+fn parse_people(known: Family, text: Str, searched: Str = "an arrangement") -> List<Size> {
   names = text.strip_prefix("for ") else fail mistake("say who it's for like 'for Ava, Ben'")
   var people = List<Size>()
   for name in parts(names, ',') {
-    person = find_person(known, name) else fail mistake("'{name}' isn't in an arrangement above")
+    person = find_person(known, name)
+      else fail Missing { name, message: "'{name}' isn't in {searched}" }
     if people.has(person) { fail mistake("{name} is named twice") }
     people.push(person)
   }
@@ -226,7 +272,12 @@ fn Reader.read_rule(edit self, rank: Rank, fields: [Str], line: Size) {
     )
   }
 
-  people = if fields.get(3) is some(text) { parse_people(@family, text) } else { @current }
+  people = if fields.get(3) is some(text) {
+    parse_people(@family, text, "an arrangement above")
+  } else {
+    @current
+  }
+
   @family.rules.push(Rule {
     line,
     rank,
@@ -236,4 +287,47 @@ fn Reader.read_rule(edit self, rank: Rank, fields: [Str], line: Size) {
     turns,
     people,
   })
+}
+
+fn find_commitment(known: Family, name: Str) -> Size? {
+  key = name_key(name)
+  known.commitments.find_where(commitment => name_key(commitment.name) == key)
+}
+
+fn Reader.read_busy(edit self, fields: [Str], line: Size) {
+  if fields.size != 3 or fields[0].is_empty() {
+    fail mistake("write it like 'busy Name | when | for Ava, Ben'")
+  }
+
+  entry = Entry {
+    line,
+    pattern: parse_pattern(fields[1]),
+    people: parse_people(@family, fields[2]),
+  }
+
+  if find_commitment(@family, fields[0]) is some(at) {
+    @family.commitments[at].busy.push(entry)
+  } else {
+    @family.commitments.push(Commitment { name: fields[0], busy: [entry] })
+  }
+}
+
+fn Reader.read_off(edit self, fields: [Str], line: Size) {
+  if not 2 <= fields.size <= 3 or fields[0].is_empty() {
+    fail mistake("write it like 'off Name | when', or 'off Name | when | for Ava, Ben'")
+  }
+
+  (name, pattern) = (fields[0], parse_pattern(fields[1]))
+  at = find_commitment(@family, name)
+    else fail Missing { name, message: "there's no 'busy' line called '{name}'" }
+  holders = @family.commitments[at].people()
+  people = if fields.get(2) is some(text) { parse_people(@family, text) } else { holders }
+  if people.first_where(person => not holders.has(person)) is some(person) {
+    fail Missing {
+      name,
+      message: "no 'busy' line called '{name}' is for {@family.people[person].name}",
+    }
+  }
+
+  @family.commitments[at].off.push(Entry { line, pattern, people })
 }

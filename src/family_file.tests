@@ -50,7 +50,7 @@ fn complaint(line: Str) -> Text {
 }
 
 test complaint {
-  "holliday X | Dec 25 | home"                   => "'holliday' isn't household, place, daytime, arrangement or a rank (usual, rotation, vacation, holiday, exception, swap)"
+  "holliday X | Dec 25 | home"                   => "'holliday' isn't household, place, daytime, arrangement, busy, off or a rank (usual, rotation, vacation, holiday, exception, swap)"
   "holiday X | Dec 25"                           => "write it like 'holiday Name | when | where'"
   "holiday X | Dec 25 | home | for Ava | more"   => "write it like 'holiday Name | when | where'"
   "holiday X | Dec 32 | home"                    => "'32' isn't a day that every December has"
@@ -145,4 +145,38 @@ test "a file needs an arrangement before any rule" {
   expect parse("usual X | always | home") fails Mistake {
     message: "line 1: a rule has to come after an 'arrangement' line",
   }
+}
+
+const school = "busy School | weekdays 08:30 to 15:00 | for Ava"
+
+fn with_school(line: Str) -> Text { complaint("{line}\n{school}") }
+
+test with_school {
+  "off SCHOOL | Feb 15"                => "accepted"
+  "off School | Feb 15 | for Zoë\nbusy school | Sat | for Zoë" => "accepted"
+  "busy Work | always | for Sam\narrangement Parents | Sam" => "accepted"
+  "busy Piano | Tue"                   => "write it like 'busy Name | when | for Ava, Ben'"
+  "busy | Tue | for Ava"               => "write it like 'busy Name | when | for Ava, Ben'"
+  "busy Piano | Tue | Ava"             => "say who it's for like 'for Ava, Ben'"
+  "busy Piano | Tue | for Zed"         => "'Zed' isn't in an arrangement"
+  "busy Piano | Tue 16:00 | for Ava"   => "say when it ends, as in 'Wed 15:00 to 19:00'"
+  "off School"                         => "write it like 'off Name | when', or 'off Name | when | for Ava, Ben'"
+  "off School | Feb 29"                => "'29' isn't a day that every February has"
+  "off Piano | Feb 15"                 => "there's no 'busy' line called 'Piano'"
+  "off School | Feb 15 | for Ava, Zoë" => "no 'busy' line called 'School' is for Zoë"
+}
+
+// The first of these lines is line 10.
+fn blamed(lines: Str) -> Text {
+  _ = parse(opening + lines) catch e { return e.message.cut(':').0 }
+  "nothing"
+}
+
+test blamed {
+  "off Piano | Feb 15\nnonsense"                               => "line 10"
+  "off Piano | Feb 15\nbusy School | Tue"                      => "line 10"
+  "off Piano | Feb 15\nbusy Piano | Tue"                       => "line 11"
+  "off Piano | Feb 15 | for Zoë\nbusy Piano | Tue | for Ava\nbusy Piano | Tus | for Zoë" => "line 12"
+  "busy Work | Tue | for Zed\narrangement Parents | Sam | 30m" => "line 10"
+  "off Work | Feb 15\nbusy Work | Tue | for Sam\narrangement Parents | Sam | 30m" => "line 12"
 }

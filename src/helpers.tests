@@ -20,6 +20,18 @@ pub fn away(when: Str) -> Text {
     """
 }
 
+pub const school_and_work = """
+  household Dana's
+  arrangement Weekends | Ava | handover 30m
+  usual Lives here | always | home
+  rotation Weekend | Fri 17:00 to Sun 18:00 every 2 weeks from 2027-01-01 | Dana's
+  arrangement Parents | Sam
+  usual Lives here | always | home
+  busy School | weekdays 08:30 to 15:00 | for Ava
+  busy Work | weekdays 09:00 to 17:00 | for Sam
+  off School | Feb 15 to Feb 19
+  """
+
 pub fn day(text: Str) -> Day {
   (time.Date.parse(text) else panic("not a date")).day_number()
 }

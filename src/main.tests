@@ -125,6 +125,20 @@ test "an evening that ends at 00:00 isn't taken for nearly a year" {
     == "line 4: it ends earlier in the day than it starts, so it would last nearly a year; write 24:00 for the midnight that ends the day, or end it on another day"
 }
 
+test "a commitment that can't be understood stops the program" {
+  run_as_written()
+  line = each(
+    "busy Piano | Tue 16:00 to 17:00",
+    "busy Piano | Tue 16:00 to 17:00 | for Zed",
+    "off Piano | Feb 15",
+    "off School | Feb 15 | for Sam",
+    "busy Term | Sep 1 to Jun 30 from 2027-01-01 | for Ava",
+  )
+  write_family("{helpers.school_and_work}\n{line}")
+  expect main() == 1 and Stdout.out.is_empty()
+  expect Log.lines.any(logged => logged.contains("family.txt: line 10: "))
+}
+
 test "after r, each of those is shown whole, over the earlier rules" {
   when = each(
     "Sep 1 to Jun 30 from 2027-01-01",
