@@ -1,5 +1,6 @@
 import ./family_file
-import ./helpers { span }
+import ./helpers { school_and_work, span }
+import ./placement
 
 test "someone who was left out stays out after a reload, in whatever case their name is written" {
   year = span("2027-03-01", "2027-04-01")
@@ -7,4 +8,61 @@ test "someone who was left out stays out after a reload, in whatever case their 
   app.toggle(0)
   app.reload(family_file.parse("arrangement A | Ben, Ava, Cleo"), year)
   expect app.chosen == [0, 2]
+}
+
+// Sam is the second person in the file.
+fn asked(text: Str, count: Int, unit: Unit, with_sam: Bool = false) -> App {
+  var app = App.new(family_file.parse(text), span("2027-01-09", "2028-01-09"))
+  if not with_sam { app.toggle(1) }
+  app.count_outing_in(unit)
+  app.lengthen_outing(count - 2)
+  app
+}
+
+fn outline(found: [Finding]) -> List<Text> {
+  found.map(finding => match finding {
+    :stretch(time) => time.describe()
+    :near_miss(miss) => "{miss.stretch.describe()}, asking for {wall.day_text(miss.swap.night)}"
+    :unresolved(_) => "unresolved"
+  })
+}
+
+fn january_stretches(app: App) -> List<Text> {
+  outline(app.month_findings().filter(finding => finding is :stretch(_)))
+}
+
+test "a stretch stops for the chosen people's commitments, and no handover follows them" {
+  expect january_stretches(asked(school_and_work, 2, :nights, with_sam: true))
+    == ["Sat 9 Jan 00:00 – Mon 11 Jan 08:30", "Fri 22 Jan 17:00 – Mon 25 Jan 08:30"]
+  expect january_stretches(asked(school_and_work, 2, :nights))
+    == ["Sat 9 Jan 00:00 – Mon 11 Jan 08:30", "Fri 22 Jan 15:00 – Mon 25 Jan 08:30"]
+}
+
+test "a week off school isn't a week off work" {
+  expect outline(asked(school_and_work, 7, :nights).findings)
+    == ["Sun 14 Feb 18:30 – Mon 22 Feb 08:30"]
+  expect asked(school_and_work, 7, :nights, with_sam: true).findings.is_empty()
+}
+
+test "a near miss stops for school too" {
+  expect outline(asked(school_and_work, 9, :nights).findings)
+    == ["Sat 13 Feb 12:30 – Mon 22 Feb 08:30, asking for Sat 13 Feb"]
+}
+
+test "an afternoon off is offered" {
+  expect asked(helpers.with_an_afternoon_off, 6, :hours)
+    .stretches()
+    .has(span("2027-01-13 12:00", "2027-01-14 08:30"))
+}
+
+test "a rule can start on weekdays, and Friday's runs into Saturday" {
+  text = school_and_work.replace(
+    "Fri 17:00 to Sun 18:00 every 2 weeks from 2027-01-01",
+    "weekdays 20:00 to 07:00",
+  )
+  stays = asked(text, 2, :nights).schedules[0].stays
+  visits = placement.periods(stays, span("2027-01-16", "2027-01-19"))
+    .filter(period => period.placement == :at(:household(0)))
+  expect visits.map(visit => visit.span.describe())
+    == ["Sat 16 Jan 00:00 – 07:00", "Mon 18 Jan 20:00 – 24:00"]
 }

@@ -1,5 +1,7 @@
 // School, work and whatever else keeps someone busy, wherever they're staying.
-import ./pattern { Pattern }
+import ./pattern { Pattern, is_occurrence }
+import ./together { covers, gaps }
+import ./wall { Span }
 
 // A `busy` or `off` line. `people` has positions in the family's list of people.
 pub data Entry { line: Size, pattern: Pattern, people: List<Size> }
@@ -7,9 +9,55 @@ pub data Entry { line: Size, pattern: Pattern, people: List<Size> }
 // All of the lines that have one name.
 pub data Commitment { name: Text, busy: List<Entry> = [], off: List<Entry> = [] }
 
+pub spec fn applies(entry: Entry, person: Int, minute: Int) -> Bool {
+  (any each in entry.people { each == person }) and any span: Span {
+    span.start <= minute < span.end and is_occurrence(span, entry.pattern)
+  }
+}
+
+// One of the commitment's `busy` lines applies to the person, and none of its `off` lines does.
+pub spec fn keeps_busy(commitment: Commitment, person: Int, minute: Int) -> Bool {
+  (any entry in commitment.busy { applies(entry, person, minute) })
+    and not any entry in commitment.off { applies(entry, person, minute) }
+}
+
+pub spec fn is_busy(commitments: [Commitment], person: Int, minute: Int) -> Bool {
+  any commitment in commitments { keeps_busy(commitment, person, minute) }
+}
+
 // Returns everyone who has the commitment, in the family's order.
 pub fn Commitment.people(self) -> List<Size> {
   var people = @busy.flat_map(entry => entry.people).sorted()
   people.dedup()
   people
+}
+
+fn Entry.times(self, person: Size, window: Span) -> List<Span> {
+  claim every minute in window.start..window.end {
+    covers(result, minute) == applies(self, person, minute)
+  }
+
+  if @people.has(person) { @pattern.occurrences(window) } else { [] }
+}
+
+// Returns the parts of the window in which the commitment keeps this person busy.
+pub fn Commitment.times(self, person: Size, window: Span) -> List<Span> {
+  claim every span in result { window.start <= span.start and span.end <= window.end }
+  claim every minute in window.start..window.end {
+    covers(result, minute) == keeps_busy(self, person, minute)
+  }
+
+  booked = @busy.flat_map(entry => entry.times(person, window))
+  if booked.is_empty() { return [] }
+  lifted = @off.flat_map(entry => entry.times(person, window))
+  gaps(gaps(booked, window) + lifted, window)
+}
+
+// The spans overlap where commitments do.
+pub fn busy_times(commitments: [Commitment], person: Size, window: Span) -> List<Span> {
+  claim every minute in window.start..window.end {
+    covers(result, minute) == is_busy(commitments, person, minute)
+  }
+
+  commitments.flat_map(commitment => commitment.times(person, window))
 }

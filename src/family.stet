@@ -2,11 +2,11 @@
 part proofs/family
 
 import time
-import ./commitments { Commitment }
+import ./commitments { Commitment, busy_times, is_busy }
 import ./outing { Daytime }
 import ./pattern { Pattern, is_occurrence }
 import ./placement { Place, Rank, Stay }
-import ./together { Handover, Schedule, is_present }
+import ./together { Handover, Schedule, covers, is_present }
 import ./wall { Span, minutes_per_day }
 
 pub data Person { name: Text, arrangement: Text, handover: Handover }
@@ -97,9 +97,19 @@ pub spec fn is_for(rule: Rule, person: Int) -> Bool {
   any each in rule.people { each == person }
 }
 
+// The spans cover just the minutes at which the person is busy, in the year and the day that
+// follows its last night.
+pub spec fn are_busy_times(spans: [Span], person: Int, known: Family, year: Span) -> Bool {
+  every minute in year.start..year.end + 2 * 1440 {
+    covers(spans, minute) == is_busy(known.commitments, person, minute)
+  }
+}
+
 pub spec fn are_schedules(schedules: [Schedule], known: Family, year: Span) -> Bool {
-  schedules.size == known.people.size
-    and every person in 0..schedules.size { is_schedule_of(schedules[person], person, known, year) }
+  schedules.size == known.people.size and every person in 0..schedules.size {
+    is_schedule_of(schedules[person], person, known, year)
+      and are_busy_times(schedules[person].busy, person, known, year)
+  }
 }
 
 pub fn starts_in_odd_year(span: Span) -> Bool { wall.date_of(span.first_day()).year % 2 == 1 }
@@ -165,7 +175,10 @@ pub fn Family.schedules(self, year: Span) -> List<Schedule> {
     }
   }
 
-  schedules
+  List.filled_by(schedules.size, person => Schedule {
+    ..schedules[person],
+    busy: busy_times(@commitments, person, window),
+  })
 }
 
 // The harm to avoid is a child who's counted as present while the file has them somewhere else, or

@@ -11,7 +11,7 @@ const morning = 8
 const evening = 20
 
 data ModelRule { start: Int, end: Int, rank: Rank, place: Place }
-data ModelPerson { rules: List<ModelRule>, handover: Int }
+data ModelPerson { rules: List<ModelRule>, handover: Int, busy: List<(Int, Int)> }
 data World { people: List<ModelPerson>, outing: Outing, now: Int }
 
 // Returns the places that the highest rules name. There's one if the hour is settled.
@@ -38,6 +38,10 @@ fn is_home(person: ModelPerson, hour: Int) -> Bool {
   }
 
   true
+}
+
+fn is_busy(person: ModelPerson, hour: Int) -> Bool {
+  person.busy.any(((start, end)) => start <= hour < end)
 }
 
 // Returns the runs of the searched hours that pass the test.
@@ -67,8 +71,10 @@ fn is_long_enough(outing: Outing, start: Int, end: Int) -> Bool {
 }
 
 fn model_offers(world: World) -> List<(Int, Int)> {
-  runs(world, hour => world.people.all(person => is_home(person, hour)))
-    .filter(((start, end)) => is_long_enough(world.outing, start, end))
+  runs(
+    world,
+    hour => world.people.all(person => is_home(person, hour) and not is_busy(person, hour)),
+  ).filter(((start, end)) => is_long_enough(world.outing, start, end))
 }
 
 // Brings the person home for their night at this household, if they have one that can be swapped.
@@ -130,6 +136,7 @@ fn real_findings(world: World) -> List<Text> {
       place: rule.place,
     }),
     handover: person.handover * 60,
+    busy: person.busy.map(((start, end)) => in_minutes(start, end)),
   })
 
   chosen = List.filled_by(schedules.size, index => Size(index))
@@ -173,7 +180,7 @@ fn random_person(edit rng: random.Rng) -> ModelPerson {
     rules.push(ModelRule { start, end, rank: Rank.all[rng.below(6)], place: places[rng.below(7)] })
   }
 
-  ModelPerson { rules, handover: [0, 0, 1, 3, 30][rng.below(5)] }
+  ModelPerson { rules, handover: [0, 0, 1, 3, 30][rng.below(5)], busy: [] }
 }
 
 fn random_world(seed: u64) -> World {
@@ -184,8 +191,21 @@ fn random_world(seed: u64) -> World {
   World { people, outing: Outing { count, unit }, now: 48 + rng.below(24) }
 }
 
+// Returns the same world, with commitments that may overlap each other and any visit.
+fn busy_world(seed: u64) -> World {
+  var rng = random.new(~seed), world = random_world(seed)
+  for edit person in world.people {
+    for _ in 0..rng.below(5) {
+      start = rng.below(all_hours)
+      person.busy.push((start, start + 1 + rng.below(12)))
+    }
+  }
+
+  world
+}
+
 test "the search finds just what the model does" (seed: u64) {
-  world = random_world(seed)
+  world = each(random_world(seed), busy_world(seed))
   expect real_findings(world) == model_findings(world)
 }
 
@@ -193,4 +213,15 @@ test "the random worlds have every kind of finding" {
   found = List.filled_by(60, seed => model_findings(random_world(u64(seed))).join("\n"))
   kind = each("stretch", "household", "unresolved", "no_rule")
   expect found.count(text => text.contains(kind)) >= 2
+}
+
+test "commitments change some of those stretches and near misses" {
+  kind = each("stretch", "household")
+  changed = List.filled_by(100, seed => {
+    without = model_findings(random_world(u64(seed)))
+    model_findings(busy_world(u64(seed)))
+      .any(text => text.starts_with(kind) and not without.has(text))
+  })
+
+  expect changed.count(is_changed => is_changed) >= 2
 }

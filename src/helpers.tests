@@ -32,6 +32,12 @@ pub const school_and_work = """
   off School | Feb 15 to Feb 19
   """
 
+// The new line is line 7, just above the `busy` lines.
+pub const with_an_afternoon_off: Text = school_and_work.replace(
+  "busy School",
+  "off school | 2027-01-13 12:00 to 24:00 | for Ava\nbusy School",
+)
+
 pub fn day(text: Str) -> Day {
   (time.Date.parse(text) else panic("not a date")).day_number()
 }

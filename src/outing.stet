@@ -1,5 +1,5 @@
 // How long an outing needs, and which stretches are long enough.
-import ./together { Schedule, is_present }
+import ./together { Schedule, is_available }
 import ./wall { ClockTime, Span, minutes_per_day, minutes_per_hour }
 
 // The part of each day in which the family does things. The rest is night, and there's some.
@@ -32,10 +32,10 @@ pub spec fn has_room(span: Span, outing: Outing, daytime: Daytime) -> Bool {
   any day: Int { fits_on(day, outing.count, outing.unit, span, daytime) }
 }
 
-// The span is long enough, and nobody is away, disputed or on their way home at any minute of it.
+// The span is long enough, and nobody is away, disputed, on their way home or busy during it.
 pub spec fn would_do(span: Span, outing: Outing, people: [Schedule], daytime: Daytime) -> Bool {
   has_room(span, outing, daytime) and every minute in span.start..span.end {
-    every person in people { is_present(person, minute) }
+    every person in people { is_available(person, minute) }
   }
 }
 

@@ -42,7 +42,7 @@ fn first_segment(person: Schedule, window: Span) -> Segment {
   }
 
   steady = Span { start: window.start, end: placement.next_change(person.stays, window) }
-  present = together.stretches([person], steady)
+  present = together.times_present(person, steady)
   (is_home, end) = match present.first() {
     none => (false, steady.end)
     some(stretch) if stretch.start > steady.start => (false, stretch.start)

@@ -60,6 +60,7 @@ pub spec fn is_preferred(night: Int, other: Int, target: Int) -> Bool {
 // It has the stays that it had and a swap that brings `asked` home. Any other is for `given`.
 pub spec fn has_lines(after: Schedule, before: Schedule, asked: Span?, given: Span?) -> Bool {
   after.handover == before.handover
+    and after.busy == before.busy
     and (every stay in before.stays { after.stays.has(stay) })
     and (every stay in after.stays {
       before.stays.has(stay) or stay.span == given or (stay.span == asked and stay.place == :home)

@@ -46,10 +46,11 @@ spec fn would_be_present(person: Schedule, loan: Span?, minute: Int) -> Bool {
   }
 }
 
-// Everyone would be present, if the loans were spent at home.
+// Everyone would be available, if the loans were spent at home. A swap lifts no commitment.
 pub spec fn would_be_together(swap: Swap, people: [Schedule], minute: Int) -> Bool {
-  swap.loans.size == people.size
-    and every i in 0..people.size { would_be_present(people[i], swap.loans[i], minute) }
+  swap.loans.size == people.size and every i in 0..people.size {
+    would_be_present(people[i], swap.loans[i], minute) and not covers(people[i].busy, minute)
+  }
 }
 
 // With the swap, this would be a whole stretch of the year.
@@ -97,6 +98,7 @@ pub fn Swap.applied_to(self, people: [Schedule]) -> List<Schedule> {
   claim result.size == people.size
   claim every i in 0..people.size {
     result[i].handover == people[i].handover
+      and result[i].busy == people[i].busy
       and result[i].stays == match @loans[i] {
         some(span) => people[i].stays + [Stay { span, rank: :swap, place: :home }]
         none => people[i].stays

@@ -1,23 +1,27 @@
-// When several people are all at home.
+// When several people are all at home, with nothing else to do.
 import ./placement { Stay, is_at, periods }
 import ./wall { Span }
 
 // How many minutes it takes to come home, up to a week.
 pub type Handover = Int where 0 <= it <= 7 * wall.minutes_per_day
 
-// All that decides whether one person is at home.
-pub data Schedule { stays: List<Stay>, handover: Handover }
+// All that decides whether one person is at home, and the times at which they're busy.
+pub data Schedule { stays: List<Stay>, handover: Handover, busy: List<Span> = [] }
 
 // The rules have put the person at home, and for long enough that the handover is over.
 pub spec fn is_present(person: Schedule, minute: Int) -> Bool {
   every earlier in minute - person.handover..minute + 1 { is_at(person.stays, earlier, :home) }
 }
 
-pub spec fn are_together(people: [Schedule], minute: Int) -> Bool {
-  every person in people { is_present(person, minute) }
+pub spec fn is_available(person: Schedule, minute: Int) -> Bool {
+  is_present(person, minute) and not covers(person.busy, minute)
 }
 
-// Everyone is present throughout the span, and it can't be made longer within the window.
+pub spec fn are_together(people: [Schedule], minute: Int) -> Bool {
+  every person in people { is_available(person, minute) }
+}
+
+// Everyone is available throughout the span, and it can't be made longer within the window.
 pub spec fn is_stretch(span: Span, people: [Schedule], window: Span) -> Bool {
   window.start <= span.start
     and span.end <= window.end
@@ -63,7 +67,7 @@ proof fn absent_after(person: Schedule, away: Span, minute: Int) {
 }
 
 // Returns the parts of the window that none of the blocked spans covers.
-fn gaps(blocked: [Span], window: Span) -> List<Span> {
+pub fn gaps(blocked: [Span], window: Span) -> List<Span> {
   claim every gap in result { window.start <= gap.start and gap.end <= window.end }
   claim every minute in window.start..window.end {
     covers(result, minute) == not covers(blocked, minute)
@@ -99,13 +103,26 @@ fn gaps(blocked: [Span], window: Span) -> List<Span> {
   found
 }
 
-// Returns the stretches of the window in which all of these people are present.
+// Returns the parts of the window in which the person is present, whether or not they're busy.
+pub fn times_present(person: Schedule, window: Span) -> List<Span> {
+  gaps(absences(person, window), window)
+}
+
+fn unavailable_times(person: Schedule, window: Span) -> List<Span> {
+  claim every minute in window.start..window.end {
+    covers(result, minute) == not is_available(person, minute)
+  }
+
+  absences(person, window) + person.busy.filter(span => span.overlaps(window))
+}
+
+// Returns the stretches of the window in which all of these people are available.
 pub fn stretches(people: [Schedule], window: Span) -> List<Span> {
   claim every stretch in result { window.start <= stretch.start and stretch.end <= window.end }
 
-  // Everyone is present throughout, and no such minute is left out.
+  // Everyone is present and not busy throughout, and no such minute is left out.
   claim every minute in window.start..window.end {
-    covers(result, minute) == every person in people { is_present(person, minute) }
+    covers(result, minute) == every person in people { is_available(person, minute) }
   }
 
   // They're in order, and none is cut in two.
@@ -113,7 +130,7 @@ pub fn stretches(people: [Schedule], window: Span) -> List<Span> {
     every j in 0..i { result[j].end < result[i].start }
   }
 
-  gaps(people.flat_map(person => absences(person, window)), window)
+  gaps(people.flat_map(person => unavailable_times(person, window)), window)
 }
 
 // The harm to avoid is a trip that takes a child from another household's time. Nobody counts as

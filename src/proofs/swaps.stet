@@ -42,6 +42,7 @@ spec fn are_stretches(spans: [Span], people: [Schedule], year: Span) -> Bool {
 spec fn is_applied(changed: [Schedule], swap: Swap, people: [Schedule]) -> Bool {
   swap.loans.size == people.size and changed.size == people.size and every i in 0..people.size {
     changed[i].handover == people[i].handover
+      and changed[i].busy == people[i].busy
       and changed[i].stays == match swap.loans[i] {
         some(span) => people[i].stays + [Stay { span, rank: :swap, place: :home }]
         none => people[i].stays
