@@ -98,7 +98,7 @@ fn finding_list(edit app: App) {
 }
 
 // Says where the chosen people are who aren't present for all of this span.
-fn absences(app: App, span: Span) -> Text {
+fn absences(app: App, span: Span) -> List<Text> {
   var people_by_whereabouts = Map<Text, List<Size>>()
   for person in app.chosen {
     var steps = reasons.segments(app.schedules[person], span)
@@ -110,13 +110,26 @@ fn absences(app: App, span: Span) -> Text {
     }
   }
 
-  people_by_whereabouts
-    .map((whereabouts, people) => "{wording.names(app.family, people)} {whereabouts}")
-    .join("; ")
+  people_by_whereabouts.map(
+    (whereabouts, people) => "{wording.names(app.family, people)} {whereabouts}"
+  )
+}
+
+// Says which of the chosen people each commitment keeps busy for some of this span.
+fn busy_people(app: App, span: Span) -> List<Text> {
+  app.family.commitments.filter_map(commitment => {
+    people = app.chosen.filter(person => not commitment.times(person, span).is_empty())
+    if people.is_empty() { return none }
+    "{wording.names(app.family, people)} busy with {commitment.name}"
+  })
+}
+
+fn obstacles(app: App, span: Span) -> Text {
+  (absences(app, span) + busy_people(app, span)).join("; ")
 }
 
 fn day_summary(app: App) {
-  missing = absences(app, wall.whole_days(app.day, app.day))
+  missing = obstacles(app, wall.whole_days(app.day, app.day))
   summary: Text = if app.chosen.is_empty() {
     "Nobody is chosen."
   } else if missing.is_empty() {
@@ -129,7 +142,13 @@ fn day_summary(app: App) {
     Run { text: "{wall.day_text(app.day)}  ", style: strong },
     Run { text: summary },
   ]
-  ui.column(height: :fixed(2), () => ui.styled_text(runs))
+
+  // It keeps two rows, so that the details stay still, and takes more only to name commitments.
+  most_rows = if app.family.commitments.is_empty() { 2 } else { 4 }
+  ui.row(() => {
+    ui.column(width: :fixed(0), height: :fixed(2), () => {})
+    ui.column(width: :fill, height: :at_most(most_rows), () => ui.styled_text(runs))
+  })
 }
 
 fn details(app: App, finding: Finding) {
@@ -149,14 +168,14 @@ fn stretch_details(app: App, span: Span) {
     if span.start == app.year.start {
       "It starts where the search does."
     } else {
-      "Just before: {absences(app, Span { start: span.start - 1, end: span.start })}."
+      "Just before: {obstacles(app, Span { start: span.start - 1, end: span.start })}."
     }
   )
   ui.text(
     if span.end == app.year.end {
       "It ends where the search does, and may go on."
     } else {
-      "Just after: {absences(app, Span { start: span.end, end: span.end + 1 })}."
+      "Just after: {obstacles(app, Span { start: span.end, end: span.end + 1 })}."
     }
   )
 }

@@ -1,7 +1,7 @@
 // A Session runs the view with no terminal.
 import extra/tui
 import ./family_file
-import ./helpers { away, down, escape, example_text, left, right, span, up }
+import ./helpers { away, down, escape, example_text, left, right, school_and_work, span, up }
 
 fn app_for(text: Str) -> App {
   App.new(family_file.parse(text), span("2027-01-09", "2028-01-09"))
@@ -326,4 +326,16 @@ test "whole school years can have dates, and a last weekend stays whole" {
     .contains("Next Sat 9 Jan 00:00 – Tue 31 Aug 24:00")
   expect screen_after("", away("Fri 17:00 to Sun 18:00 until 2027-01-15"))
     .contains("Longest Sun 17 Jan 18:00")
+}
+
+test "a month names the commitments that spoil a day, and those that bound a stretch" {
+  expect screen_after("\r" + right.repeat(6), school_and_work).contains(
+    "Fri 15 Jan For some or all of the day: Ava at Dana's; Ava busy with School; Sam busy with Work."
+  )
+  expect screen_after("2\r" + right.repeat(2), school_and_work)
+    .contains("Mon 11 Jan For some or all of the day: Ava busy with School. ─")
+  expect screen_after("2\r" + right.repeat(37), school_and_work)
+    .contains("Mon 15 Feb Everyone you chose is home all day.")
+  expect screen_after("\r" + down + down, school_and_work)
+    .contains("Just before: Sam busy with Work. Just after: Ava busy with School.")
 }
