@@ -4,7 +4,7 @@ import time
 import unicode { name_key }
 import ./agreed { are_agreed_times }
 import ./family { Family, are_schedules }
-import ./findings { Finding, is_answer, schedules_of }
+import ./findings { Finding, is_answer, schedules_of, searched_schedules }
 import ./outing { Count, Outing, Unit }
 import ./swaps {
   NearMiss, Swap, is_in_year, is_preferred, is_safe_to_agree, is_spare, keeps_agreed_time,
@@ -24,6 +24,8 @@ pub type App {
   // Positions in the family's list of people, in order.
   pub readonly chosen: List<Size>,
   pub readonly outing: Outing = Outing { count: 2, unit: :nights },
+  // While this is false, the search sets all commitments aside. The schedules still have them.
+  pub readonly counts_commitments: Bool = true,
   pub readonly findings: Frozen<List<Finding>> = Frozen.of([]),
   // The day under the cursor. Its month is the selected month.
   pub readonly day: Day,
@@ -43,7 +45,9 @@ pub type App {
   // The screens draw these, so they're never left over from an earlier file or question.
   claim are_schedules(@schedules, @family, @year)
   claim are_agreed_times(@agreed_times, @schedules, @year)
-  claim is_answer(@findings, @schedules, @chosen, @outing, @year, @family.daytime)
+  claim is_answer(
+    @findings, @schedules, @chosen, @counts_commitments, @outing, @year, @family.daytime,
+  )
 
 fn everyone(of: Family) -> List<Size> {
   claim result.size == of.people.size and every i, person in result { person == i }
@@ -63,13 +67,14 @@ pub fn App.new(take family: Family, year: Span) -> App {
     day: year.first_day(),
   }
 
-  app.ask(chosen, app.outing)
+  app.ask(chosen, app.counts_commitments, app.outing)
   app
 }
 
 // Takes new rules, and keeps the question and the cursor. Anyone who's new is chosen.
 pub fn App.reload(edit self, take family: Family, year: Span) {
   claim @family == old family and @year == year and @outing == old @outing
+  claim @counts_commitments == old @counts_commitments
 
   left_out = everyone(@family)
     .filter(person => not @chosen.has(person))
@@ -84,17 +89,19 @@ pub fn App.reload(edit self, take family: Family, year: Span) {
   @year = year
   @day = @day.clamp(year.first_day(), year.last_day())
   (@picker, @load_failure) = (none, none)
-  @ask(chosen, @outing)
+  @ask(chosen, @counts_commitments, @outing)
 }
 
-fn App.ask(edit self, take chosen: List<Size>, outing: Outing) {
+fn App.ask(edit self, take chosen: List<Size>, counts_commitments: Bool, outing: Outing) {
   proved require every person in chosen { person < @schedules.size }
   proved require every i in 0..chosen.size {
     every j in 0..i { chosen[j] < chosen[i] }
   }
 
-  (@chosen, @outing) = (chosen, outing)
-  @findings = Frozen.of(findings.search(@schedules, @chosen, @outing, @year, @family.daytime))
+  (@chosen, @counts_commitments, @outing) = (chosen, counts_commitments, outing)
+  @findings = Frozen.of(
+    findings.search(@schedules, @chosen, @counts_commitments, @outing, @year, @family.daytime)
+  )
   @select_nearest()
 
   // The near miss that was open may be gone, and another's lines mustn't take its place.
@@ -107,21 +114,38 @@ pub fn App.toggle(edit self, person: Size) {
     @chosen.has(each) == ((old @chosen).has(each) != (each == person))
   }
 
-  @ask(everyone(@family).filter(each => @chosen.has(each) != (each == person)), @outing)
+  @ask(
+    everyone(@family).filter(each => @chosen.has(each) != (each == person)),
+    @counts_commitments,
+    @outing,
+  )
 }
 
 // Chooses everyone, or nobody if everyone is chosen already.
 pub fn App.toggle_everyone(edit self) {
-  @ask(if @chosen.size == @family.people.size { [] } else { everyone(@family) }, @outing)
+  @ask(
+    if @chosen.size == @family.people.size { [] } else { everyone(@family) },
+    @counts_commitments,
+    @outing,
+  )
 }
 
 // Does nothing if the outing would be shorter than one unit, or longer than a year.
 pub fn App.lengthen_outing(edit self, by: Int) {
   count = Count.of(@outing.count + by) else return
-  @ask(@chosen, Outing { ..@outing, count })
+  @ask(@chosen, @counts_commitments, Outing { ..@outing, count })
 }
 
-pub fn App.count_outing_in(edit self, unit: Unit) { @ask(@chosen, Outing { ..@outing, unit }) }
+pub fn App.count_outing_in(edit self, unit: Unit) {
+  @ask(@chosen, @counts_commitments, Outing { ..@outing, unit })
+}
+
+// Sets all commitments aside, or counts them again.
+pub fn App.toggle_commitments(edit self) {
+  claim @counts_commitments != old @counts_commitments
+
+  @ask(@chosen, not @counts_commitments, @outing)
+}
 
 pub fn App.findings_in(self, span: Span) -> List<Finding> {
   claim every finding: Finding {
@@ -160,10 +184,12 @@ pub fn App.longest_stretch(self) -> Span? {
   })
 }
 
+spec fn App.people(self) -> [Schedule] { schedules_of(@chosen, @schedules, @counts_commitments) }
+
 // The chosen people could give this other night of the year, and keep the trip, each stretch and
 // all agreed time.
 spec fn App.is_spare_for(self, given: Swap, miss: NearMiss) -> Bool {
-  people = schedules_of(@chosen, @schedules)
+  people = @people()
   is_in_year(given.night, @year)
     and given.night != miss.swap.night
     and is_spare(given, miss.swap, people, @stretches() + @agreed_times + [miss.stretch], @year)
@@ -171,19 +197,12 @@ spec fn App.is_spare_for(self, given: Swap, miss: NearMiss) -> Bool {
 
 pub fn App.repayment(self, miss: NearMiss) -> Swap? {
   claim if @findings.has(:near_miss(miss)) {
-    is_safe_to_agree(
-      miss,
-      result,
-      schedules_of(@chosen, @schedules),
-      @outing,
-      @year,
-      @family.daytime,
-    )
+    is_safe_to_agree(miss, result, @people(), @outing, @year, @family.daytime)
   }
 
   // Whatever the question is now, no trip that was agreed earlier is lost.
   claim if @findings.has(:near_miss(miss)) {
-    keeps_agreed_time(miss.swap, result, schedules_of(@chosen, @schedules), @schedules, @year)
+    keeps_agreed_time(miss.swap, result, @people(), @schedules, @year)
   }
 
   // It's a spare night, and none is nearer. There's one unless no night is spare.
@@ -194,8 +213,8 @@ pub fn App.repayment(self, miss: NearMiss) -> Swap? {
     }
   }
 
-  (people, protected) = (@chosen.map(person => @schedules[person]), @stretches() + @agreed_times)
-  prove people == schedules_of(@chosen, @schedules)
+  people = searched_schedules(@chosen, @schedules, @counts_commitments)
+  protected = @stretches() + @agreed_times
   given = miss.repayment(people, protected, @year)
   proof if @findings.has(:near_miss(miss)) {
     swaps.agreeing_is_safe(miss, given, people, protected, @outing, @year, @family.daytime)

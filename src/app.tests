@@ -1,3 +1,4 @@
+import ./drawn_files { drawn_busy_family, drawn_family }
 import ./family_file
 import ./helpers { school_and_work, span }
 import ./placement
@@ -65,4 +66,41 @@ test "a rule can start on weekdays, and Friday's runs into Saturday" {
     .filter(period => period.placement == :at(:household(0)))
   expect visits.map(visit => visit.span.describe())
     == ["Sat 16 Jan 00:00 – 07:00", "Mon 18 Jan 20:00 – 24:00"]
+}
+
+test "commitments can be set aside, which a reload keeps, and counted again" {
+  counted = asked(school_and_work, 2, :nights, with_sam: true)
+  var app = copy counted
+  app.toggle_commitments()
+  app.reload(family_file.parse(school_and_work), app.year)
+  expect january_stretches(app)[1] == "Sun 17 Jan 18:30 – Fri 29 Jan 17:00"
+
+  app.toggle_commitments()
+  expect app.findings == counted.findings
+}
+
+type DrawnCount = Int where 1 <= it <= 8
+
+fn drawn_app(lines: [Text], count: DrawnCount, unit: Unit, left_out: u8) -> App {
+  var app = App.new(family_file.parse(lines.join("\n")), span("2026-12-21", "2027-01-11"))
+  if left_out % 4 < app.family.people.size { app.toggle(left_out % 4) }
+  app.count_outing_in(unit)
+  app.lengthen_outing(count - 2)
+  app
+}
+
+test "commitments move nobody, and set aside they leave the findings of the file without them" (
+  seed: u64,
+  count: DrawnCount,
+  unit: Unit,
+  left_out: u8,
+) {
+  without = drawn_app(drawn_family(seed).lines, count, unit, left_out)
+  var app = drawn_app(drawn_busy_family(seed).lines, count, unit, left_out)
+  expect app.schedules.map(person => person.stays) == without.schedules.map(person => person.stays)
+  expect app.findings.filter(finding => finding is :unresolved(_))
+    == without.findings.filter(finding => finding is :unresolved(_))
+
+  app.toggle_commitments()
+  expect app.findings == without.findings
 }

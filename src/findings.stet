@@ -62,11 +62,12 @@ pub spec fn is_answer(
   found: [Finding],
   schedules: [Schedule],
   chosen: [Size],
+  counts_commitments: Bool,
   outing: Outing,
   year: Span,
   daytime: Daytime,
 ) -> Bool {
-  people = schedules_of(chosen, schedules)
+  people = schedules_of(chosen, schedules, counts_commitments)
   if chosen.is_empty() { return found.is_empty() }
   (every span: Span {
     found.has(:stretch(span))
@@ -81,8 +82,30 @@ pub spec fn is_answer(
     and lists_every_doubt(found, schedules, chosen, year)
 }
 
-pub spec fn schedules_of(chosen: [Size], schedules: [Schedule]) -> [Schedule] {
-  chosen.map(person => schedules.get(person) else Schedule { stays: [], handover: 0 })
+// With commitments set aside, everyone is where they were, and nobody is ever busy.
+pub spec fn schedules_of(
+  chosen: [Size],
+  schedules: [Schedule],
+  counts_commitments: Bool,
+) -> [Schedule] {
+  chosen.map(person => {
+    whole = schedules.get(person) else Schedule { stays: [], handover: 0 }
+    if counts_commitments { whole } else { Schedule { ..whole, busy: [] } }
+  })
+}
+
+// Returns the chosen people's schedules, as the search sees them.
+pub fn searched_schedules(
+  chosen: [Size],
+  schedules: [Schedule],
+  counts_commitments: Bool,
+) -> List<Schedule> {
+  require every person in chosen { person < schedules.size }
+  claim result == schedules_of(chosen, schedules, counts_commitments)
+
+  chosen.map(person => {
+    if counts_commitments { schedules[person] } else { Schedule { ..schedules[person], busy: [] } }
+  })
 }
 
 // The loops in `doubts` file each person under their periods of doubt.
@@ -172,12 +195,13 @@ fn doubts(schedules: [Schedule], chosen: [Size], year: Span) -> List<Doubt> {
 pub fn search(
   schedules: [Schedule],
   chosen: [Size],
+  counts_commitments: Bool,
   outing: Outing,
   year: Span,
   daytime: Daytime,
 ) -> List<Finding> {
   require every person in chosen { person < schedules.size }
-  claim is_answer(result, schedules, chosen, outing, year, daytime)
+  claim is_answer(result, schedules, chosen, counts_commitments, outing, year, daytime)
   claim every i in 0..result.size {
     every j in 0..i { result[j].span().start <= result[i].span().start }
   }
@@ -194,14 +218,13 @@ pub fn search(
   }
 
   if chosen.is_empty() { return [] }
-  people = chosen.map(person => schedules[person])
-  prove people == schedules_of(chosen, schedules)
+  people = searched_schedules(chosen, schedules, counts_commitments)
   var found = outing.offers(people, year, daytime).map(span => Finding.stretch(span))
   found.append(
     swaps.near_misses(people, outing, year, daytime).map(miss => Finding.near_miss(miss))
   )
   found.append(doubts(schedules, chosen, year).map(doubt => Finding.unresolved(doubt)))
-  prove is_answer(found, schedules, chosen, outing, year, daytime)
+  prove is_answer(found, schedules, chosen, counts_commitments, outing, year, daytime)
   found.sort_by(finding => finding.span().start)
   found
 }

@@ -128,7 +128,7 @@ fn model_findings(world: World) -> List<Text> {
 
 fn in_minutes(start: Int, end: Int) -> Span { Span { start: start * 60, end: end * 60 } }
 
-fn real_findings(world: World) -> List<Text> {
+fn real_findings(world: World, counts_commitments: Bool = true) -> List<Text> {
   schedules = world.people.map(person => Schedule {
     stays: person.rules.map(rule => Stay {
       span: in_minutes(rule.start, rule.end),
@@ -146,6 +146,7 @@ fn real_findings(world: World) -> List<Text> {
   for finding in search(
     schedules,
     chosen,
+    counts_commitments,
     world.outing,
     in_minutes(world.now, search_end),
     daytime,
@@ -207,6 +208,11 @@ fn busy_world(seed: u64) -> World {
 test "the search finds just what the model does" (seed: u64) {
   world = each(random_world(seed), busy_world(seed))
   expect real_findings(world) == model_findings(world)
+}
+
+test "with commitments set aside, it finds what the model does without them" (seed: u64) {
+  expect real_findings(busy_world(seed), counts_commitments: false)
+    == model_findings(random_world(seed))
 }
 
 test "the random worlds have every kind of finding" {

@@ -7,6 +7,7 @@ import ./wall { Day, Span }
 
 pub const muted = Style { dim: true }
 pub const strong = Style { bold: true }
+pub const warning = Style { color: :yellow, bold: true }
 pub const chosen = Style { color: :cyan, bold: true }
 
 pub table Mark | symbol: Str | style: Style                        | meaning: Str {

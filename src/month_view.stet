@@ -115,8 +115,9 @@ fn absences(app: App, span: Span) -> List<Text> {
   )
 }
 
-// Says which of the chosen people each commitment keeps busy for some of this span.
+// Says which of the chosen people each counted commitment keeps busy for some of this span.
 fn busy_people(app: App, span: Span) -> List<Text> {
+  if not app.counts_commitments { return [] }
   app.family.commitments.filter_map(commitment => {
     people = app.chosen.filter(person => not commitment.times(person, span).is_empty())
     if people.is_empty() { return none }

@@ -1,5 +1,5 @@
-// Who should be there and for how long. These stay at the top of every screen, and their keys work
-// on all of them.
+// Who should be there, for how long, and whether commitments count. These stay at the top of every
+// screen, and their keys work on all of them.
 import extra/term_ui as ui
 import extra/tui { Run }
 import ./app { App }
@@ -12,6 +12,7 @@ const digits = "123456789"
 pub fn show(edit app: App) {
   people_line(app)
   outing_line(app)
+  if app.family.commitments.is_empty() { ui.separator() } else { commitments_line(edit app) }
 
   for person, digit in digits.char_list().first_items(app.family.people.size) {
     if ui.is_pressed(:char(digit)) { app.toggle(person) }
@@ -62,6 +63,22 @@ fn outing_line(app: App) {
   ui.styled_text(runs, wraps: false)
 }
 
+// This shares the separator's row, since a month has none to spare at 80 by 24.
+fn commitments_line(edit app: App) {
+  (choice, action): (Run, Str) = if app.counts_commitments {
+    (Run { text: "Commitments count", style: strong }, "set aside")
+  } else {
+    (Run { text: "Commitments are set aside", style: marks.warning }, "count them")
+  }
+
+  ui.row(gap: 1, () => {
+    ui.styled_text([choice, Run { text: "   b {action}", style: muted }], wraps: false)
+    ui.column(width: :fill, () => ui.separator())
+  })
+
+  if ui.is_pressed(:char('b')) { app.toggle_commitments() }
+}
+
 // The list of people reaches those who have no digit.
 pub fn picker(edit app: App) {
   current = app.picker else return
@@ -78,6 +95,9 @@ pub fn picker(edit app: App) {
     })
 
     app.picker = selected
+
+    // The list may cover that line of the screen behind it.
+    if not app.family.commitments.is_empty() { commitments_line(edit app) }
 
     if ui.is_pressed(:char(' '), help: "choose") { app.toggle(selected) }
     if ui.is_pressed(:char('a'), help: "all or none") { app.toggle_everyone() }

@@ -25,7 +25,6 @@ pub fn show(edit app: App) {
     }
 
     question_view.show(edit app)
-    ui.separator()
     match app.screen {
       :year => year_view.show(edit app)
       :month => month_view.show(edit app)

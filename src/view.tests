@@ -234,7 +234,7 @@ test "so can a swap that takes a line for each of three children" {
     .contains("Next Sat 9 Jan 00:00 – Wed 20 Jan 15:00, 11 nights")
 }
 
-const every_key: [Str; 23] = [
+const every_key: [Str; 24] = [
   up,
   down,
   left,
@@ -256,6 +256,7 @@ const every_key: [Str; 23] = [
   "h",
   "d",
   "s",
+  "b",
   "\x1b[F",
   "\x1b[6~",
 ]
@@ -338,4 +339,29 @@ test "a month names the commitments that spoil a day, and those that bound a str
     .contains("Mon 15 Feb Everyone you chose is home all day.")
   expect screen_after("\r" + down + down, school_and_work)
     .contains("Just before: Sam busy with Work. Just after: Ava busy with School.")
+}
+
+test "every screen shows whether commitments count, and b changes that there" {
+  keys = each("", "\r", "\r\r", "\r" + down + "s", "w")
+  expect screen_after(keys, school_and_work).contains("Commitments count b set aside")
+  expect screen_after("b" + keys, school_and_work)
+    .contains("Commitments are set aside b count them")
+  expect screen_after(keys + "b", school_and_work)
+    .contains("Commitments are set aside b count them")
+}
+
+test "a long list of people doesn't hide that" {
+  names = List.filled_by(30, n => "Child {n}").join(", ")
+  expect screen_after("w", "arrangement A | {names}\nbusy School | weekdays | for Child 1")
+    .contains("Commitments count b set aside")
+}
+
+test "a commitment that's set aside doesn't spoil a day" {
+  expect screen_after("b\r" + right.repeat(2), school_and_work)
+    .contains("Mon 11 Jan Everyone you chose is home all day.")
+}
+
+test "without commitments, b is neither shown nor does anything" {
+  expect not screen_after("").contains("Commitments")
+  expect screen_after("+\r]sb") == screen_after("+\r]s")
 }
