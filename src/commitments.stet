@@ -1,7 +1,7 @@
 // School, work and whatever else keeps someone busy, wherever they're staying.
 import ./pattern { Pattern, is_occurrence }
 import ./together { covers, gaps }
-import ./wall { Span }
+import ./wall { Day, Span }
 
 // A `busy` or `off` line. `people` has positions in the family's list of people.
 pub data Entry { line: Size, pattern: Pattern, people: List<Size> }
@@ -51,6 +51,16 @@ pub fn Commitment.times(self, person: Size, window: Span) -> List<Span> {
   if booked.is_empty() { return [] }
   lifted = @off.flat_map(entry => entry.times(person, window))
   gaps(gaps(booked, window) + lifted, window)
+}
+
+// Returns the days on which the commitment keeps this person busy for some of the window.
+pub fn Commitment.days(self, person: Size, window: Span) -> Set<Day> {
+  var days = Set<Day>()
+  for span in @times(person, window) {
+    for day in span.first_day()..span.last_day() + 1 { days.add(day) }
+  }
+
+  days
 }
 
 // The spans overlap where commitments do.

@@ -89,6 +89,26 @@ test "r reads the file again, and keeps the question" {
   )
 }
 
+test "r keeps commitments set aside" {
+  run_as_written()
+  Env.arguments = ["family.txt", "--from", "2027-01-09"]
+  write_family(helpers.school_and_work)
+  for (time, keys) in [(1s, "b\r{helpers.down}"), (3s, "r"), (5s, "b"), (7s, "q")] {
+    Stdin.after(time, keys)
+  }
+
+  _ = tasks.all(
+    () => { expect main() == 0 },
+    () => {
+      for _ in 0..2 {
+        expect screen_after(2s).contains("Ava's School on 10 days, and Sam's Work on 10 days")
+      }
+
+      expect screen_after(2s).contains("Fri 22 Jan 17:00 – Mon 25 Jan 08:30")
+    },
+  )
+}
+
 test "the year starts now, by the local clock" {
   // It's just after 09:00 on 1 March in UTC.
   Env.vars["TZ"] = "HST10"

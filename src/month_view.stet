@@ -5,6 +5,7 @@ import ./app { App }
 import ./findings { Doubt, Finding }
 import ./marks { Mark, muted, strong }
 import ./near_miss_view
+import ./overlap_view
 import ./reasons
 import ./wall { Span }
 import ./wording
@@ -165,6 +166,7 @@ fn stretch_details(app: App, span: Span) {
     "Everyone you chose is home, with room for {app.length_of(span)}.",
     style: Mark.whole_day.style,
   )
+  overlap_view.show(app, span)
   ui.text(
     if span.start == app.year.start {
       "It starts where the search does."

@@ -2,6 +2,7 @@
 import extra/term_ui as ui
 import ./app { App }
 import ./marks { Mark }
+import ./overlap_view
 import ./reasons
 import ./swaps { NearMiss }
 import ./wall { Span }
@@ -13,6 +14,7 @@ pub fn show(app: App, miss: NearMiss) {
     "Swap the night of {wall.day_text(miss.swap.night)} with {household}, and there's room for {app.length_of(miss.stretch)}.",
     style: Mark.near_miss.style,
   )
+  overlap_view.show(app, miss.stretch)
 
   if miss.stretch.end == app.year.end {
     ui.text("The search ends here, so the days after it might do without a swap.")

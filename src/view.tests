@@ -365,3 +365,33 @@ test "without commitments, b is neither shown nor does anything" {
   expect not screen_after("").contains("Commitments")
   expect screen_after("+\r]sb") == screen_after("+\r]s")
 }
+
+test "with commitments set aside, a stretch says which it overlaps, and on how many days" {
+  screen = screen_after("b\r" + down, school_and_work)
+  expect screen.contains("● Sun 17 Jan 18:30 – Fri 29 Jan 17:00")
+  expect screen.contains("It overlaps Ava's School on 10 days, and Sam's Work on 10 days.")
+  expect screen_after("1b\r", school_and_work).contains("It overlaps Sam's Work on 260 days.")
+  expect not screen_after("\r", school_and_work).contains("It overlaps")
+}
+
+test "so does a near miss" {
+  keys = "b" + "+".repeat(11) + "\r" + down
+  expect screen_after(keys, school_and_work)
+    .contains("room for 13 nights. It overlaps Ava's School on 10 days, and Sam's Work on 10 days.")
+}
+
+test "a day counts once, a night shift is on two, and time that's lifted isn't counted" {
+  text = """
+    arrangement A | Ava, Ben, Cleo
+    usual Here | 2027-01-11 12:00 to Fri 08:30 | home
+    busy School | weekdays 08:30 to 11:00 | for Ava, Ben, Cleo
+    busy School | Tue 13:00 to 15:00 | for Ava
+    off School | Wed to Thu | for Cleo
+    busy Shift | Tue 22:00 to 06:00 | for Ben
+    """
+  expect screen_after("b\r" + down, text).contains(
+    "It overlaps Ava and Ben's School on 3 days, Cleo's School on 1 day, and Ben's Shift on 2 days."
+  )
+  expect screen_after("b\r" + down, "{text}\noff School | always\noff Shift | Jan 12 to Jan 13")
+    .contains("It overlaps none of their commitments.")
+}
