@@ -9,6 +9,9 @@ pub data Entry { line: Size, pattern: Pattern, people: List<Size> }
 // All of the lines that have one name.
 pub data Commitment { name: Text, busy: List<Entry> = [], off: List<Entry> = [] }
 
+// Some of a `busy` line's time. It's lifted if it has the number of an `off` line.
+pub data Booking { span: Span, name: Text, busy_line: Size, off_line: Size? }
+
 pub spec fn applies(entry: Entry, person: Int, minute: Int) -> Bool {
   (any each in entry.people { each == person }) and any span: Span {
     span.start <= minute < span.end and is_occurrence(span, entry.pattern)
@@ -40,6 +43,16 @@ fn Entry.times(self, person: Size, window: Span) -> List<Span> {
   if @people.has(person) { @pattern.occurrences(window) } else { [] }
 }
 
+// Returns the parts of the window that some of `spans` covers, and none of `removed`.
+fn without(spans: [Span], removed: [Span], window: Span) -> List<Span> {
+  claim every span in result { window.start <= span.start and span.end <= window.end }
+  claim every minute in window.start..window.end {
+    covers(result, minute) == (covers(spans, minute) and not covers(removed, minute))
+  }
+
+  gaps(gaps(spans, window) + removed, window)
+}
+
 // Returns the parts of the window in which the commitment keeps this person busy.
 pub fn Commitment.times(self, person: Size, window: Span) -> List<Span> {
   claim every span in result { window.start <= span.start and span.end <= window.end }
@@ -49,8 +62,7 @@ pub fn Commitment.times(self, person: Size, window: Span) -> List<Span> {
 
   booked = @busy.flat_map(entry => entry.times(person, window))
   if booked.is_empty() { return [] }
-  lifted = @off.flat_map(entry => entry.times(person, window))
-  gaps(gaps(booked, window) + lifted, window)
+  without(booked, @off.flat_map(entry => entry.times(person, window)), window)
 }
 
 // Returns the days on which the commitment keeps this person busy for some of the window.
@@ -70,4 +82,28 @@ pub fn busy_times(commitments: [Commitment], person: Size, window: Span) -> List
   }
 
   commitments.flat_map(commitment => commitment.times(person, window))
+}
+
+// Returns what each `busy` line asks of this person in the window, lifted or not, by when it
+// starts.
+pub fn bookings(commitments: [Commitment], person: Size, window: Span) -> List<Booking> {
+  var found = List<Booking>()
+  for commitment in commitments {
+    lifted = commitment.off.flat_map(off => off.times(person, window))
+    for busy in commitment.busy {
+      (name, booked) = (commitment.name, busy.times(person, window))
+      for span in without(booked, lifted, window) {
+        found.push(Booking { span, name, busy_line: busy.line, off_line: none })
+      }
+
+      for off in commitment.off {
+        for span in without(off.times(person, window), gaps(booked, window), window) {
+          found.push(Booking { span, name, busy_line: busy.line, off_line: off.line })
+        }
+      }
+    }
+  }
+
+  found.sort_by(booking => booking.span.start)
+  found
 }

@@ -1,7 +1,8 @@
-// One day: where each person is at each hour, and the rule that puts them there.
+// One day: where each person is at each hour, the rule that puts them there, and their commitments.
 import extra/term_ui as ui
 import extra/tui { Run, Style }
 import ./app { App }
+import ./commitments { Booking }
 import ./family
 import ./marks { muted, strong }
 import ./placement { Stay }
@@ -14,15 +15,17 @@ const minutes_per_cell = 30
 
 // From the best to the worst. A cell of a bar shows the worst of its minutes, so that it never
 // hides an absence.
-table Shade  | symbol: Str | style: Style                      | meaning: Str {
-  home       | "█"         | Style { color: :green }           | "home"
-  handover   | "▒"         | Style { color: :yellow }          | "handover"
-  away       | "░"         | Style { dim: true }               | "away"
-  unresolved | "?"         | Style { color: :red, bold: true } | "unresolved"
+table Shade  | symbol: Str | style: Style                         | meaning: Str {
+  home       | "█"         | Style { color: :green }              | "home"
+  busy       | "▚"         | Style { color: :magenta }            | "busy"
+  handover   | "▒"         | Style { color: :yellow }             | "handover"
+  away       | "░"         | Style { dim: true }                  | "away"
+  busy_away  | "#"         | Style { color: :magenta, dim: true } | "busy, not home"
+  unresolved | "?"         | Style { color: :red, bold: true }    | "unresolved"
 }
 
 // People whose days are the same, for the same reasons.
-type Group { people: List<Size>, is_chosen: Bool, segments: List<Segment> }
+type Group { people: List<Size>, is_chosen: Bool, segments: List<Segment>, bookings: List<Booking> }
 
 pub fn show(edit app: App) {
   ui.row(() => {
@@ -35,8 +38,11 @@ pub fn show(edit app: App) {
     ui.scroll_list("people", day_groups.size, index => group_rows(app, day_groups[index]))
   })
 
+  shades = Shade.all.filter(
+    shade => shade is not :busy | :busy_away or not app.family.commitments.is_empty()
+  )
   marks.legend_of(
-    Shade.all.map(shade => (Run { text: shade.symbol, style: shade.style }, shade.meaning))
+    shades.map(shade => (Run { text: shade.symbol, style: shade.style }, shade.meaning))
   )
 
   if ui.is_pressed(:left) { app.go_to_day(app.day - 1) }
@@ -46,15 +52,20 @@ pub fn show(edit app: App) {
 
 // Everyone is shown, with the chosen people first.
 fn groups(app: App) -> List<Group> {
+  day = wall.whole_days(app.day, app.day)
   var found = List<Group>()
   for person, schedule in app.schedules {
-    segments = reasons.segments(schedule, wall.whole_days(app.day, app.day))
+    segments = reasons.segments(schedule, day)
+    bookings = commitments.bookings(app.family.commitments, person, day)
     is_chosen = app.chosen.has(person)
-    if found.find_where(group => group.is_chosen == is_chosen and group.segments == segments)
-        is some(at) {
+    if found.find_where(
+      group => group.is_chosen == is_chosen
+        and group.segments == segments
+        and group.bookings == bookings
+    ) is some(at) {
       found[at].people.push(person)
     } else {
-      found.push(Group { people: [person], is_chosen, segments })
+      found.push(Group { people: [person], is_chosen, segments, bookings })
     }
   }
 
@@ -70,15 +81,25 @@ fn shade_of(reason: Reason) -> Shade {
   }
 }
 
-fn bar(app: App, segments: [Segment]) -> List<Run> {
+// Being busy hides neither an absence nor a conflict.
+table while_busy(shade: Shade) -> Shade {
+  :home or :busy                   => :busy
+  :handover or :away or :busy_away => :busy_away
+  :unresolved                      => :unresolved
+}
+
+fn bar(app: App, group: Group) -> List<Run> {
   List.filled_by(minutes_per_day / minutes_per_cell, index => {
     start = wall.minute_at(app.day, index * minutes_per_cell)
     cell = Span { start, end: start + minutes_per_cell }
-    shades = segments
+    shades = group.segments
       .filter(segment => segment.span.overlaps(cell))
       .map(segment => shade_of(segment.reason))
     worst = shades.max_by(shade => Int(shade)) else panic("the segments cover the day")
-    Run { text: worst.symbol, style: worst.style }
+    is_busy =
+      group.bookings.any(booking => booking.off_line is none and booking.span.overlaps(cell))
+    shown = if is_busy { while_busy(worst) } else { worst }
+    Run { text: shown.symbol, style: shown.style }
   })
 }
 
@@ -90,16 +111,30 @@ fn group_rows(app: App, group: Group) {
       style: if group.is_chosen { marks.chosen } else { muted },
       width: :fixed(name_width),
     )
-    ui.styled_text(bar(app, group.segments), wraps: false)
+    ui.styled_text(bar(app, group), wraps: false)
   })
 
-  for segment in group.segments {
-    ui.row(() => {
-      hours = "{clock_text(segment.span.start_clock())}–{clock_text(segment.span.end_clock())}"
-      ui.label("  {hours}", width: :fixed(15))
-      ui.styled_text(explanation(app, segment.reason), width: :fill)
-    })
+  for segment in group.segments { timed_row(segment.span, explanation(app, segment.reason)) }
+  for booking in group.bookings { timed_row(booking.span, booking_runs(booking)) }
+}
+
+fn timed_row(span: Span, runs: [Run]) {
+  ui.row(() => {
+    hours = "{clock_text(span.start_clock())}–{clock_text(span.end_clock())}"
+    ui.label("  {hours}", width: :fixed(15))
+    ui.styled_text(runs, width: :fill)
+  })
+}
+
+fn booking_runs(booking: Booking) -> List<Run> {
+  if booking.off_line is some(line) {
+    return [Run { text: "let off {booking.name} (line {line} lifts line {booking.busy_line})" }]
   }
+
+  [
+    Run { text: "busy", style: Shade.busy.style },
+    Run { text: " with {booking.name} (line {booking.busy_line})" },
+  ]
 }
 
 fn explanation(app: App, reason: Reason) -> List<Run> {

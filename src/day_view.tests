@@ -1,5 +1,6 @@
 // Compares what a day says with the rules of a drawn file, without going through any schedule.
-import ./drawn_files { drawn_family }
+import ./commitments { Entry }
+import ./drawn_files { drawn_busy_family, drawn_family }
 import ./family { Family, Rule }
 import ./family_file
 import ./helpers { span }
@@ -54,6 +55,56 @@ test "a day names the rules that place each person, and no others" (
             expect reason.starts_with("at {drawn.family.place_name(first)}: ")
           }
         }
+      }
+    }
+  }
+}
+
+fn lines_at(entries: [Entry], person: Size, minute: Int) -> List<Size> {
+  entries
+    .filter(entry => entry.people.has(person))
+    .filter(
+      entry => not entry.pattern.occurrences(Span { start: minute, end: minute + 1 }).is_empty()
+    )
+    .map(entry => entry.line)
+}
+
+// Returns what the day should say of the person's commitments at this minute.
+fn statements(known: Family, person: Size, minute: Int) -> List<Text> {
+  known.commitments.flat_map(commitment => {
+    (name, off_lines) = (commitment.name, lines_at(commitment.off, person, minute))
+    lines_at(commitment.busy, person, minute).flat_map(line => {
+      if off_lines.is_empty() { return ["busy with {name} (line {line})"] }
+      off_lines.map(off => "let off {name} (line {off} lifts line {line})")
+    })
+  })
+}
+
+test "a day names each person's busy and off lines, and agrees with the search" (
+  seed: u64,
+  offset: DayOfSearch,
+) {
+  drawn = drawn_busy_family(seed)
+  var app = App.new(family_file.parse(drawn.lines.join("\n")), span("2026-12-21", "2027-01-11"))
+  app.go_to_day(app.day + offset)
+
+  day = wall.whole_days(app.day, app.day)
+  for group in groups(app) {
+    edges = group.bookings.flat_map(each => [
+      each.span.start - 1,
+      each.span.start,
+      each.span.end - 1,
+      each.span.end,
+    ])
+    hours = List.filled_by(24, hour => day.start + hour * 60) + [day.end - 1]
+    for minute in (edges + hours).filter(each => day.has(each)) {
+      shown = group.bookings
+        .filter(booking => booking.span.has(minute))
+        .map(booking => booking_runs(booking).map(run => run.text).join(""))
+      for person in group.people {
+        expect shown.sorted() == statements(drawn.family, person, minute).sorted()
+        expect shown.any(text => text.starts_with("busy"))
+          == app.schedules[person].busy.any(time => time.has(minute))
       }
     }
   }

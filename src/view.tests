@@ -395,3 +395,28 @@ test "a day counts once, a night shift is on two, and time that's lifted isn't c
   expect screen_after("b\r" + down, "{text}\noff School | always\noff Shift | Jan 12 to Jan 13")
     .contains("It overlaps none of their commitments.")
 }
+
+test "a day shows each commitment beside the rules, and what lifts it, whatever b says" {
+  screen =
+    screen_after(each("", "b") + "2\r" + right.repeat(4) + "\r", helpers.with_an_afternoon_off)
+  expect screen.contains("Wed 13 Jan 2027")
+  expect screen.contains(
+    "Ava {"█".repeat(17)}{"▚".repeat(7)}{"█".repeat(24)} 00:00–24:00 at home: Lives here (usual, line 3) 08:30–12:00 busy with School (line 8) 12:00–15:00 let off School (line 7 lifts line 8)"
+  )
+  expect screen.contains("(usual, line 6) 09:00–17:00 busy with Work (line 9)")
+  expect screen.contains("█ home ▚ busy ▒ handover ░ away # busy, not home ? unresolved")
+}
+
+test "in a bar, being busy hides no absence or conflict, and a busy minute isn't hidden" {
+  text = """
+    place Shop
+    arrangement A | Ava
+    usual Here | always | home
+    exception Errand | 01:00 to 02:30 | Shop
+    exception Chores | 02:00 to 02:30 | home
+    busy Alarm | 00:29 to 00:30 | for Ava
+    busy Call | 01:30 to 03:00 | for Ava
+    """
+  expect screen_after("\r\r", text).contains("Ava ▚█░#?▚██")
+  expect screen_after("\r\r").contains("█ home ▒ handover ░ away ? unresolved")
+}
