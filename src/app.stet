@@ -7,7 +7,8 @@ import ./family { Family, are_schedules }
 import ./findings { Finding, is_answer, schedules_of, searched_schedules }
 import ./outing { Count, Outing, Unit }
 import ./swaps {
-  NearMiss, Swap, is_in_year, is_preferred, is_safe_to_agree, is_spare, keeps_agreed_time,
+  NearMiss, Swap, is_as_fair, is_free_night, is_in_year, is_safe_to_agree, is_spare,
+  keeps_agreed_time,
 }
 import ./together { Schedule }
 import ./wall { Day, Span }
@@ -186,6 +187,8 @@ pub fn App.longest_stretch(self) -> Span? {
 
 spec fn App.people(self) -> [Schedule] { schedules_of(@chosen, @schedules, @counts_commitments) }
 
+spec fn App.people_with_commitments(self) -> [Schedule] { schedules_of(@chosen, @schedules, true) }
+
 // The chosen people could give this other night of the year, and keep the trip, each stretch and
 // all agreed time.
 spec fn App.is_spare_for(self, given: Swap, miss: NearMiss) -> Bool {
@@ -205,23 +208,31 @@ pub fn App.repayment(self, miss: NearMiss) -> Swap? {
     keeps_agreed_time(miss.swap, result, @people(), @schedules, @year)
   }
 
-  // It's a spare night, and none is nearer. There's one unless no night is spare.
+  // It's a spare night, and none is fairer. There's one unless no night is spare.
   claim if result is some(given) { @is_spare_for(given, miss) }
   claim every other: Swap {
     if is_in_year(miss.swap.night, @year) and @is_spare_for(other, miss) {
-      result is some(given) and is_preferred(given.night, other.night, miss.swap.night)
+      result is some(given)
+        and is_as_fair(given.night, other.night, miss.swap, @people_with_commitments())
     }
   }
 
-  people = searched_schedules(@chosen, @schedules, @counts_commitments)
+  people = searched_schedules(@chosen, @schedules, counts_commitments: true)
   protected = @stretches() + @agreed_times
   given = miss.repayment(people, protected, @year)
   proof if @findings.has(:near_miss(miss)) {
-    swaps.agreeing_is_safe(miss, given, people, protected, @outing, @year, @family.daytime)
-    swaps.agreeing_keeps_agreed_time(miss, given, people, protected, @schedules, @year)
+    swaps.agreeing_is_safe(miss, given, @people(), protected, @outing, @year, @family.daytime)
+    swaps.agreeing_keeps_agreed_time(miss, given, @people(), protected, @schedules, @year)
   }
 
   given
+}
+
+// Returns whether the swap's night is free, whether or not commitments count.
+pub fn App.is_free(self, swap: Swap) -> Bool {
+  claim result == is_free_night(swap.night, swap, @people_with_commitments())
+
+  swap.is_free_on(swap.night, searched_schedules(@chosen, @schedules, counts_commitments: true))
 }
 
 // Brothers and sisters usually share their hours, and so can share a line.

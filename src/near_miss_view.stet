@@ -4,7 +4,7 @@ import ./app { App }
 import ./marks { Mark }
 import ./overlap_view
 import ./reasons
-import ./swaps { NearMiss }
+import ./swaps { NearMiss, Swap }
 import ./wall { Span }
 import ./wording
 
@@ -26,13 +26,26 @@ pub fn show(app: App, miss: NearMiss) {
     )
   }
 
+  repayment = app.repayment(miss)
   ui.text(
-    if app.repayment(miss) is some(swap) {
+    if repayment is some(swap) {
       "You could give {wall.day_text(swap.night)} in return. Press s for the lines to add."
     } else {
       "There's no spare night to give in return. Press s for the lines to add."
     }
   )
+  if repayment is some(swap) { warn_if_unlike(app, miss.swap, swap) }
+}
+
+pub fn warn_if_unlike(app: App, asked: Swap, given: Swap) {
+  night = wall.day_text(given.night)
+  match (app.is_free(asked), app.is_free(given)) {
+    (true, false) =>
+      ui.text("{night} isn't a free night like the one asked for.", style: marks.warning)
+    (false, true) =>
+      ui.text("{night} is a free night, and the one asked for isn't.", style: marks.warning)
+    else => {}
+  }
 }
 
 // Names the rules that a swap would set aside, so that nobody asks for a holiday without knowing.

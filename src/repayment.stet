@@ -1,6 +1,9 @@
 // The night that the family could give a household in return for a near miss.
 part of swaps
 
+// A night of the same kind is preferred to a nearer one, if it's within this many days.
+const days_to_match = 28
+
 // Only `usual` and `rotation` rules touch the loan, and neither it nor the handover after it
 // touches a kept span.
 pub spec fn is_expendable(loan: Span, person: Schedule, kept: [Span]) -> Bool {
@@ -54,6 +57,29 @@ pub spec fn is_preferred(night: Int, other: Int, target: Int) -> Bool {
   (distance, other_distance) =
     (max(night - target, target - night), max(other - target, target - other))
   distance < other_distance or (distance == other_distance and night >= other)
+}
+
+// Nobody that the swap is for is busy at any minute of the day after this night.
+pub spec fn is_free_night(night: Int, asked: Swap, people: [Schedule]) -> Bool {
+  every i in 0..min(people.size, asked.loans.size) {
+    asked.loans[i] is none or every minute in (night + 1) * 1440..(night + 2) * 1440 {
+      not covers(people[i].busy, minute)
+    }
+  }
+}
+
+pub spec fn is_like_for_like(night: Int, asked: Swap, people: [Schedule]) -> Bool {
+  -28 <= night - asked.night <= 28
+    and is_free_night(night, asked, people) == is_free_night(asked.night, asked, people)
+}
+
+// A night that's like for like comes before one that isn't, and otherwise the nearer does.
+pub spec fn is_as_fair(night: Int, other: Int, asked: Swap, people: [Schedule]) -> Bool {
+  if is_like_for_like(night, asked, people) == is_like_for_like(other, asked, people) {
+    is_preferred(night, other, asked.night)
+  } else {
+    is_like_for_like(night, asked, people)
+  }
 }
 
 // `after` is the person's schedule once the lines for both loans are in the file, wherever they go.
@@ -173,8 +199,64 @@ fn Swap.repayment_on(self, night: Day, people: [Schedule], kept: [Span], year: S
   Swap { household: @household, night, loans }
 }
 
-// Returns the nearest night to give the household in return, which costs neither this trip nor any
-// protected time. Of two that are as near, it's the later.
+// Returns whether nobody that the swap is for is busy on the day after this night.
+pub fn Swap.is_free_on(self, night: Day, people: [Schedule]) -> Bool {
+  require @loans.size == people.size
+  claim result == is_free_night(night, self, people)
+
+  next_day = wall.whole_days(night + 1, night + 1)
+  for i, person in people {
+    if @loans[i] is not none and person.busy.any(span => span.overlaps(next_day)) { return false }
+  }
+
+  true
+}
+
+fn Swap.is_matched_by(self, night: Day, people: [Schedule]) -> Bool {
+  claim result == is_like_for_like(night, self, people)
+
+  (night - @night).abs() <= days_to_match
+    and @is_free_on(night, people) == @is_free_on(@night, people)
+}
+
+// Returns the nearest other night that costs no kept span. Of two that are as near, it's the later.
+fn Swap.nearest_spare(
+  self,
+  people: [Schedule],
+  kept: [Span],
+  year: Span,
+  must_match: Bool,
+) -> Swap? {
+  claim if result is some(given) {
+    is_in_year(given.night, year)
+      and given.night != @night
+      and is_spare(given, self, people, kept, year)
+      and (not must_match or is_like_for_like(given.night, self, people))
+  }
+
+  claim every other: Swap {
+    if is_in_year(@night, year)
+        and is_in_year(other.night, year)
+        and other.night != @night
+        and is_spare(other, self, people, kept, year)
+        and (not must_match or is_like_for_like(other.night, self, people)) {
+      result is some(given) and is_preferred(given.night, other.night, @night)
+    }
+  }
+
+  for distance in 1..year.last_day() - year.first_day() + 1 {
+    for night in [@night + distance, @night - distance] {
+      if not year.first_day() <= night <= year.last_day() { continue }
+      if must_match and not @is_matched_by(night, people) { continue }
+      if @repayment_on(night, people, kept, year) is some(found) { return found }
+    }
+  }
+
+  none
+}
+
+// Returns the night to give the household in return, which costs neither this trip nor any
+// protected time. `people` need their commitments, even if the search has set those aside.
 pub fn NearMiss.repayment(self, people: [Schedule], protected: [Span], year: Span) -> Swap? {
   claim if result is some(given) {
     is_in_year(given.night, year)
@@ -187,19 +269,13 @@ pub fn NearMiss.repayment(self, people: [Schedule], protected: [Span], year: Spa
         and is_in_year(other.night, year)
         and other.night != @swap.night
         and is_spare(other, @swap, people, protected + [@stretch], year) {
-      result is some(given) and is_preferred(given.night, other.night, @swap.night)
+      result is some(given) and is_as_fair(given.night, other.night, @swap, people)
     }
   }
 
   kept = protected + [@stretch]
-  for distance in 1..year.last_day() - year.first_day() + 1 {
-    for night in [@swap.night + distance, @swap.night - distance] {
-      if not year.first_day() <= night <= year.last_day() { continue }
-      if @swap.repayment_on(night, people, kept, year) is some(found) { return found }
-    }
-  }
-
-  none
+  @swap.nearest_spare(people, kept, year, must_match: true)
+    else @swap.nearest_spare(people, kept, year, must_match: false)
 }
 
 // The harm to avoid is a parent who adds both lines, and loses the trip or one that they had.

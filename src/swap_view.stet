@@ -4,6 +4,7 @@ import unicode
 import extra/term_ui as ui
 import ./app { App }
 import ./marks { Mark }
+import ./near_miss_view
 import ./placement { Place }
 import ./swaps { Swap }
 import ./wall { day_text }
@@ -18,6 +19,7 @@ pub fn show(edit app: App) {
     "Swap the night of {day_text(miss.swap.night)}{in_return} with {household}.",
     style: Mark.near_miss.style,
   )
+  if repayment is some(swap) { near_miss_view.warn_if_unlike(app, miss.swap, swap) }
   ui.text("If they agree, add all of this to the end of your file, and press r:")
   ui.label("")
 

@@ -2,7 +2,7 @@
 import random
 import ./drawn_files { drawn_family }
 import ./family_file
-import ./helpers { minute, span }
+import ./helpers { day, minute, school_and_work, span }
 import ./outing { Unit }
 import ./swaps { NearMiss }
 import ./together { Schedule }
@@ -260,4 +260,86 @@ test "if only agreed nights are left, the near miss has no night in return" {
   expect screen_for(app, miss, "").contains("There's no spare night to give in return.")
   expect shown_lines(app, miss).join("\n").trim()
     == "swap Agreed | 2027-03-11 12:00 to Fri 16:00 | home | for Ava"
+}
+
+// Looks for so many nights with Ava alone, and returns the near miss that asks for this night.
+fn asking_for(night: Str, nights: Int, text: Str, counts: Bool = true) -> (App, NearMiss) {
+  var app = App.new(family_file.parse(text), span("2027-01-09", "2028-01-09"))
+  for person in 1..app.family.people.size { app.toggle(person) }
+  app.lengthen_outing(nights - 2)
+  if not counts { app.toggle_commitments() }
+  miss = near_misses(app).first_where(each => each.swap.night == day(night))
+    else panic("it isn't listed")
+  (app, miss)
+}
+
+test "a free night is given for a free night, though a school night is nearer" {
+  (app, miss) = asking_for("2027-02-13", 9, school_and_work)
+  screen = screen_for(app, miss, "")
+  expect screen.contains("You could give Sat 6 Feb in return.")
+    and not screen.contains("free night")
+}
+
+test "agreed time runs on through school days" {
+  text = "{school_and_work}\nswap Agreed | 2027-01-30 12:00 to Sun 18:00 | home | for Ava"
+  (app, miss) = asking_for("2027-02-13", 9, text)
+  expect screen_for(app, miss, "").contains("You could give Fri 5 Mar in return.")
+}
+
+test "with no free night to spare, it's the nearest, and the screens say that it isn't free" {
+  (app, miss) = asking_for("2027-01-16", 2, school_and_work)
+  expect miss.stretch == span("2027-01-16 12:30", "2027-01-18 08:30")
+  expect screen_for(app, miss, "").contains("You could give Mon 18 Jan in return.")
+  expect screen_for(app, miss, each("", "s"))
+    .contains("Mon 18 Jan isn't a free night like the one asked for.")
+}
+
+// Ava is asked home for Monday 1 March, which is a school night. She's also home on these nights.
+// Returns what's said of the night in return.
+fn offer_among(nights: [Str], lines: Str = "", counts: Bool = true) -> Text {
+  var text: Text = """
+    household Dana's
+    arrangement A | Ava, Ben
+    usual There | always | Dana's
+    exception Visit | 2027-02-28 16:00 to Mon 13:00 | home
+    busy School | 2027-03-02 23:59 to 24:00 | for Ava
+    {lines}
+    """
+  for night in nights { text.add("\nrotation Night | {night} 18:00 to 08:00 | home") }
+  (app, miss) = asking_for("2027-03-01", 2, text, counts)
+  screen_for(app, miss, "")
+    .lines()
+    .filter(row => row.contains("in return") or row.contains("free night"))
+    .map(row => row.trim().replace(" Press s for the lines to add.", ""))
+    .join(" ")
+}
+
+test "a night of the same kind is looked for up to 28 days away, whatever b says" {
+  counts = each(true, false)
+  school = "busy School | weekdays 08:30 to 15:00 from 2027-03-08 | for Ava\nbusy School | Feb 1 to Feb 2 | for Ava"
+  expect offer_among(["2027-03-05", "2027-03-29"], school, counts)
+    == "You could give Mon 29 Mar in return."
+  expect offer_among(["2027-03-05", "2027-02-01"], school, counts)
+    == "You could give Mon 1 Feb in return."
+  expect offer_among(["2027-02-01", "2027-03-29"], school, counts)
+    == "You could give Mon 29 Mar in return."
+  expect offer_among(["2027-03-05", "2027-03-30", "2027-01-31"], school, counts)
+    == "You could give Fri 5 Mar in return. Fri 5 Mar is a free night, and the one asked for isn't."
+  expect offer_among(["2027-04-02", "2027-03-30"], school, counts)
+    == "You could give Tue 30 Mar in return."
+}
+
+test "only the swap's people, and only time that isn't lifted, keep a night from being free" {
+  nights: List<Str> = ["2027-03-04", "2027-03-10"]
+  school = "busy School | Mar 11 | for Ava\nbusy School | Mar 5 00:00 to 00:01"
+  expect offer_among(nights, "{school} | for Ava").contains("give Thu 4 Mar")
+  expect offer_among(nights, "{school} | for Ben").contains("give Wed 10 Mar")
+  expect offer_among(nights, "{school} | for Ava\noff School | Mar 5").contains("give Wed 10 Mar")
+}
+
+test "a chosen parent's work doesn't make a child's night a school night" {
+  text = school_and_work.replace("weekdays 09:00 to 17:00", "2027-02-07")
+  var app = App.new(family_file.parse(text), span("2027-01-09", "2028-01-09"))
+  app.lengthen_outing(7)
+  expect app.repayment(near_misses(app)[0])?.night == day("2027-02-06")
 }
