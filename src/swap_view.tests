@@ -1,6 +1,6 @@
 // Copies the lines that a near miss shows into the file, as a parent would, and reads it again.
 import random
-import ./drawn_files { drawn_family }
+import ./drawn_files { drawn_busy_family, drawn_family }
 import ./family_file
 import ./helpers { day, minute, school_and_work, span }
 import ./outing { Unit }
@@ -77,6 +77,10 @@ fn agree(edit app: App, text: Str, miss: NearMiss) -> Text {
   agreed
 }
 
+fn drawn_text(seed: u64, is_busy: Bool) -> Text {
+  (if is_busy { drawn_busy_family(seed) } else { drawn_family(seed) }).lines.join("\n")
+}
+
 // The search is three weeks around a new year, and starts at any minute of its first day.
 fn drawn_question(text: Str, edit rng: random.Rng) -> App {
   start = minute("2026-12-21") + rng.below(1440)
@@ -86,6 +90,7 @@ fn drawn_question(text: Str, edit rng: random.Rng) -> App {
   }
 
   app.count_outing_in(Unit.all[rng.below(3)])
+  if not app.family.commitments.is_empty() and rng.below(3) == 0 { app.toggle_commitments() }
 
   // A longer outing is offered less often, which leaves more nights to spare.
   app.lengthen_outing(rng.below(12))
@@ -94,8 +99,8 @@ fn drawn_question(text: Str, edit rng: random.Rng) -> App {
 }
 
 // Agrees to up to three near misses in turn, and returns whether each had a night in return.
-fn agree_to_some(seed: u64) -> List<Bool> {
-  var rng = random.new(seed), text = drawn_family(rng.next()).lines.join("\n")
+fn agree_to_some(seed: u64, is_busy: Bool) -> List<Bool> {
+  var rng = random.new(seed), text = drawn_text(rng.next(), is_busy)
   var app = drawn_question(text, edit rng), were_repaid = List<Bool>()
   for _ in 0..3 {
     miss = rng.choice(near_misses(app)) else break
@@ -107,11 +112,12 @@ fn agree_to_some(seed: u64) -> List<Bool> {
 }
 
 test "the lines mean the same time and people, make the trip work, and cost no other" (seed: u64) {
-  _ = agree_to_some(seed)
+  _ = agree_to_some(seed, is_busy: each(false, true))
 }
 
 test "the drawn families have near misses, with and without a night in return" {
-  were_repaid = List.filled_by(100, seed => agree_to_some(u64(seed))).join([])
+  is_busy = each(false, true)
+  were_repaid = List.filled_by(100, seed => agree_to_some(u64(seed), is_busy)).join([])
   expect were_repaid.count(is_repaid => is_repaid) >= 15
   expect were_repaid.count(is_repaid => not is_repaid) >= 5
 }
@@ -129,8 +135,8 @@ fn agreed_stays(person: Schedule, year: Span) -> List<Span> {
 
 // Agrees to up to four near misses, each for other people and another outing. Returns how many had
 // a night in return while there was agreed time to lose.
-fn agree_to_other_questions(seed: u64) -> Int {
-  var rng = random.new(seed), text = drawn_family(rng.next()).lines.join("\n"), at_risk = 0
+fn agree_to_other_questions(seed: u64, is_busy: Bool) -> Int {
+  var rng = random.new(seed), text = drawn_text(rng.next(), is_busy), at_risk = 0
   for _ in 0..4 {
     before = drawn_question(text, edit rng)
     miss = rng.choice(near_misses(before)) else continue
@@ -140,8 +146,8 @@ fn agree_to_other_questions(seed: u64) -> Int {
     stays = before.schedules.flat_map(person => agreed_stays(person, before.year))
     for stay in stays {
       for at, person in before.schedules {
-        kept = together.stretches([after.schedules[at]], stay)
-        expect together.stretches([person], stay)
+        kept = together.times_present(after.schedules[at], stay)
+        expect together.times_present(person, stay)
           .all(had => kept.any(has => has.start <= had.start and had.end <= has.end))
       }
     }
@@ -153,11 +159,12 @@ fn agree_to_other_questions(seed: u64) -> Int {
 }
 
 test "the lines cost nobody a minute of agreed time, whatever is asked next" (seed: u64) {
-  _ = agree_to_other_questions(seed)
+  _ = agree_to_other_questions(seed, is_busy: each(false, true))
 }
 
 test "the drawn families give nights in return while they have agreed time" {
-  expect List.filled_by(100, seed => agree_to_other_questions(u64(seed))).sum() >= 10
+  is_busy = each(false, true)
+  expect List.filled_by(100, seed => agree_to_other_questions(u64(seed), is_busy)).sum() >= 10
 }
 
 test "a screen of any size shows all of the lines or none" (seed: u64) {
