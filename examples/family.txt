@@ -45,3 +45,19 @@ holiday  Thanksgiving     | Wed before 4th Thu of Nov 16:00 to Fri 12:00 | home 
 arrangement Parents | Sam, Jo
 usual    Lives here       | always | home
 exception Conference      | 2027-09-16 07:00 to 2027-09-18 22:00 | Work | for Jo
+
+# Commitments keep people busy, wherever they're staying. They belong to no arrangement.
+#   busy Name | when | for whom
+#   off  Name | when
+busy School | weekdays 08:30 to 15:00 | for Ava, Ben, Cleo, Dev
+busy School | weekdays 08:00 to 14:30 | for Eli, Fay
+off  School | 3rd Mon of Feb to Fri
+off  School | Fri before Easter to Fri after Easter
+off  School | Jun 19 to 1st Mon of Sep
+off  School | Wed before 4th Thu of Nov to Fri
+off  School | Dec 19 to Jan 3
+
+busy Work   | weekdays 09:00 to 17:00 | for Sam
+off  Work   | Jul 5 to Jul 23
+off  Work   | 4th Thu of Nov to Fri
+off  Work   | Dec 24 to Jan 1

@@ -4,6 +4,9 @@ import ./wall { Day, Minute, Span }
 
 pub const example_text: Str = embed "../examples/family.txt"
 
+// The example's commitments are at its end, so its rules keep their line numbers.
+pub const example_rules: Text = example_text.cut_text("# Commitments").0
+
 pub const up = "\x1b[A"
 pub const down = "\x1b[B"
 pub const right = "\x1b[C"

@@ -1,20 +1,23 @@
 // A Session runs the view with no terminal.
 import extra/tui
 import ./family_file
-import ./helpers { away, down, escape, example_text, left, right, school_and_work, span, up }
+import ./outing { Unit }
+import ./helpers {
+  away, down, escape, example_rules, example_text, left, right, school_and_work, span, up,
+}
 
 fn app_for(text: Str) -> App {
   App.new(family_file.parse(text), span("2027-01-09", "2028-01-09"))
 }
 
-fn frame_after(keys: Str, text: Str = example_text) -> tui.Frame {
+fn frame_after(keys: Str, text: Str = example_rules) -> tui.Frame {
   var app = app_for(text), session = ui.Session.new((80, 24))
   session.send_keys(keys, uses_alt: false)
   session.render((edit provider) => with ui.View = edit provider { show(edit app) })
 }
 
 // Returns the text on the screen, with one space between words, however they're laid out.
-fn screen_after(keys: Str, text: Str = example_text) -> Text {
+fn screen_after(keys: Str, text: Str = example_rules) -> Text {
   frame_after(keys, text).text().words().list().join(" ")
 }
 
@@ -178,7 +181,7 @@ test "a near miss is for the chosen people only" {
 }
 
 test "writing down a near miss as it's shown makes its stretch work, and costs no other" {
-  var app = app_for(example_text), session = ui.Session.new((120, 40))
+  var app = app_for(example_rules), session = ui.Session.new((120, 40))
   app.lengthen_outing(each(1, 3, 16))
   app.screen = :swap
   var tried = 0
@@ -190,7 +193,7 @@ test "writing down a near miss as it's shown makes its stretch work, and costs n
       frame = session.render((edit provider) => with ui.View = edit provider { show(edit app) })
       lines = frame.text().lines().filter(line => line.contains("swap Agreed")).join("\n")
 
-      agreed = family_file.parse(example_text + lines)
+      agreed = family_file.parse(example_rules + lines)
       offers = app.outing.offers(agreed.schedules(app.year), app.year, agreed.daytime)
       expect offers.has(miss.stretch) and app.stretches().all(stretch => offers.has(stretch))
       tried += 1
@@ -264,7 +267,8 @@ const every_key: [Str; 24] = [
 type Presses = List<u8> where it.size <= 30
 
 test "no keys or screen size lose the cursor" (presses: Presses, columns: u8, rows: u8) {
-  var app = app_for(example_text), session = ui.Session.new((columns, rows / 4))
+  var app = app_for(each(example_rules, example_text))
+  var session = ui.Session.new((columns, rows / 4))
   for press in presses {
     session.send_keys(every_key[press % every_key.size])
     _ = session.render((edit provider) => with ui.View = edit provider { show(edit app) })
@@ -281,7 +285,7 @@ fn look(edit app: App, keys: Str) -> Text {
 }
 
 test "whatever key selects another finding, scrolling before it makes no difference" {
-  var app = app_for(example_text)
+  var app = app_for(example_rules)
   top = look(edit app, "+\r]")
   var scrolled = copy app, unscrolled = copy app
   expect look(edit scrolled, "\x1b[6~") != top
@@ -419,4 +423,48 @@ test "in a bar, being busy hides no absence or conflict, and a busy minute isn't
     """
   expect screen_after("\r\r", text).contains("Ava ▚█░#?▚██")
   expect screen_after("\r\r").contains("█ home ▒ handover ░ away ? unresolved")
+}
+
+test "the example family's school and work rule out near misses, until they're set aside" {
+  expect screen_after("+", example_text).contains("Mar 2027 ····◇◇◇◇··········◇◇◇◇········· 2")
+  expect screen_after("+b", example_text).contains("Mar 2027 ···◇◇◇◇◇·········◇◇◇◇◇·····○●●○ 1 4")
+}
+
+fn month_screen(edit app: App) -> Text {
+  var session = ui.Session.new((80, 24))
+  app.screen = :month
+  session.render((edit provider) => with ui.View = edit provider { show(edit app) }).text()
+}
+
+test "at 80 by 24, each of the example family's days is summed up in full" {
+  var app = app_for(example_text)
+  for day in app.year.first_day()..=app.year.last_day() {
+    app.go_to_day(day)
+    expect not month_screen(edit app).contains("…")
+  }
+}
+
+test "and each finding's details fit without scrolling" {
+  var app = app_for(example_text)
+  (unit, longer) = each((Unit.hours, 4), (Unit.nights, 0), (Unit.nights, 1))
+  app.count_outing_in(unit)
+  app.lengthen_outing(longer)
+  if each(false, true) { app.toggle_commitments() }
+  for month in app.year.months() {
+    app.go_to_month(month)
+    for index, finding in app.month_findings() {
+      app.select(index)
+      last_words: Str = match finding {
+        :stretch(span) => if span.end == app.year.end { "It ends" } else { "Just after" }
+        :near_miss(miss) => {
+          is_unlike =
+            app.repayment(miss) is some(given) and app.is_free(given) != app.is_free(miss.swap)
+          if is_unlike { "free night" } else { "Press s" }
+        }
+        :unresolved(_) => "This time isn't offered"
+      }
+
+      expect month_screen(edit app).contains(last_words)
+    }
+  }
 }
