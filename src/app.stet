@@ -3,14 +3,15 @@
 import time
 import unicode { name_key }
 import ./agreed { are_agreed_times }
+import ./commitments { is_busy }
 import ./family { Family, are_schedules }
 import ./findings { Finding, is_answer, schedules_of, searched_schedules }
-import ./outing { Count, Outing, Unit }
+import ./outing { Count, Outing, Unit, has_room }
 import ./swaps {
   NearMiss, Swap, is_as_fair, is_free_night, is_in_year, is_safe_to_agree, is_spare,
   keeps_agreed_time,
 }
-import ./together { Schedule }
+import ./together { Schedule, is_present }
 import ./wall { Day, Span }
 
 pub type Screen = year | month | day | swap
@@ -148,6 +149,32 @@ pub fn App.toggle_commitments(edit self) {
   @ask(@chosen, not @counts_commitments, @outing)
 }
 
+// The harm to avoid is a trip, offered or one swap away, for which someone would miss a commitment.
+pub proof fn App.misses_no_commitment(self, finding: Finding, person: Size, minute: Int) {
+  require @counts_commitments and @findings.has(finding) and finding is not :unresolved(_)
+  require @chosen.has(person) and finding.span().start <= minute < finding.span().end
+  claim not is_busy(@family.commitments, person, minute)
+}
+
+// The other is to hide a trip for the sake of a commitment that's lifted, someone else's or set
+// aside.
+pub proof fn App.hides_no_free_time(self, time: Span) {
+  require not @chosen.is_empty() and @year.start <= time.start and time.end <= @year.end
+  require has_room(time, @outing, @family.daytime)
+  require every person in @chosen {
+    every minute in time.start..time.end {
+      is_present(@schedules[person], minute)
+        and not (@counts_commitments and is_busy(@family.commitments, person, minute))
+    }
+  }
+
+  claim any span: Span {
+    @findings.has(:stretch(span)) and span.start <= time.start and time.end <= span.end
+  }
+
+  together.is_in_a_stretch(time, @people(), @year)
+}
+
 pub fn App.findings_in(self, span: Span) -> List<Finding> {
   claim every finding: Finding {
     result.has(finding)
@@ -231,6 +258,13 @@ pub fn App.repayment(self, miss: NearMiss) -> Swap? {
 // Returns whether the swap's night is free, whether or not commitments count.
 pub fn App.is_free(self, swap: Swap) -> Bool {
   claim result == is_free_night(swap.night, swap, @people_with_commitments())
+  claim if is_in_year(swap.night, @year) {
+    result == every i in 0..min(@chosen.size, swap.loans.size) {
+      swap.loans[i] is none or every minute in (swap.night + 1) * 1440..(swap.night + 2) * 1440 {
+        not is_busy(@family.commitments, @chosen[i], minute)
+      }
+    }
+  }
 
   swap.is_free_on(swap.night, searched_schedules(@chosen, @schedules, counts_commitments: true))
 }

@@ -67,9 +67,37 @@ pub fn Commitment.times(self, person: Size, window: Span) -> List<Span> {
 
 // Returns the days on which the commitment keeps this person busy for some of the window.
 pub fn Commitment.days(self, person: Size, window: Span) -> Set<Day> {
+  claim every day: Int {
+    result.has(day) == any minute in window.start..window.end {
+      minute.floor_div(1440) == day and keeps_busy(self, person, minute)
+    }
+  }
+
+  times = @times(person, window)
   var days = Set<Day>()
-  for span in @times(person, window) {
-    for day in span.first_day()..span.last_day() + 1 { days.add(day) }
+  for at, span in times {
+    invariant every day: Int {
+      days.has(day)
+        == any done in times[..at] { done.start < (day + 1) * 1440 and day * 1440 < done.end }
+    }
+
+    spec before = days
+    for next in span.first_day()..span.last_day() + 1 {
+      invariant every day: Int {
+        days.has(day) == (before.has(day) or span.first_day() <= day < next)
+      }
+
+      days.add(next)
+    }
+  }
+
+  prove every span in times {
+    every day: Int {
+      if span.start < (day + 1) * 1440 and day * 1440 < span.end {
+        first = max(span.start, day * 1440)
+        first.floor_div(1440) == day and keeps_busy(self, person, first)
+      }
+    }
   }
 
   days
@@ -92,6 +120,7 @@ pub fn bookings(commitments: [Commitment], person: Size, window: Span) -> List<B
     lifted = commitment.off.flat_map(off => off.times(person, window))
     for busy in commitment.busy {
       (name, booked) = (commitment.name, busy.times(person, window))
+      if booked.is_empty() { continue }
       for span in without(booked, lifted, window) {
         found.push(Booking { span, name, busy_line: busy.line, off_line: none })
       }

@@ -206,7 +206,11 @@ pub fn Swap.is_free_on(self, night: Day, people: [Schedule]) -> Bool {
 
   next_day = wall.whole_days(night + 1, night + 1)
   for i, person in people {
-    if @loans[i] is not none and person.busy.any(span => span.overlaps(next_day)) { return false }
+    if @loans[i] is none { continue }
+    if person.busy.first_where(span => span.overlaps(next_day)) is some(span) {
+      prove covers(person.busy, max(span.start, next_day.start))
+      return false
+    }
   }
 
   true

@@ -25,6 +25,15 @@ for n in range(HOUSEHOLDS):
     ]
     lines += [f"holiday Trip | {month} {n + 1} 12:00 to 11:00 {DATES} | House {n}" for month in MONTHS]
     lines += [f"swap Agreed | 2027-{month:02}-25 12:00 to 08:30 | home" for month in range(1, 13)]
+
+# Each of them has school, with a day off every month, and a club of their own.
+children = [f"Child {n}{letter}" for n in range(HOUSEHOLDS) for letter in "abc"]
+for n, child in enumerate(children):
+    lines += [
+        f"busy School | weekdays 08:{n:02} to 12:00 | for {child}",
+        f"busy Club {n} | {WEEKDAYS[n % 3]} 12:{n:02} to 14:00 | for {child}",
+    ]
+    lines += [f"off School | {month} {n % 28 + 1} {DATES} | for {child}" for month in MONTHS]
 with open("family.txt", "w") as file:
     file.write("\n".join(lines))
 
@@ -58,6 +67,7 @@ try:
     press("n-", "until")
     press("\x1b", "Swap")
     press("s", "Agreed")
+    press("b", "overlaps")
     os.write(keyboard, b"q")
     try:
         while os.read(keyboard, 65536):
@@ -65,6 +75,7 @@ try:
     except OSError:
         pass  # On Linux, this is how a read says that the program has closed the terminal.
     assert program.wait(30) == 0
-    assert program.stderr.read() == b""
+    errors = program.stderr.read()
+    assert errors == b"", errors
 finally:
     program.kill()
