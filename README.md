@@ -3,7 +3,7 @@
 A full-screen terminal program for a blended family. Load the children's arrangements, pick who
 should be there and say how long the outing needs, and it narrows the coming year to the dates that
 work. A month opens into its stretches, near misses and conflicts, and a day opens into the rule
-that places each person.
+that places each person. It plans around school and work, unless you set those aside.
 
     stet build
     tmp/main examples/family.txt
@@ -13,6 +13,7 @@ The year starts now, or on the `--from` date. The screens are laid out for 80 by
 program never writes to your file.
 
 ```
+ Commitments are set aside   b count them ─────────────────────────────────────
  March 2027
  Mo  Tu  We  Th  Fr  Sa  Su   ◇ Thu 4 Mar 13:30 – Sun 7 Mar 18:00 near miss
   1·  2·  3·  4◇  5◇  6◇  7◇  ◇ Fri 5 Mar 17:30 – Mon 8 Mar 12:00 near miss
@@ -22,8 +23,11 @@ program never writes to your file.
  29● 30● 31○
 
  Swap the night of Thu 4 Mar with Marisol's, and there's room for 3 nights.
+ It overlaps Ava, Ben, Cleo, Dev, Eli and Fay's School on 2 days, and Sam's
+ Work on 2 days.
  Eli and Fay would be home instead of: School nights (usual, line 36).
  You could give Sat 20 Feb in return. Press s for the lines to add.
+ Sat 20 Feb is a free night, and the one asked for isn't.
 ```
 
 If they agree, `s` shows what to copy to the end of your file:
@@ -33,14 +37,20 @@ If they agree, `s` shows what to copy to the end of your file:
  swap Agreed | 2027-02-20 12:00 to Sun 18:00 | Marisol's | for Eli, Fay
 ```
 
-The night in return spares trips that you've agreed. A person's unbroken time at home is *agreed* if
-a `swap` rule has them at home for some of it within the year that's searched. Neither the night in
-return nor the handover after it touches agreed time, whoever in the file it belongs to, chosen or
-not. A swap that sends someone away makes no agreed time. If no night is left, the near miss still
-shows, and says that there's no spare night.
+The night in return is like for like where it can be. A night is *free* if nobody that the swap is
+for is busy at any time on the next day, whatever `b` says. You're offered the nearest night of the
+same kind, free or not, within 28 days of the one that you ask for. Failing that, it's the nearest
+of either kind, and the screen says so if the kinds differ. A tie goes to the later night.
 
-That rule has its limits: a trip that needed no swap isn't known, and a long stay with a swap in it
-is spared whole.
+It never costs the trip or an offered stretch, and it spares trips that you've agreed. A person's
+unbroken time at home is *agreed* if a `swap` rule has them at home for some of it within the year
+that's searched. Neither the night in return nor the handover after it touches agreed time, whoever
+in the file it belongs to, chosen or not. A commitment doesn't break it. A swap that sends someone
+away makes no agreed time. If no night is left, the near miss still shows, and says that there's no
+spare night.
+
+Agreed time has its limits: a trip that needed no swap isn't known, and a long stay with a swap in
+it is spared whole.
 
 ## Keys
 | Key | What it does |
@@ -48,6 +58,7 @@ is spared whole.
 | `1` to `9`, `w`, `a` | Choose or leave out a person, open the list of people, choose all or none |
 | `+` `-` | Make the outing longer or shorter |
 | `h` `d` `n` | Count it in hours of one daytime, in whole days or in whole nights |
+| `b` | Set all commitments aside, or count them again |
 | Enter, Esc | Open the month or the day, and go back |
 | ↑ ↓ | Choose a month or one of its findings, or scroll a day |
 | ← →, `[` `]` | Move by a day, and in the month's screen by a month |
@@ -56,7 +67,8 @@ is spared whole.
 | `r`, `q` | Read the file again, quit |
 
 ## The family's file
-[examples/family.txt](examples/family.txt) has six children on three arrangements. Here's a small one:
+[examples/family.txt](examples/family.txt) has six children on three arrangements, with school terms
+and a working parent. Here's a small one:
 
 ```
 # A line that starts with # is a comment.
@@ -114,9 +126,46 @@ A yearly rule is refused if its `from` or `until` date falls partway through it,
 `2027-01-01 to 2027-06-30`, and the rest as `Sep 1 to Jun 30 from 2027-09-01`. In other kinds of
 rule, `from` and `until` go by when each occurrence starts, so a last weekend stays whole.
 
+## School, work and other commitments
+Being home isn't being free. These lines belong to no arrangement, and can go anywhere in the file:
+
+```
+busy School | weekdays 08:30 to 15:00 | for Ava, Ben
+off  School | Feb 15 to Feb 19
+off  School | 2027-01-13 12:00 to 24:00 | for Ava
+```
+
+- Both take any time that a rule can. For school terms, write the school day as `busy`, and each
+  break as `off`.
+- `busy` has to name its people. Lines with the same name, ignoring case, are one commitment, and
+  commitments may overlap.
+- `off` lifts that commitment alone, minute by minute, for all who have it or for those in a closing
+  `| for`. It shifts no cycle, and the order of the lines doesn't matter. It's refused if there's no
+  such commitment, or if it names someone who hasn't it.
+- A commitment places nobody. It has no rank, makes and hides no conflict, and starts no handover.
+
+A stretch, or a near miss's stretch, is unbroken time in which each chosen person is home, past
+their handover and not busy. Other people's commitments don't matter, and a swap never lifts one. A
+month's summary of a day names those that count.
+
+If you'd miss school for a trip, press `b` to set all commitments aside. The selected stretch or
+near miss then lists those that it overlaps, and on how many days. They count when the program
+starts, `r` keeps your choice, and every screen shows it.
+
+A day shows everyone's commitments, whatever `b` says. In its bar, `▚` is busy time while someone
+is staying at home, and `#` is busy time while they're away or in handover.
+
+```
+ Ava                     █████████████████▚▚▚▚▚▚▚████████████████████████
+   00:00–24:00  at home: Lives here (usual, line 3)
+   08:30–12:00  busy with School (line 8)
+   12:00–15:00  let off School (line 7 lifts line 8)
+```
+
 ## What's proved, and what's tested
-The proofs start from the rules as they were read from your file, and stop at the lists that the
-screens draw. These hold for every input on which the program doesn't stop with an error:
+The proofs start from the rules and commitments as they were read from your file, and stop at the
+lists that the screens draw. These hold for every input on which the program doesn't stop with an
+error:
 
 - **When a rule applies.** Each kind of rule in the table applies on just the days that it names,
   from its start until its end next comes round, if it starts within its `from` and `until`. A cycle
@@ -128,21 +177,29 @@ screens draw. These hold for every input on which the program doesn't stop with 
   longest handover.
 - **Where each person is.** The highest rank places them. A holiday wins over lower ranks while it
   lasts, and changes nobody's place before or after it.
+- **When someone is busy.** It's just when one of their `busy` lines applies, and no `off` line of
+  that commitment does for them. That plays no part in where they are, or in any conflict.
 - **Stretches.** The offers are exactly the whole stretches of the year that have room for the
-  outing, and in which each chosen person is home, with their handover over, for every minute.
-  None has room for a longer outing than the one that's called the longest.
+  outing, and in which each chosen person is home, with their handover over, for every minute, and
+  isn't busy while commitments count. None has room for a longer outing than the one that's called
+  the longest.
 - **Conflicts.** Each minute of the year at which a chosen person's highest rules disagree, or none
   applies, is listed for that person, and isn't offered. Nothing else is listed as unresolved.
 - **Near misses.** They're exactly the stretches with room for the outing that one whole night from
   one household would make, and that touch no offer. The stretch is within the year. The swap takes
-  only that household's time, and none that has passed or was swapped already.
-- **The night in return.** It's the nearest ordinary night at home that's free to give, and one is
-  found if there is one. If both nights are added as `swap` rules for those times and people, the
-  trip works in that same year, and no time that's offered for the same people and outing is lost.
-  Nor does anyone lose a minute at home during anyone's agreed time in that year, whatever the
-  people and outing. That the lines on the screen read back as those rules is only tested.
-- **Nothing is stale.** After any key or reload, the findings are those of the rules, people and
-  outing that the program then holds.
+  only that household's time, and none that has passed or was swapped already. While commitments
+  count, no chosen person is busy at any minute of the stretch.
+- **The days that a trip overlaps.** Those that are worked out for a person's commitment are exactly
+  the days on which it keeps them busy during the trip.
+- **The night in return.** Of the ordinary nights at home that can be given, it's the nearest of the
+  same kind within 28 days, or else the nearest, and one is found if there is one. Its kind goes by
+  the commitments of the swap's people, whether or not they count. If both nights are added as
+  `swap` rules for those times and people, the trip works in that same year, and no time that's
+  offered for the same people and outing is lost. Nor does anyone lose a minute at home during
+  anyone's agreed time in that year, whatever the people and outing. That the lines on the screen
+  read back as those rules is only tested.
+- **Nothing is stale.** After any key or reload, the findings are those of the rules, commitments,
+  people, outing and `b` choice that the program then holds.
 - **A day.** The deciding rules that are worked out for it are exactly the highest ones at each
   minute. Given its month's findings, its mark is `?` just if one that's unresolved touches it, and
   `●` only if a stretch covers it.
@@ -160,6 +217,9 @@ The rest is only tested:
 | The date of Easter | Against a second algorithm, in every year |
 | The swap lines | Copied from screens of many sizes into drawn families' files, and read again |
 | The rules that a day names | Against drawn families' rules |
+| The `busy` and `off` lines that a day names | Against drawn families' lines |
+| That with commitments set aside, the findings are those of the same file with those lines deleted | Drawn families, read with and without them |
+| Which bad line is reported first, when an `off` line is above its `busy` line | Examples, and drawn families with a slip |
 | That no finding is listed twice | The whole search is compared with an hour-by-hour model |
 | Where the year starts and ends, what each key does, who stays chosen after `r`, which rules are shown as overridden, and the rest of the screens | Examples, and random keys |
 
