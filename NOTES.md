@@ -83,6 +83,8 @@ None.
 - A commitment that's set aside is counted on each calendar day on which it overlaps the stretch, so
   a night shift is on two. Time that's lifted isn't counted.
 - `b` does nothing while the file has no commitments.
+- A month's summary of a day has two rows, or up to four if the file has commitments. One that's
+  longer ends in an ellipsis, and the day's screen has it all.
 - In a day's bar, unresolved time shows as that even if the person is busy.
 - Names of people and places ignore case. They can't hold a comma, a bar, a tab, a control character
   or a mark that changes the direction of text. A person's can't hold "handover", and a place's
