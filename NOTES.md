@@ -1,7 +1,10 @@
 # Notes
 
 ## Open questions about the spec
-None.
+- What should `y` do if the file was edited after it was last read? The ticket says to add the lines,
+  but they may by then break rule 5 or 8. So they're added after the edits if the near miss is still
+  one, and its night in return can still be given. Otherwise nothing is added, and I'm told to press
+  `r`.
 
 ## Rules that must always hold
 1. If a stretch is offered, everyone I chose is home for every minute of it, and nobody is still
@@ -26,6 +29,9 @@ None.
     conflicts are those of the same file without them.
 12. A file without commitments gives the same answers as it did before there were any, including
     each night in return.
+13. Only `y` writes to my file, and nothing that's already in it is changed or lost.
+14. A swap is added whole, with its night in return if it has one, or not at all. I'm told that it
+    was added only if it was.
 
 ## Other rules
 - Times are by the wall clock, so every day has 24 hours. Handovers go by it too.
@@ -65,6 +71,13 @@ None.
 - A swap that would only lengthen an offered stretch isn't a near miss. A swap never settles a
   conflict, takes time that has passed, or undoes another `swap` rule. It may take a holiday night,
   and then it names the holiday.
+- `y` does nothing while the list of people is open over the lines. A line that takes several rows
+  of the screen is added as one line.
+- `y` goes back to the month even if the swap wasn't added, and says why beside the month's name.
+- A mistake that has been made in the file since it was read doesn't stop `y`, which then judges the
+  swap by the other lines. The mistake is reported as after `r`. But nothing is added after an
+  unfinished `swap` line, which would run on into the new ones.
+- A file that nobody has permission to write is read-only, even for root.
 - A swap is for the chosen people only, even if a brother or sister is at the same household.
 - A swap's lines are shown whole or not at all, so a window may be too small for them. They close
   when the question changes or the file has been read again.
