@@ -7,14 +7,19 @@ import ./commitments { is_busy }
 import ./family { Family, are_schedules }
 import ./findings { Finding, is_answer, schedules_of, searched_schedules }
 import ./outing { Count, Outing, Unit, has_room }
+import ./placement { Place }
 import ./swaps {
   NearMiss, Swap, is_as_fair, is_free_night, is_in_year, is_safe_to_agree, is_spare,
   keeps_agreed_time,
 }
 import ./together { Schedule, is_present }
 import ./wall { Day, Span }
+import ./wording
 
 pub type Screen = year | month | day | swap
+
+// What came of trying to add a swap to the file.
+pub type Outcome = added(first_line: Size) | not_added(reason: Text)
 
 // The large parts are frozen, since the state is copied for each key.
 pub type App {
@@ -38,6 +43,10 @@ pub type App {
   pub picker: Size? = none,
   // Why the file couldn't be read again. It stays until it can be, as the rules are out of date.
   pub load_failure: Text? = none,
+  // The near miss that `y` was just pressed for. The screens use no files, so main takes it.
+  pub to_record: NearMiss? = none,
+  // This is shown until the next key.
+  pub outcome: Outcome? = none,
 }
   claim every person in @chosen { person < @schedules.size }
   claim every i in 0..@chosen.size {
@@ -277,6 +286,17 @@ pub fn App.people_by_loan(self, swap: Swap) -> Map<Span, List<Size>> {
   }
 
   people
+}
+
+// Returns the lines that write a swap down, each in the pieces that `wording.swap_pieces` gives.
+pub fn App.swap_lines(self, asked: Swap, given: Swap?) -> List<List<Text>> {
+  var lines = @lines_for(asked, :home)
+  if given is some(swap) { lines += @lines_for(swap, :household(swap.household)) }
+  lines
+}
+
+fn App.lines_for(self, swap: Swap, place: Place) -> List<List<Text>> {
+  @people_by_loan(swap).map((span, people) => wording.swap_pieces(@family, people, span, place))
 }
 
 pub fn App.month(self) -> time.YearMonth { wall.date_of(@day).year_month() }

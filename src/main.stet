@@ -12,6 +12,8 @@ import extra/term_ui as ui
 import ./app { App }
 import ./family { Family }
 import ./family_file
+import ./recording
+import ./swaps { NearMiss }
 import ./view
 import ./wall { Span }
 
@@ -51,12 +53,19 @@ fn reload(edit app: App, options: Options) {
   }
 }
 
+fn record(edit app: App, miss: NearMiss, options: Options) {
+  outcome = recording.add_swap(options.file.path(), app, miss)
+  if outcome is not :not_added(_) { reload(edit app, options) }
+  (app.screen, app.outcome) = (:month, outcome)
+}
+
 // Takes over the terminal, runs the view until it ends, and then puts the terminal back.
 fn run_on_screen(edit app: App, options: Options) -> ui.Ending {
   (ending, received) = terminal.full_screen(time_to_stop, screen => with ScreenIo = screen.io() {
     ui.run(edit app, (edit draft, edit provider) => with ui.View = edit provider {
       view.show(edit draft)
       if ui.is_pressed(:char('r')) { reload(edit draft, options) }
+      if draft.to_record.take() is some(miss) { record(edit draft, miss, options) }
     })
   })
 

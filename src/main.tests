@@ -13,7 +13,7 @@ fn disk_with_family() -> FakeDisk {
 }
 
 with Env = FakeEnv { vars: Map(), arguments: ["family.txt"] },
-  Fs, Disk, FileInfo = disk_with_family(),
+  Fs, Disk, FileInfo, FileControl = disk_with_family(),
   Log = FakeLog.new(),
   Signals = FakeSignals.new(),
   Stdin = FakeStdin { input: [], stays_open: true },

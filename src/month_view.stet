@@ -14,7 +14,7 @@ const calendar_width = 27
 const calendar_height = 7
 
 pub fn show(edit app: App) {
-  ui.label(wall.month_text(app.month()), style: strong)
+  heading(app)
   ui.row(height: :fixed(calendar_height), gap: 2, () => {
     ui.column(width: :fixed(calendar_width), () => calendar(app))
     finding_list(edit app)
@@ -48,6 +48,20 @@ pub fn show(edit app: App) {
   if selected is some(:near_miss(_)) and ui.is_pressed(:char('s')) { app.screen = :swap }
 
   if ui.is_pressed(:escape) { app.screen = :year }
+}
+
+// What came of `y` shares this row, since a month has none to spare at 80 by 24.
+fn heading(app: App) {
+  ui.row(gap: 2, () => {
+    ui.label(wall.month_text(app.month()), style: strong)
+    outcome = app.outcome else return
+    (message, style): (Text, Style) = match outcome {
+      :added(line) => ("The swap was added to your file from line {line}.", Mark.whole_day.style)
+      :not_added(reason) => ("The swap wasn't added: {reason}", Mark.unresolved.style)
+    }
+
+    ui.text(message, style: style, width: :fill)
+  })
 }
 
 fn calendar(app: App) {

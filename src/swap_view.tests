@@ -4,6 +4,7 @@ import ./drawn_files { drawn_busy_family, drawn_family }
 import ./family_file
 import ./helpers { day, minute, school_and_work, span }
 import ./outing { Unit }
+import ./placement { Place }
 import ./swaps { NearMiss }
 import ./together { Schedule }
 import ./view
@@ -12,14 +13,20 @@ import ./wall { Span }
 // The time that one person is to spend at one place.
 data Move { person: Size, span: Span, place: Place }
 
-// Returns the screen after these keys, with the near miss selected in its month.
-fn screen_for(app: App, miss: NearMiss, keys: Str, size: (Int, Int) = (80, 24)) -> Text {
+// Returns the state and the screen after these keys, with the near miss selected in its month.
+fn after_keys(app: App, miss: NearMiss, keys: Str, size: (Int, Int)) -> (App, Text) {
   var looking = copy app, session = ui.Session.new(size)
   looking.go_to_day(miss.stretch.first_day())
   looking.select(looking.month_findings().find(:near_miss(miss)) else panic("it isn't listed"))
   looking.screen = :month
   session.send_keys(keys)
-  session.render((edit provider) => with ui.View = edit provider { view.show(edit looking) }).text()
+  frame =
+    session.render((edit provider) => with ui.View = edit provider { view.show(edit looking) })
+  (looking, frame.text())
+}
+
+fn screen_for(app: App, miss: NearMiss, keys: Str, size: (Int, Int) = (80, 24)) -> Text {
+  after_keys(app, miss, keys, size).1
 }
 
 // Returns whole rows of the screen, from the first swap down to the keys.
@@ -167,7 +174,9 @@ test "the drawn families give nights in return while they have agreed time" {
   expect List.filled_by(100, seed => agree_to_other_questions(u64(seed), is_busy)).sum() >= 10
 }
 
-test "a screen of any size shows all of the lines or none" (seed: u64) {
+test "a screen of any size shows all of the lines or none, and y works just if it shows them" (
+  seed: u64,
+) {
   var rng = random.new(seed)
   text = drawn_family(rng.next()).lines.join("\n")
   before = drawn_question(text, edit rng)
@@ -175,6 +184,8 @@ test "a screen of any size shows all of the lines or none" (seed: u64) {
   columns = rng.below(128)
   for rows in 0..=24 {
     lines = shown_lines(before, miss, (columns, rows))
+    (pressed, _) = after_keys(before, miss, "sy", (columns, rows))
+    expect pressed.to_record == if lines.is_empty() { none } else { miss }
     if lines.is_empty() { continue }
 
     after = App.new(family_file.parse("{text}\n{lines.join("\n")}"), before.year)

@@ -13,11 +13,16 @@ table screen_keys(screen: Screen) -> Str {
   :year  => "↑↓ month  Enter open"
   :month => "↑↓ choose  ←→ day  [ ] month  Enter open  Esc year"
   :day   => "↑↓ scroll  ←→ day  Esc month"
-  :swap  => "Esc month"
+  :swap  => "y add  Esc month"
 }
 
 // This runs again after every key, so it changes the state only inside a handler.
 pub fn show(edit app: App) {
+  ui.intercept_keys(event => {
+    if event is :key(_, _) { app.outcome = none }
+    false
+  })
+
   ui.column(padding: (1, 0), () => {
     title(app)
     if app.load_failure is some(message) {

@@ -1,0 +1,161 @@
+// These tests run the real main on a simulated machine, and type into its terminal.
+import file_details
+import extra/tui
+import server/scenarios { HostProcess, main_host }
+import ./helpers { down, school_and_work }
+import ./main
+
+fn family_text() -> Text { scenarios.read_file("family.txt") else panic("it has gone") }
+
+fn set_mode(mode: Int) {
+  main_host().run_function(() => file_details.chmod("family.txt", mode) catch e { panic("{e}") })
+}
+
+// Types the keys, and returns the screen with one space between words.
+fn press(program: HostProcess, keys: Str) -> Text {
+  program.type_text(keys)
+  scenarios.wait(1s)
+  var pane = tui.Pane.new(80, 24, 0)
+  _ = pane.push(program.terminal_output().bytes)
+  pane.frame(0).text().words().list().join(" ")
+}
+
+fn start() -> HostProcess {
+  program = scenarios.start_command("family.txt --from 2027-01-09", has_terminal: true)
+  expect press(program, "").contains("When Everyone Is Home")
+  program
+}
+
+// Runs the program on this file, and expects it to be running still after the steps.
+fn using(text: Str, steps: fn(HostProcess)) {
+  scenarios.run(main.main, autostart: false, files: [("family.txt", text.bytes)], () => {
+    program = start()
+    steps(program)
+    expect program.exit_code() is none
+    program.signal(:kill)
+  })
+}
+
+const nine_lines = "{school_and_work}\n"
+
+// Looks for nine nights with Ava alone, and opens February.
+const february = "2+++++++\r]"
+
+const february_swap = """
+  swap Agreed | 2027-02-13 12:00 to Sun 18:00 | home | for Ava
+  swap Agreed | 2027-02-06 12:00 to Sun 12:00 | Dana's | for Ava
+
+  """
+
+test "y adds the swap with its night in return, once, and says where until the next key"
+    with scenarios {
+  using(nine_lines, program => {
+    expect press(program, "{february}s").contains("press y to add this to your file")
+    screen = press(program, "y")
+    expect family_text() == nine_lines + february_swap
+    expect screen.contains("February 2027 The swap was added to your file from line 10.")
+    expect screen.contains("● Sat 13 Feb 12:30 – Mon 22 Feb 08:30")
+    expect not screen.contains("near miss")
+    expect screen.contains("1✓Ava 2 Sam Needs 9 nights") and screen.contains("Commitments count")
+    expect press(program, "") == screen
+
+    expect press(program, "y")
+      == screen.replace(" The swap was added to your file from line 10.", "")
+    expect family_text() == nine_lines + february_swap
+
+    day = press(program, helpers.left.repeat(7) + "\r")
+    expect day.contains("Sat 6 Feb 2027")
+    expect day.contains("12:00–24:00 at Dana's: Agreed (swap, line 11)")
+  })
+}
+
+test "one swap is added after another" with scenarios {
+  using(nine_lines, program => {
+    expect press(program, "2\r{down}sy").contains("added to your file from line 10.")
+    screen = press(program, "{down}{down}sy")
+    expect screen.contains("added to your file from line 12.")
+    expect family_text().lines()[9..].map(line => line.words().list()[3])
+      == ["2027-01-16", "2027-01-18", "2027-01-30", "2027-02-01"]
+    expect screen.count(" ● ") == 5  // One is in the legend.
+    for start in ["Sat 9 Jan 00:00", "Sat 16 Jan 12:30", "Fri 22 Jan 15:00", "Sat 30 Jan 12:30"] {
+      expect screen.contains(" ● {start} – ")
+    }
+
+    expect not screen.contains("near miss")
+  })
+}
+
+test "commitments stay set aside after y" with scenarios {
+  using(helpers.example_text, program => {
+    screen = press(program, "+b\r]]sy")
+    expect family_text() == helpers.example_text + """
+      swap Agreed | 2027-03-04 12:00 to Fri 16:00 | home | for Eli, Fay
+      swap Agreed | 2027-02-20 12:00 to Sun 18:00 | Marisol's | for Eli, Fay
+
+      """
+    expect screen.contains("● Thu 4 Mar 13:30 – Sun 7 Mar 18:00")
+    expect screen.contains("Commitments are set aside") and not screen.contains("…")
+  })
+}
+
+test "a swap with no night in return is one line" with scenarios {
+  text = "{nine_lines.lines()[..2].join("\n")}\nusual Lives there | always | Dana's\n"
+  using(text, program => {
+    expect press(program, "-\rsy").contains("added to your file from line 4.")
+    expect family_text() == "{text}swap Agreed | 2027-01-09 12:00 to Sun 12:00 | home | for Ava\n"
+  })
+}
+
+test "a last line with no line break keeps to itself" with scenarios {
+  using("{nine_lines}# the end", program => {
+    expect press(program, "{february}sy").contains("added to your file from line 11.")
+    expect family_text() == "{nine_lines}# the end\n{february_swap}"
+  })
+}
+
+test "the lines end in CR LF if the file's do" with scenarios {
+  using(nine_lines.replace("\n", "\r\n"), program => {
+    expect press(program, "{february}sy").contains("added to your file from line 10.")
+    expect family_text() == (nine_lines + february_swap).replace("\n", "\r\n")
+  })
+}
+
+test "y does nothing unless the lines are shown" with scenarios {
+  keys = each("", "\r\r", february, "{february}sw", "{february}sb")
+  using(nine_lines, program => {
+    screen = press(program, keys)
+    expect press(program, "y") == screen and family_text() == nine_lines
+  })
+}
+
+test "a read-only file is left as it was" with scenarios {
+  using(nine_lines, program => {
+    set_mode(0o444)
+    screen = press(program, "{february}sy")
+    expect screen.contains("The swap wasn't added: family.txt: access is denied")
+    expect screen.contains("◇ Sat 13 Feb 12:30 – Mon 22 Feb 08:30 near miss")
+    expect family_text() == nine_lines
+  })
+}
+
+test "a file that has gone isn't made again" with scenarios {
+  using(nine_lines, program => {
+    scenarios.remove_file("family.txt")
+    expect press(program, "{february}sy")
+      .contains("The swap wasn't added: family.txt: no such file")
+    expect scenarios.read_file("family.txt") is none
+  })
+}
+
+test "a line that takes several rows is added as one, and only if the rows fit" with scenarios {
+  using(nine_lines, program => {
+    program.resize(40, 12)
+    expect not press(program, "{february}sy").contains("swap Agreed")
+    expect family_text() == nine_lines
+
+    program.resize(40, 24)
+    expect press(program, "").contains("for Ava")
+    _ = press(program, "y")
+    expect family_text() == nine_lines + february_swap
+  })
+}
