@@ -78,6 +78,8 @@
   swap by the other lines. The mistake is reported as after `r`. But nothing is added after an
   unfinished `swap` line, which would run on into the new ones.
 - A file that nobody has permission to write is read-only, even for root.
+- If the disk fails just as the file is replaced, I'm told that the swap may not be saved, and where
+  to look for it.
 - A swap is for the chosen people only, even if a brother or sister is at the same household.
 - A swap's lines are shown whole or not at all, so a window may be too small for them. They close
   when the question changes or the file has been read again.

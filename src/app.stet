@@ -19,7 +19,10 @@ import ./wording
 pub type Screen = year | month | day | swap
 
 // What came of trying to add a swap to the file.
-pub type Outcome = added(first_line: Size) | not_added(reason: Text)
+pub type Outcome =
+  | added(first_line: Size)
+  | not_added(reason: Text)
+  | unsure(first_line: Size)  // The disk failed too late to leave the file as it was.
 
 // The large parts are frozen, since the state is copied for each key.
 pub type App {

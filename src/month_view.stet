@@ -58,6 +58,10 @@ fn heading(app: App) {
     (message, style): (Text, Style) = match outcome {
       :added(line) => ("The swap was added to your file from line {line}.", Mark.whole_day.style)
       :not_added(reason) => ("The swap wasn't added: {reason}", Mark.unresolved.style)
+      :unsure(line) => (
+        "The disk failed, so the swap may not be saved. Look for it in your file from line {line}.",
+        Mark.unresolved.style,
+      )
     }
 
     ui.text(message, style: style, width: :fill)

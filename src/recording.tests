@@ -128,13 +128,18 @@ test "y does nothing unless the lines are shown" with scenarios {
   })
 }
 
-test "a read-only file is left as it was" with scenarios {
+test "a read-only file is left as it was, even by root" with scenarios {
+  is_root = each(false, true)
   using(nine_lines, program => {
     set_mode(0o444)
+    main_host().edit_disk((edit disk) => disk.ignores_modes = is_root)
     screen = press(program, "{february}sy")
-    expect screen.contains("The swap wasn't added: family.txt: access is denied")
+    expect screen.contains("The swap wasn't added: family.txt: it's read-only")
     expect screen.contains("◇ Sat 13 Feb 12:30 – Mon 22 Feb 08:30 near miss")
     expect family_text() == nine_lines
+
+    set_mode(0o600)
+    expect press(program, "sy").contains("added to your file from line 10.")
   })
 }
 
@@ -157,5 +162,59 @@ test "a line that takes several rows is added as one, and only if the rows fit" 
     expect press(program, "").contains("for Ava")
     _ = press(program, "y")
     expect family_text() == nine_lines + february_swap
+  })
+}
+
+test "a disk with room for only one of the lines gets neither" with scenarios {
+  using(nine_lines, program => {
+    main_host().edit_disk((edit disk) => disk.max_file_size = nine_lines.size + 70)
+    expect press(program, "{february}sy")
+      .contains("The swap wasn't added: family.txt: it's too large")
+    expect family_text() == nine_lines
+  })
+}
+
+// Presses y on a disk that fails after this many calls, and then cuts the power.
+fn outcome_with_fault(calls: Int, fails_again: Bool) -> Text {
+  scenarios.write_file("family.txt", nine_lines)
+  main_host().run_function(() => io.sync_tree(".") catch e { panic("{e}") })
+  program = start()
+  _ = press(program, "{february}s")
+  main_host().edit_disk(
+    (edit disk) => disk.failing_calls = if fails_again { [calls, 0, 0, 0] } else { [calls] }
+  )
+  screen = press(program, "y")
+  expect program.exit_code() is none
+  main_host().edit_disk((edit disk) => disk.failing_calls = [])
+  seen = family_text()
+  scenarios.power_loss()
+
+  for text in [seen, family_text()] {
+    expect text == nine_lines or text == nine_lines + february_swap
+    if screen.contains("was added") { expect text != nine_lines }
+    if screen.contains("wasn't added") { expect text == nine_lines }
+  }
+
+  outcomes: List<Text> = ["was added", "wasn't added", "may not be saved"]
+  outcomes.first_where(words => screen.contains(words)) else panic("it says nothing")
+}
+
+test "wherever the disk fails, the swap is whole or absent, and the screen is truthful"
+    with scenarios {
+  fails_again = each(false, true)
+  scenarios.run(main.main, autostart: false, () => {
+    outcomes = List.filled_by(60, calls => outcome_with_fault(calls, fails_again))
+    expect Set.of(outcomes).size == 3 and outcomes[59] == "was added"
+  })
+}
+
+test "wherever the power fails, the swap is whole or absent" with scenarios {
+  changes = each(0..12)
+  using(nine_lines, program => {
+    main_host().edit_disk((edit disk) => disk.power_loss_after = changes)
+    screen = press(program, "{february}sy")
+    main_host().edit_disk((edit disk) => disk.restart(each(0..5)))
+    expect family_text() == nine_lines + february_swap
+      or (family_text() == nine_lines and not screen.contains("was added"))
   })
 }
