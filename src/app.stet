@@ -267,6 +267,16 @@ pub fn App.repayment(self, miss: NearMiss) -> Swap? {
   given
 }
 
+// Returns this night in return, if it can be given, whether or not it's the fairest.
+pub fn App.repayment_on(self, miss: NearMiss, night: Day) -> Swap? {
+  miss.swap.repayment_on(
+    night,
+    searched_schedules(@chosen, @schedules, @counts_commitments),
+    @stretches() + @agreed_times + [miss.stretch],
+    @year,
+  )
+}
+
 // Returns whether the swap's night is free, whether or not commitments count.
 pub fn App.is_free(self, swap: Swap) -> Bool {
   claim result == is_free_night(swap.night, swap, @people_with_commitments())

@@ -3,23 +3,52 @@ import file_changes { Snapshot }
 import file_details
 import io
 import ./app { App, Outcome }
+import ./family { Family }
 import ./family_file
-import ./swaps { NearMiss }
+import ./swaps { NearMiss, Swap }
 
 // The file is replaced in one step, since a crash or a full disk could cut an append short.
 pub fn add_swap(path: Path, app: App, miss: NearMiss) -> Outcome {
-  lines = app.swap_lines(miss.swap, app.repayment(miss)).map(pieces => pieces.join(" "))
-  text = io.read_text(path) catch e { return :not_added(e.unquoted()) }
-  is_locked = is_read_only(path) catch e { return :not_added(e.unquoted()) }
-  if is_locked { return :not_added("{path.display()}: it's read-only") }
+  (text, is_locked) = (io.read_text(path), is_read_only(path)) catch e {
+    return :not_added(e.unquoted())
+  }
 
-  longer = family_file.extended(text, lines)
+  if is_locked { return :not_added("{path.display()}: it's read-only") }
+  if family_file.is_unfinished(text) {
+    return :not_added("your file ends partway through a swap line.")
+  }
+
+  given = app.repayment(miss)
+  if not still_works(app, miss.swap, given, family_file.understood_part(text)) {
+    return :not_added("your file has changed. Press r to read it again.")
+  }
+
+  longer = family_file.extended(text, lines_of(app, miss.swap, given))
   Snapshot { bytes: copy text.bytes }.replace_if_unchanged(path, longer.text) catch e {
     may_be_replaced = e.reason is :other and not still_holds(path, text)
     return if may_be_replaced { :unsure(longer.first_line) } else { :not_added(e.unquoted()) }
   }
 
   :added(longer.first_line)
+}
+
+fn lines_of(app: App, asked: Swap, given: Swap?) -> List<Text> {
+  app.swap_lines(asked, given).map(pieces => pieces.join(" "))
+}
+
+// The file may have been edited since it was read, so that the swap would make no trip or cost one.
+// Swaps are compared by their lines, since people and households may have moved in the file.
+fn still_works(app: App, asked: Swap, given: Swap?, take family: Family) -> Bool {
+  if family == app.family.value { return true }
+
+  var current = copy app
+  current.reload(family, app.year)
+  lines = lines_of(app, asked, given)
+  current.findings.any(finding => {
+    :near_miss(miss) = finding else return false
+    in_return = if given is some(swap) { current.repayment_on(miss, swap.night) } else { none }
+    lines_of(current, miss.swap, in_return) == lines
+  })
 }
 
 // The system would let root replace such a file.

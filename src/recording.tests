@@ -218,3 +218,98 @@ test "wherever the power fails, the swap is whole or absent" with scenarios {
       or (family_text() == nine_lines and not screen.contains("was added"))
   })
 }
+
+// Saves this file while February's lines are shown, and presses y. Returns whether they were added.
+fn is_added_after_edit(program: HostProcess, edited: Str) -> Bool {
+  _ = press(program, "{february}s")
+  scenarios.write_file("family.txt", edited)
+  screen = press(program, "y")
+  if family_text() == edited {
+    expect screen.contains("The swap wasn't added: your file has changed. Press r")
+    return false
+  }
+
+  expect family_text() == edited + february_swap
+  expect screen.contains("added to your file from line {edited.lines().size + 1}.")
+  true
+}
+
+test "edits that haven't been read are kept, and the swap follows them" with scenarios {
+  edited = each(
+    "{nine_lines}# Dana said yes.\n",
+    "household Rob's\narrangement New | Ben\nusual Here | always | home\n{nine_lines}",
+    // The trip is a little shorter.
+    "{nine_lines}busy Dentist | 2027-02-22 08:15 to 08:30 | for Ava\n",
+    // Thursday 11 February would now be the fairest night, but that's not the one that was agreed.
+    "{nine_lines}off School | Feb 12\n",
+  )
+  using(nine_lines, program => {
+    expect is_added_after_edit(program, edited)
+    expect not press(program, "").contains("near miss")
+  })
+}
+
+test "the swap isn't added if such an edit means that it would make no trip, or cost one"
+    with scenarios {
+  edited = each(
+    // The night in return is now agreed time, or part of an offered stretch.
+    "{nine_lines}swap Agreed | 2027-01-30 12:00 to Sun 18:00 | home | for Ava\n",
+    "{nine_lines}off School | Feb 1 to Feb 12\n",
+    // The trip is spoiled, or it's no longer Dana's night.
+    "{nine_lines}busy Dentist | Feb 17 | for Ava\n",
+    nine_lines.replace("Dana's", "Rob's"),
+    nine_lines + february_swap,
+    "",
+  )
+  using(nine_lines, program => { expect not is_added_after_edit(program, edited) })
+}
+
+test "a new mistake in the file is reported as after r, and the swap is added once" with scenarios {
+  edited = "{nine_lines}usual\n"
+  using(nine_lines, program => {
+    expect is_added_after_edit(program, edited)
+    expect press(program, "").contains("Still showing the earlier rules. family.txt: line 10:")
+    expect press(program, "sy").contains("The swap wasn't added")
+    expect family_text() == edited + february_swap
+  })
+}
+
+test "nothing is added to an unfinished swap line" with scenarios {
+  edited = "{nine_lines}swap Other | 2027-05-01 | home | for Ava," + each("", "\n")
+  using(nine_lines, program => {
+    scenarios.write_file("family.txt", edited)
+    expect press(program, "{february}sy").contains("your file ends partway through a swap line.")
+    expect family_text() == edited
+  })
+}
+
+test "two copies that add swaps at once lose nothing, and each says what it did" with scenarios {
+  using(nine_lines, first => {
+    second = start()
+    _ = press(first, "{february}s")
+    _ = press(second, "2\r{down}s")
+    first.type_text("y")
+    second.type_text("y")
+
+    var added = List<(Int, Text)>()
+    january_swap = """
+      swap Agreed | 2027-01-16 12:00 to Sun 18:00 | home | for Ava
+      swap Agreed | 2027-01-18 12:00 to Tue 12:00 | Dana's | for Ava
+
+      """
+    for (program, lines) in [(first, february_swap), (second, january_swap)] {
+      screen = press(program, "")
+      line =
+        [10, 12].first_where(number => screen.contains("added to your file from line {number}."))
+      if line is some(number) {
+        added.push((number, lines))
+      } else {
+        expect screen.contains("wasn't added")
+      }
+    }
+
+    expect not added.is_empty()
+    expect family_text() == nine_lines + added.sorted().map(((_, lines)) => lines).join("")
+    second.signal(:kill)
+  })
+}

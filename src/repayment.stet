@@ -176,7 +176,7 @@ fn spare_loan(person: Schedule, night: Day, kept: [Span], year: Span) -> Span? {
 }
 
 // Returns what the family could give in return on this night.
-fn Swap.repayment_on(self, night: Day, people: [Schedule], kept: [Span], year: Span) -> Swap? {
+pub fn Swap.repayment_on(self, night: Day, people: [Schedule], kept: [Span], year: Span) -> Swap? {
   require @loans.size == people.size
   claim if result is some(given) {
     given.night == night and is_spare(given, self, people, kept, year)
