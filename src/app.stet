@@ -269,12 +269,21 @@ pub fn App.repayment(self, miss: NearMiss) -> Swap? {
 
 // Returns this night in return, if it can be given, whether or not it's the fairest.
 pub fn App.repayment_on(self, miss: NearMiss, night: Day) -> Swap? {
-  miss.swap.repayment_on(
-    night,
-    searched_schedules(@chosen, @schedules, @counts_commitments),
-    @stretches() + @agreed_times + [miss.stretch],
-    @year,
-  )
+  claim if @findings.has(:near_miss(miss)) {
+    is_safe_to_agree(miss, result, @people(), @outing, @year, @family.daytime)
+      and keeps_agreed_time(miss.swap, result, @people(), @schedules, @year)
+  }
+
+  people = searched_schedules(@chosen, @schedules, @counts_commitments)
+  kept = @stretches() + @agreed_times
+  spec protected = kept
+  given = miss.swap.repayment_on(night, people, kept + [miss.stretch], @year)
+  proof if @findings.has(:near_miss(miss)) {
+    swaps.agreeing_is_safe(miss, given, @people(), protected, @outing, @year, @family.daytime)
+    swaps.agreeing_keeps_agreed_time(miss, given, @people(), protected, @schedules, @year)
+  }
+
+  given
 }
 
 // Returns whether the swap's night is free, whether or not commitments count.

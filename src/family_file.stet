@@ -350,6 +350,8 @@ pub data Extended { text: Text, first_line: Size }
 
 // The new lines end as the file's first line does.
 pub fn extended(text: Str, lines: [Text]) -> Extended {
+  claim result.text.starts_with(text)
+
   (first, rest) = text.cut('\n')
   ending: Str = if rest is not none and first.ends_with("\r") { "\r\n" } else { "\n" }
   var longer = Text(text)

@@ -25,6 +25,8 @@ data Options {
 
 Options is cli.Cli { file as "FILE", from as "--from DATE" }
 
+claim never uses files except [files.read, recording.add_swap]
+
 type Failure { message: Text }
 
 // How long the program has to finish after a signal such as SIGTERM.

@@ -9,6 +9,16 @@ import ./swaps { NearMiss, Swap }
 
 // The file is replaced in one step, since a crash or a full disk could cut an append short.
 pub fn add_swap(path: Path, app: App, miss: NearMiss) -> Outcome {
+  // The one write only adds to what the file holds.
+  claim never uses files except [files.read, Snapshot.replace_if_unchanged]
+  claim Snapshot.replace_if_unchanged.calls.size <= 1
+  claim before Snapshot.replace_if_unchanged(snapshot, _, saved) {
+    snapshot.bytes is some(had) and saved.starts_with(had)
+  }
+
+  // The parent is told that the swap was added just if that write succeeded.
+  claim (result is :added(_)) == (Snapshot.replace_if_unchanged returned _)
+
   (text, is_locked) = (io.read_text(path), is_read_only(path)) catch e {
     return :not_added(e.unquoted())
   }

@@ -266,6 +266,12 @@ const every_key: [Str; 24] = [
 
 type Presses = List<u8> where it.size <= 30
 
+test "only y asks for a swap to be added" {
+  var app = app_for(example_rules)
+  _ = look(edit app, "+\r]s" + each(every_key) + each("", "r", "Y", "\x19", "\x1b[200~y\x1b[201~"))
+  expect app.to_record is none
+}
+
 test "no keys or screen size lose the cursor" (presses: Presses, columns: u8, rows: u8) {
   var app = app_for(each(example_rules, example_text))
   var session = ui.Session.new((columns, rows / 4))

@@ -68,6 +68,18 @@ try:
     press("\x1b", "Swap")
     press("s", "Agreed")
     press("b", "overlaps")
+    press("s", "Agreed")
+
+    # An edit that hasn't been read makes y search twice.
+    with open("family.txt", "a") as file:
+        file.write("\nplace Camp")
+    lines.append("place Camp")
+    press("y", f"{len(lines) + 1}.")
+    with open("family.txt") as file:
+        saved = file.read().splitlines()
+    assert saved[: len(lines)] == lines and len(saved) > len(lines)
+    assert all(line.startswith("swap Agreed | ") for line in saved[len(lines) :])
+
     os.write(keyboard, b"q")
     try:
         while os.read(keyboard, 65536):
