@@ -10,7 +10,7 @@ that places each person. It plans around school and work, unless you set those a
     tmp/main examples/family.txt --from 2027-01-09
 
 The year starts now, or on the `--from` date. The screens are laid out for 80 by 24 or more. The
-program never writes to your file.
+program writes to your file only when you press `y`, to add a swap to its end.
 
 ```
  Commitments are set aside   b count them ─────────────────────────────────────
@@ -30,12 +30,22 @@ program never writes to your file.
  Sat 20 Feb is a free night, and the one asked for isn't.
 ```
 
-If they agree, `s` shows what to copy to the end of your file:
+If they agree, `s` shows the lines for the end of your file:
 
 ```
  swap Agreed | 2027-03-04 12:00 to Fri 16:00 | home | for Eli, Fay
  swap Agreed | 2027-02-20 12:00 to Sun 18:00 | Marisol's | for Eli, Fay
 ```
+
+Press `y` there to add them, or copy them by hand and press `r`. After `y`, the program reads the
+file again and goes back to the month, which gives the number of the swap's first line until your
+next key. There's no undo, so delete the lines in an editor if you change your minds.
+
+A swap is added whole or not at all, and its lines end in CR LF if the file's first line does. If
+it can't be added, the month says why. That includes a file that you've edited without pressing `r`,
+if the near miss or its night in return no longer holds. Other edits are kept. The file is replaced
+by a longer copy with the same permissions, so its folder has to be writable too. A symbolic link to
+it still works, but a hard link keeps the old text.
 
 The night in return is like for like where it can be. A night is *free* if nobody that the swap is
 for is busy at any time on the next day, whatever `b` says. You're offered the nearest night of the
@@ -64,6 +74,7 @@ it is spared whole.
 | ← →, `[` `]` | Move by a day, and in the month's screen by a month |
 | Page Up, Page Down | Scroll a finding's details |
 | `s` | Show the lines to add for the selected near miss |
+| `y` | While those lines are shown, add them to the end of your file |
 | `r`, `q` | Read the file again, quit |
 
 ## The family's file
@@ -198,6 +209,10 @@ error:
   offered for the same people and outing is lost. Nor does anyone lose a minute at home during
   anyone's agreed time in that year, whatever the people and outing. That the lines on the screen
   read back as those rules is only tested.
+- **Your file.** Recording a swap is the program's only write. It asks once for the file to be
+  replaced, if it's unchanged, by text that starts with every byte that it had. The swap counts as
+  added just if that succeeds. That only `y` records one, that the text ends with the right lines,
+  and that the replacement is all or nothing are only tested.
 - **Nothing is stale.** After any key or reload, the findings are those of the rules, commitments,
   people, outing and `b` choice that the program then holds.
 - **A day.** The deciding rules that are worked out for it are exactly the highest ones at each
@@ -216,6 +231,8 @@ The rest is only tested:
 | That a yearly holiday which takes turns alternates | Each day in December and January, and Easter, over 30 years |
 | The date of Easter | Against a second algorithm, in every year |
 | The swap lines | Copied from screens of many sizes into drawn families' files, and read again |
+| Adding them with `y` | The real `main` on a simulated machine, with a disk or power that fails at each step, edits that weren't read, and two copies at once |
+| That `y` works just while the lines are shown | Examples, and drawn families on screens of many sizes |
 | The rules that a day names | Against drawn families' rules |
 | The `busy` and `off` lines that a day names | Against drawn families' lines |
 | That with commitments set aside, the findings are those of the same file with those lines deleted | Drawn families, read with and without them |
