@@ -174,50 +174,51 @@ is staying at home, and `#` is busy time while they're away or in handover.
 ```
 
 ## What's proved, and what's tested
-The proofs start from the rules and commitments as they were read from your file, and stop at the
-lists that the screens draw. These hold for every input on which the program doesn't stop with an
-error:
+The proofs cover the work between reading your file and drawing the screens. They go by the rules
+and the clock as they were when the file was last read, so they know nothing of later edits, or of
+time that has passed since. Press `r` before you act on a screen that has been open for a while.
+
+These are proved, unless the program stops with an error:
 
 - **When a rule applies.** Each kind of rule in the table applies on just the days that it names,
   from its start until its end next comes round, if it starts within its `from` and `until`. A cycle
   keeps its beat from its first date. The date of Easter itself is only tested.
 - **A yearly rule's dates.** One that's accepted never applies before its `from` day or after its
   `until` day, and loses no time between them, in any year that can be searched.
-- **Whose rule it is.** Each person gets their own rules and no others, with the place for the odd
-  or even year in which an occurrence starts. That reaches far enough before the year to catch the
-  longest handover.
+- **Whose rule it is.** Each person gets their own rules and no others. Odd or even goes by the year
+  in which an occurrence starts. A handover counts even if it began before the searched year.
 - **Where each person is.** The highest rank places them. A holiday wins over lower ranks while it
   lasts, and changes nobody's place before or after it.
 - **When someone is busy.** It's just when one of their `busy` lines applies, and no `off` line of
   that commitment does for them. That plays no part in where they are, or in any conflict.
-- **Stretches.** The offers are exactly the whole stretches of the year that have room for the
-  outing, and in which each chosen person is home, with their handover over, for every minute, and
-  isn't busy while commitments count. None has room for a longer outing than the one that's called
-  the longest.
+- **Stretches.** For every minute of one that's offered, each chosen person is home and past their
+  handover, and isn't busy while commitments count. Each such stretch of the year is offered, whole,
+  just if it has room for the outing. None has room for a longer outing than the "Longest" one.
 - **Conflicts.** Each minute of the year at which a chosen person's highest rules disagree, or none
   applies, is listed for that person, and isn't offered. Nothing else is listed as unresolved.
-- **Near misses.** They're exactly the stretches with room for the outing that one whole night from
-  one household would make, and that touch no offer. The stretch is within the year. The swap takes
-  only that household's time, and none that has passed or was swapped already. While commitments
-  count, no chosen person is busy at any minute of the stretch.
+- **Near misses.** They're exactly the stretches that one night from one household would make, that
+  have room for the outing, and that overlap no offered stretch. The swap takes only that household's
+  time, and none that was swapped already. It takes the whole night, or what's left of one that has
+  begun.
 - **The days that a trip overlaps.** Those that are worked out for a person's commitment are exactly
   the days on which it keeps them busy during the trip.
-- **The night in return.** Of the ordinary nights at home that can be given, it's the nearest of the
-  same kind within 28 days, or else the nearest, and one is found if there is one. Its kind goes by
-  the commitments of the swap's people, whether or not they count. If both nights are added as
-  `swap` rules for those times and people, the trip works in that same year, and no time that's
-  offered for the same people and outing is lost. Nor does anyone lose a minute at home during
-  anyone's agreed time in that year, whatever the people and outing. That the lines on the screen
-  read back as those rules is only tested.
-- **Your file.** Recording a swap is the program's only write. It asks once for the file to be
-  replaced, if it's unchanged, by text that starts with every byte that it had. The swap counts as
-  added just if that succeeds. That only `y` records one, that the text ends with the right lines,
-  and that the replacement is all or nothing are only tested.
-- **Nothing is stale.** After any key or reload, the findings are those of the rules, commitments,
-  people, outing and `b` choice that the program then holds.
-- **A day.** The deciding rules that are worked out for it are exactly the highest ones at each
-  minute. Given its month's findings, its mark is `?` just if one that's unresolved touches it, and
-  `●` only if a stretch covers it.
+- **Choosing the night in return.** Of the ordinary nights at home that can be given, it's the
+  nearest of the same kind within 28 days, or else the nearest. One is found if there is one. Its
+  kind goes by the commitments of the swap's people, whatever `b` says.
+- **Agreeing to a swap.** With both nights swapped, the trip works, and you lose no stretch that was
+  offered for the same people and outing. Nobody loses a minute at home during anyone's agreed time,
+  whoever is chosen. A trip isn't agreed time once its swapped night has passed. That the lines on
+  the screen mean those two nights is only tested.
+- **Your file.** Recording a swap is the program's only write. The text that it saves starts with
+  every byte that it has just read from the file, and the swap counts as added just if that save
+  succeeds. The rest of what `y` does is only tested: that it adds the right lines, whole or not at
+  all, and that it refuses a swap which your unread edits have spoiled. An edit that's saved at the
+  very instant when the file is replaced can be lost.
+- **The findings match the question.** After any key or reload, they're for the rules, people,
+  outing and `b` choice that the program then holds.
+- **A day.** The rules that are picked to explain it are exactly the highest ones at each minute.
+  It's marked `?` just if its month lists unresolved time on that day, and `●` only if a listed
+  stretch covers all of it.
 
 The rest is only tested:
 
@@ -232,7 +233,7 @@ The rest is only tested:
 | The date of Easter | Against a second algorithm, in every year |
 | The swap lines | Copied from screens of many sizes into drawn families' files, and read again |
 | Adding them with `y` | The real `main` on a simulated machine, with a disk or power that fails at each step, edits that weren't read, and two copies at once |
-| That `y` works just while the lines are shown | Examples, and drawn families on screens of many sizes |
+| That only `y` writes, and just while the lines are shown | Examples, and drawn families on screens of many sizes |
 | The rules that a day names | Against drawn families' rules |
 | The `busy` and `off` lines that a day names | Against drawn families' lines |
 | That with commitments set aside, the findings are those of the same file with those lines deleted | Drawn families, read with and without them |
