@@ -67,3 +67,66 @@ Smaller things:
 - Under the warning after a failed `r`, a finding's details can shrink to two rows at 80 by 24. Page
   Down moves by three, and so skips a row.
 - If the file is a named pipe that nobody writes to again, `y` hangs, and ignores `q` and Ctrl-C.
+
+## 9 January 2027, a second look (a7d9d19)
+
+**One bug found**, which is narrow. The gaps in the review above still stand.
+
+### What I tried
+I ran the built program in a terminal, as root, and looked where the review above hadn't.
+
+- 400 drawn families against a model of my own, with several kinds of cycle, turns by year,
+  conflicts, handovers, commitments and daytimes. Every day's mark and every month's counts agreed.
+- 406 swaps by `y` in those families. Each added just the lines shown, made a trip, cost no stretch
+  and made no conflict. The model doesn't check that the night in return is the fairest.
+- 60,000 random keys, clicks, edits and resizes, from 0 by 0 to 900 by 300. None panicked.
+- `y` with a write that's cut short by `ulimit -f`, with access lists and extended attributes, with a
+  very long path, with a pipe for the file, and in the first and last years that can be searched.
+- Names in Chinese, Hindi and Persian, with emoji, or that look like syntax (`#1 son`, `for Al`).
+- Four signals, a closed terminal, and the program's output sent to its own file.
+- Every outing up to 366 nights, and a year-long conflict for six children, at under 1 s a key.
+
+Each case below uses `--from 2027-01-09` and the nine-line file above, with only Ava chosen.
+
+### Bug: `y` adds a swap whose trip an unread edit has spoiled, if the same night makes another trip
+1. Add `busy Football | Sat 17:00 to 19:00 | for Ava` as line 10, start, and ask for 4 hours.
+2. Open January. Swapping the night of Sat 16 Jan makes two near misses, `Sat 16 Jan 12:30 – 17:00`
+   and `Sat 16 Jan 19:00 – Mon 18 Jan 08:30`. Select the second, which is the Sunday out, and press `s`.
+3. Add `busy Tournament | 2027-01-17 | for Ava` in an editor, and press `y` without `r`.
+
+**The right answer** is to add nothing, and to say that the file has changed. The selected near miss
+is gone, as `r` shows by marking Sun 17 Jan `·`. NOTES.md says that the lines are added only "if the
+near miss is still one", and README.md says that `y` refuses "if the near miss or its night in return
+no longer holds". It does refuse when an edit leaves that night with no trip at all.
+
+**The program** says "The swap was added to your file from line 12", with no warning, and adds the
+lines below. Sun 31 Jan is given away, and the Sunday out is impossible. All that the swap makes is
+the Saturday afternoon, which wasn't selected and shares no minute with the trip that was.
+
+```
+swap Agreed | 2027-01-16 12:00 to Sun 18:00 | home | for Ava
+swap Agreed | 2027-01-31 18:00 to Mon 12:00 | Dana's | for Ava
+```
+
+### For the owner to decide, worst first
+1. **Should a time such as `6:00` be refused?** It's taken as morning, and README.md never says that
+   the clock has 24 hours. Write Ava's weekend as `Fri 5:00 to Sun 6:00`, meaning the evenings, and ask
+   for 1 day. Sun 17 Jan is offered from 06:30, though she's away until the evening.
+2. **Should one child's swap move everyone's night in return by months?** README.md says that a long
+   stay with a swap in it is spared whole, and that holds for people who aren't chosen. Add the lines
+   below, and leave Kit out. February's swap for Ava then gives Sun 4 Jul in place of Sat 6 Feb, and
+   the screen doesn't say why. If Kit is never away, nobody has a spare night all year.
+
+   ```
+   arrangement Summers | Kit
+   usual Lives here | always | home
+   vacation Summer | Jul 1 12:00 to Jul 31 12:00 | Dana's
+   swap Agreed | 2027-07-01 12:00 to Fri 12:00 | home | for Kit
+   ```
+
+3. **Should a `from` date that's off a cycle's beat be refused?**
+   `2027-01-01 17:00 to Sun 18:00 every 2 weeks from 2027-01-08` keeps the beat of 1 January, as
+   README.md says. A parent who meant to move the weekends by a week is offered Sat 9 and Sat 23 Jan.
+
+A smaller thing: a comment at the end of a line isn't one. `arrangement Other | Cleo, Dev  # ages 9, 12`
+is accepted, and makes people called `Dev  # ages 9` and `12`.
