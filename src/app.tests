@@ -56,6 +56,11 @@ test "an afternoon off is offered" {
     .has(span("2027-01-13 12:00", "2027-01-14 08:30"))
 }
 
+test "05:00 is morning" {
+  text = school_and_work.replace("Fri 17:00 to Sun 18:00", "Fri 05:00 to Sun 06:00")
+  expect asked(text, 1, :days).stretches().has(span("2027-01-17 06:30", "2027-01-18 08:30"))
+}
+
 test "a rule can start on weekdays, and Friday's runs into Saturday" {
   text = school_and_work.replace(
     "Fri 17:00 to Sun 18:00 every 2 weeks from 2027-01-01",

@@ -145,6 +145,20 @@ test "an evening that ends at 00:00 isn't taken for nearly a year" {
     == "line 4: it ends earlier in the day than it starts, so it would last nearly a year; write 24:00 for the midnight that ends the day, or end it on another day"
 }
 
+test "an hour of one digit isn't taken for morning" {
+  run_as_written()
+  (line, written, slip, readings) = each(
+    (4, "Fri 17:00 to Sun 18:00", "Fri 5:00 to Sun 6:00", "05:00 or 17:00"),
+    (8, "09:00 to 17:00", "09:00 to 5:00", "05:00 or 17:00"),
+    (10, "Feb 19", "Feb 19\ndaytime 8:00 to 20:00", "08:00 or 20:00"),
+  )
+  write_family(helpers.school_and_work.replace(written, slip))
+  Stdin.after(1s, "q")
+  expect main() == 1 and Stdout.out.is_empty()
+  expect Log.lines[0].contains("family.txt: line {line}: ")
+  expect Log.lines[0].contains("the clock has 24 hours, so write {readings}")
+}
+
 test "a commitment that can't be understood stops the program" {
   run_as_written()
   line = each(
