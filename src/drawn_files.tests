@@ -211,7 +211,7 @@ pub fn drawn_family(seed: u64) -> Drawn {
   }
 
   if writer.rng.below(2) == 0 {
-    writer.write("daytime", ["7:30 to 24:00"])
+    writer.write("daytime", ["07:30 to 24:00"])
     writer.family.daytime = Daytime { start: 450, end: 1440 }
   }
 
@@ -241,6 +241,25 @@ test "a line is refused by its number if a bar is lost, doubled or typed as a co
         changed[index] = "{line[..at]}{slip}{line[at + 1..]}"
         expect (changed[index], refusal(changed).cut(':').0) == (changed[index], "line {index + 1}")
       }
+    }
+  }
+}
+
+test "a time that a 12-hour clock shows with one digit is refused, and both readings are offered" (
+  seed: u64,
+) {
+  lines = drawn_busy_family(seed).lines
+  for index, line in lines {
+    for at, byte in line.bytes {
+      if byte != ':' { continue }
+      hour = (line[at - 2..at].to_int() else panic("it isn't a time")) % 12
+      if hour > 9 { continue }
+
+      var changed = copy lines
+      changed[index] = "{line[..at - 2]}{hour}{line[at..]}"
+      (message, minutes) = (refusal(changed), line[at..at + 3])
+      expect (changed[index], message.cut(':').0) == (changed[index], "line {index + 1}")
+      expect message.ends_with("0{hour}{minutes} or {hour + 12}{minutes}")
     }
   }
 }

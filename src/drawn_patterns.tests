@@ -47,7 +47,7 @@ fn date(word: Str) -> Int? { (try time.Date.parse(word)).day_number() }
 fn clock(word: Str) -> Int? {
   (hours, some(minutes)) = word.cut(':') else return none
   (hour, minute) = (try number(hours), try number(minutes))
-  if minutes.size == 2 and minute < 60 and hour * 60 + minute <= 1440 {
+  if hours.size == 2 and minutes.size == 2 and minute < 60 and hour * 60 + minute <= 1440 {
     hour * 60 + minute
   } else {
     none
@@ -251,7 +251,7 @@ table choices(word: Str) -> Str {
   "CYCLE"     => "every NUMBER days/every NUMBER weeks/, every NUMBER day/every NUMBER week"
   "LIMITS"    => "//from DATE/until DATE/from DATE , until DATE"
   "AT"        => "/CLOCK/CLOCK/, CLOCK"
-  "CLOCK"     => "00:00/0:01/8:30/12:00/17:45/23:59/24:00"
+  "CLOCK"     => "00:00/00:01/08:30/12:00/17:45/23:59/24:00"
   "DATE"      => "2027-01-01/2027-01-02/2027-01-04/2027-01-13/2027-12-31/2028-02-29/1969-12-31"
   "NUMBER"    => "1/2/07/14/28/29/30/31/365/366/2557"
   "NTH"       => "1st/2nd/3rd/4th/5th/last/First/second/third/fourth/fifth"
@@ -259,7 +259,7 @@ table choices(word: Str) -> Str {
   "MONTH"     => "Jan/Feb/March/apr/May/Jun/JULY/Aug/Sept/Oct/Nov/December"
   "SLIP"      => "JOINER/JOINER/NONSENSE/CLOCK/DATE/NUMBER/NTH/WEEKDAY/MONTH"
   "JOINER"    => "and/,/to/of/before/after/every/from/until/weeks/always/weekdays"
-  "NONSENSE"  => "0/+2/-2/2558/Ma/Fridays/24:01/8:5/8:60/8:30pm/2027-02-30/2027-1-4/24th/other/#"
+  "NONSENSE"  => "0/+2/-2/2558/Ma/Fridays/24:01/0:01/8:30/8:5/08:60/08:30pm/2027-02-30/2027-1-4/24th/other/#"
   else        => ""
 }
 
@@ -288,8 +288,8 @@ test "a drawn line is read as the model reads it, or both refuse it" (seed: u64)
 
 test "so is every line of up to four of these words" {
   words = [
-    "", "and", ",", "to", "of", "before", "fri", "2nd", "last", "dec", "24", "9:00", "2027-01-01",
-    "weekdays",
+    "", "and", ",", "to", "of", "before", "fri", "2nd", "last", "dec", "24", "9:00", "09:00",
+    "2027-01-01", "weekdays",
   ]
   first = each(words)
   for second in words {

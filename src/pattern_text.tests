@@ -92,6 +92,17 @@ test complaint {
   "Fri from 2027-02-01 until 2027-01-01"     => "its 'until' date is before it begins"
 }
 
+test "a time is accepted just if it's written as the screens would show it" {
+  (hour, digits) = (each(0..=25), each(1..=3))
+  for minute in 0..=60 {
+    word = "{hour.zero_pad(digits)}:{minute.zero_pad(2)}"
+    clock = ClockTime.of(hour * 60 + minute)
+    is_as_shown = clock is some(shown) and wall.clock_text(shown) == word
+    expect (word, parse_clock(word) catch _ { none })
+      == (word, if is_as_shown { clock } else { none })
+  }
+}
+
 test "a week from Friday to Friday isn't taken for one Friday" {
   expect complaint("Fri to Fri every 2 weeks from 2027-01-01")
     == "it could end that same Friday or a week later; give both times, as in 'Fri 18:00 to Fri 18:00' for a week"
