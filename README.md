@@ -118,6 +118,9 @@ holiday  Christmas  | Dec 24 12:00 to Dec 26 12:00 | Dana's in odd years, home i
 | Around a holiday | `Wed before 4th Thu of Nov 18:00 to Sun 18:00`, `Easter to Mon after Easter` |
 | For a while | `Wed 15:00 to 19:00 from 2027-09-01 until 2028-06-30` |
 
+The clock has 24 hours, and hours have two digits in every kind of line. `05:00` is always morning,
+and the evening is `17:00`. `5:00` could be either, so it's refused.
+
 A day with no time means all of that day. Put a comma or `and` between the weeks of a monthly rule.
 A rule that ends on the weekday that it starts on needs both times, so `Fri to Fri` is refused.
 Two more ends could be read two ways, and are refused:

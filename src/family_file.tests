@@ -39,7 +39,7 @@ test "a rule can be for one child, and for every other year" {
 }
 
 test "handovers and the daytime are read, whatever editor wrote the file" {
-  read = parse("\u{feff}" + (opening + "Daytime\t7:30 to 21:00\n").replace("\n", "\r\n"))
+  read = parse("\u{feff}" + (opening + "Daytime\t07:30 to 21:00\n").replace("\n", "\r\n"))
   expect read.people[1] == Person { name: "Zoë", arrangement: "Weekends", handover: 90 }
   expect read.daytime == Daytime { start: 450, end: 1260 }
 }
@@ -50,28 +50,28 @@ fn complaint(line: Str) -> Text {
 }
 
 test complaint {
-  "holliday X | Dec 25 | home"                   => "'holliday' isn't household, place, daytime, arrangement, busy, off or a rank (usual, rotation, vacation, holiday, exception, swap)"
-  "holiday X | Dec 25"                           => "write it like 'holiday Name | when | where'"
-  "holiday X | Dec 25 | home | for Ava | more"   => "write it like 'holiday Name | when | where'"
-  "holiday X | Dec 32 | home"                    => "'32' isn't a day that every December has"
-  "holiday X | Dec 25 | Rob's"                   => "'Rob's' isn't home, or a household or place that's named above"
-  "holiday X | Dec 25 | home, Camp in odd years" => "it gives two places for the same year"
-  "holiday X | Dec 25 | home | Ava"              => "say who it's for like 'for Ava, Ben'"
-  "holiday X | Dec 25 | home | for Ben"          => "'Ben' isn't in an arrangement above"
-  "holiday X | Dec 25 | home | for Ava, Ava"     => "Ava is named twice"
-  "usual X | always | home in odd years"         => "'always' can't take turns by year; write 'Jan 1 to Dec 31'"
-  "household Home"                               => "there's already a place called 'Home'"
-  "household camp"                               => "there's already a place called 'camp'"
-  "place A, B"                                   => "a place needs one name, with no comma or bar"
-  "arrangement X | Ben, ava"                     => "ava is already in an arrangement"
-  "arrangement X | Ben,"                         => "a person's name is missing"
-  "arrangement Ben"                              => "write it like 'arrangement Alternate weekends | Ava, Ben | handover 30m'"
-  "arrangement X | Ben, handover 30m"            => "'handover 30m' isn't a name; write it like 'arrangement Alternate weekends | Ava, Ben | handover 30m'"
-  "# Note\rholiday X | Dec 25 | Camp"            => "it has an unusual line break in it; save the file with ordinary ones"
-  "holiday X | and Fri | Dana's"                 => "'and' isn't a list such as '1st, 3rd and 5th'"
-  "daytime 08:00 20:00"                          => "write it like 'daytime 08:00 to 20:00'"
-  "daytime 20:00 to 08:00"                       => "the daytime has to end after it starts"
-  "daytime 8:00 to 20:00\ndaytime 9:00 to 20:00" => "line 11: the daytime is already set"
+  "holliday X | Dec 25 | home"                     => "'holliday' isn't household, place, daytime, arrangement, busy, off or a rank (usual, rotation, vacation, holiday, exception, swap)"
+  "holiday X | Dec 25"                             => "write it like 'holiday Name | when | where'"
+  "holiday X | Dec 25 | home | for Ava | more"     => "write it like 'holiday Name | when | where'"
+  "holiday X | Dec 32 | home"                      => "'32' isn't a day that every December has"
+  "holiday X | Dec 25 | Rob's"                     => "'Rob's' isn't home, or a household or place that's named above"
+  "holiday X | Dec 25 | home, Camp in odd years"   => "it gives two places for the same year"
+  "holiday X | Dec 25 | home | Ava"                => "say who it's for like 'for Ava, Ben'"
+  "holiday X | Dec 25 | home | for Ben"            => "'Ben' isn't in an arrangement above"
+  "holiday X | Dec 25 | home | for Ava, Ava"       => "Ava is named twice"
+  "usual X | always | home in odd years"           => "'always' can't take turns by year; write 'Jan 1 to Dec 31'"
+  "household Home"                                 => "there's already a place called 'Home'"
+  "household camp"                                 => "there's already a place called 'camp'"
+  "place A, B"                                     => "a place needs one name, with no comma or bar"
+  "arrangement X | Ben, ava"                       => "ava is already in an arrangement"
+  "arrangement X | Ben,"                           => "a person's name is missing"
+  "arrangement Ben"                                => "write it like 'arrangement Alternate weekends | Ava, Ben | handover 30m'"
+  "arrangement X | Ben, handover 30m"              => "'handover 30m' isn't a name; write it like 'arrangement Alternate weekends | Ava, Ben | handover 30m'"
+  "# Note\rholiday X | Dec 25 | Camp"              => "it has an unusual line break in it; save the file with ordinary ones"
+  "holiday X | and Fri | Dana's"                   => "'and' isn't a list such as '1st, 3rd and 5th'"
+  "daytime 08:00 20:00"                            => "write it like 'daytime 08:00 to 20:00'"
+  "daytime 20:00 to 08:00"                         => "the daytime has to end after it starts"
+  "daytime 08:00 to 20:00\ndaytime 09:00 to 20:00" => "line 11: the daytime is already set"
 }
 
 // It starts on 26 December 2026, 1 January 2028 and 30 December 2028, which are all in even years.

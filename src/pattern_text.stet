@@ -22,13 +22,17 @@ pub fn mistake(message: Str) -> Mistake { Mistake { message } }
 
 pub fn parse_clock(word: Str) -> ClockTime {
   if word.cut(':') is (hour_digits, some(minute_digits))
+      and hour_digits.size <= 2
       and minute_digits.size == 2
       and hour_digits.parse_digits(10) is some(hour)
       and hour <= 24
       and minute_digits.parse_digits(10) is some(minute)
       and minute < minutes_per_hour
       and ClockTime.of(hour * minutes_per_hour + minute) is some(clock) {
-    return clock
+    if hour_digits.size == 2 { return clock }
+    fail mistake(
+      "'{word}' could be before or after noon; the clock has 24 hours, so write 0{word} or {hour + 12}:{minute_digits}"
+    )
   }
 
   fail mistake("'{word}' isn't a time such as 08:30 or 17:00")

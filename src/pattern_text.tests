@@ -16,8 +16,8 @@ test meaning {
   "always"                                         => "Mon 1 Mar 00:00 – Tue 29 Feb 24:00"
   "2027-07-01 to 2027-07-14"                       => "Thu 1 Jul 00:00 – Wed 14 Jul 24:00"
   "2027-03-05 17:00 to Sun 18:00"                  => "Fri 5 Mar 17:00 – Sun 7 Mar 18:00"
-  "9:00 to 15:00"                                  => "Mon 1 Mar 09:00 – 15:00; Tue 2 Mar 09:00 – 15:00"
-  "weekdays 8:30 to 15:00 from 2027-03-05"         => "Fri 5 Mar 08:30 – 15:00; Mon 8 Mar 08:30 – 15:00"
+  "09:00 to 15:00"                                 => "Mon 1 Mar 09:00 – 15:00; Tue 2 Mar 09:00 – 15:00"
+  "weekdays 08:30 to 15:00 from 2027-03-05"        => "Fri 5 Mar 08:30 – 15:00; Mon 8 Mar 08:30 – 15:00"
   "Weekdays 20:00 to 07:00 from 2027-03-05"        => "Fri 5 Mar 20:00 – Sat 6 Mar 07:00; Mon 8 Mar 20:00 – Tue 9 Mar 07:00"
   "weekdays from 2027-03-06"                       => "Mon 8 Mar 00:00 – 24:00; Tue 9 Mar 00:00 – 24:00"
   "Wednesday 15:00 to 19:30"                       => "Wed 3 Mar 15:00 – 19:30; Wed 10 Mar 15:00 – 19:30"
@@ -61,6 +61,7 @@ test complaint {
   "Fri to"                                   => "a day or a time is missing"
   "Fri 17:00"                                => "say when it ends, as in 'Wed 15:00 to 19:00'"
   "Fri 17:60 to Sun"                         => "'17:60' isn't a time such as 08:30 or 17:00"
+  "Fri 5:00 to Sun 6:00"                     => "'5:00' could be before or after noon; the clock has 24 hours, so write 05:00 or 17:00"
   "Fri to Sun 24:01"                         => "'24:01' isn't a time such as 08:30 or 17:00"
   "Fri 24:00 to Sun"                         => "start at 00:00 on the next day, not at 24:00"
   "Fri 5pm to Sun"                           => "'fri 5pm' isn't a day such as 2027-03-05, Fri, Dec 24 or 4th Thu of Nov"
