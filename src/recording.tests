@@ -264,13 +264,25 @@ test "the swap isn't added if such an edit means that it would make no trip, or 
   using(nine_lines, program => { expect not is_added_after_edit(program, edited) })
 }
 
-test "a new mistake in the file is reported as after r, and the swap is added once" with scenarios {
-  edited = "{nine_lines}usual\n"
+test "a mistyped line stops y until it's mended, whether or not r has tried to read it"
+    with scenarios {
+  mistyped = "{nine_lines}swap Agreed | 2027-01-30 12:00 to Sun 18:00 | home | for Eva\n"
   using(nine_lines, program => {
-    expect is_added_after_edit(program, edited)
-    expect press(program, "").contains("Still showing the earlier rules. family.txt: line 10:")
-    expect press(program, "sy").contains("The swap wasn't added")
-    expect family_text() == edited + february_swap
+    _ = press(program, "{february}s")
+    scenarios.write_file("family.txt", mistyped)
+    screen = press(program, each("y", "rsy"))
+    expect family_text() == mistyped
+    expect screen.contains("wasn't added: family.txt: line 10: 'Eva' isn't in an arrangement")
+    expect not screen.contains("Press r")
+
+    mended = mistyped.replace("Eva", "Ava")
+    scenarios.write_file("family.txt", mended)
+    _ = press(program, "rsy")
+    expect family_text() == mended + """
+      swap Agreed | 2027-02-13 12:00 to Sun 18:00 | home | for Ava
+      swap Agreed | 2027-03-05 12:00 to Sat 12:00 | Dana's | for Ava
+
+      """
   })
 }
 
