@@ -16,6 +16,11 @@ pub fn add_swap(path: Path, app: App, miss: NearMiss) -> Outcome {
     snapshot.bytes is some(had) and saved.starts_with(had)
   }
 
+  // No line is passed over: the text that it adds to has been read whole, with no mistake.
+  claim before Snapshot.replace_if_unchanged(snapshot, _, _) {
+    any family_file.parse(whole) returned _ { snapshot.bytes is some(had) and had == whole.bytes }
+  }
+
   // The parent is told that the swap was added just if that write succeeded.
   claim (result is :added(_)) == (Snapshot.replace_if_unchanged returned _)
 

@@ -259,7 +259,6 @@ test "the swap isn't added if such an edit means that it would make no trip, or 
     "{nine_lines}busy Dentist | Feb 17 | for Ava\n",
     nine_lines.replace("Dana's", "Rob's"),
     nine_lines + february_swap,
-    "",
   )
   using(nine_lines, program => { expect not is_added_after_edit(program, edited) })
 }
@@ -286,12 +285,30 @@ test "a mistyped line stops y until it's mended, whether or not r has tried to r
   })
 }
 
-test "nothing is added to an unfinished swap line" with scenarios {
-  edited = "{nine_lines}swap Other | 2027-05-01 | home | for Ava," + each("", "\n")
-  using(nine_lines, program => {
+// The example family's March is crowded, and after r the mistake is on the screen twice.
+test "whatever would stop the program from starting stops y, which shows the same words whole"
+    with scenarios {
+  text = helpers.example_text
+  edited = each(
+    "",
+    "{text}usual\n",
+    "nonsense\n{text}usual\n",
+    "{text}busy Piano | Tue 4:00 to 5:00 | for Ava\n",
+    "{text}off Piano | Feb 15\n",
+    "{text}rotation Week | Wed 15:00 to Wed 18:00 every 2 weeks from 2027-01-06 | home\n",
+    // The new lines would be read as the rest of these.
+    "{text}swap Other | 2027-05-01 | home | for Ava,",
+    "{text}swap Other | 2027-05-01 | home | for Ava,\n",
+    "{text}swap Other | 2027-05-01 |\n",
+  )
+  using(text, program => {
+    _ = press(program, each("+b\r]]s", "-\r]]s"))
     scenarios.write_file("family.txt", edited)
-    expect press(program, "{february}sy").contains("your file ends partway through a swap line.")
+    refusal = scenarios.run_command("family.txt").stderr.trim().trim_prefix("everyone-home: ")
+    screen = press(program, each("y", "rsy"))
     expect family_text() == edited
+    expect screen.contains("The swap wasn't added: {refusal} Mo Tu We")
+    expect screen.ends_with("r reload q quit")
   })
 }
 
