@@ -18,7 +18,8 @@
 5. A near miss asks one household for one night, and if they agree the trip really is possible.
    Adding the lines that it shows, with the night in return, costs me no stretch that was offered.
 6. The rule that a day shows for a child is the one that placed them there.
-7. A line of my file that can't be understood is reported, and never skipped or guessed at.
+7. A line of my file that can't be understood is reported, and never skipped or guessed at,
+   whichever key reads it.
 8. Adding the lines that a near miss shows never costs anyone any agreed time at home, whoever is
    chosen and however long the outing.
 9. A yearly rule that's accepted never applies before its `from` day or after its `until` day, and
@@ -74,9 +75,6 @@
 - `y` does nothing while the list of people is open over the lines. A line that takes several rows
   of the screen is added as one line.
 - `y` goes back to the month even if the swap wasn't added, and says why beside the month's name.
-- A mistake that has been made in the file since it was read doesn't stop `y`, which then judges the
-  swap by the other lines. The mistake is reported as after `r`. But nothing is added after an
-  unfinished `swap` line, which would run on into the new ones.
 - A file that nobody has permission to write is read-only, even for root.
 - If the disk fails just as the file is replaced, I'm told that the swap may not be saved, and where
   to look for it.

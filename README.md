@@ -42,10 +42,14 @@ file again and goes back to the month, which gives the number of the swap's firs
 next key. There's no undo, so delete the lines in an editor if you change your minds.
 
 A swap is added whole or not at all, and its lines end in CR LF if the file's first line does. If
-it can't be added, the month says why. That includes a file that you've edited without pressing `r`,
-if the near miss or its night in return no longer holds. Other edits are kept. The file is replaced
-by a longer copy with the same permissions, so its folder has to be writable too. A symbolic link to
-it still works, but a hard link keeps the old text.
+it can't be added, the month says why:
+
+- While the file has a mistake, nothing is added, and you're shown the first bad line.
+- If you've edited it without pressing `r`, the edit is kept, but the near miss and its night in
+  return have to hold still.
+
+The file is replaced by a longer copy with the same permissions, so its folder has to be writable
+too. A symbolic link to it still works, but a hard link keeps the old text.
 
 The night in return is like for like where it can be. A night is *free* if nobody that the swap is
 for is busy at any time on the next day, whatever `b` says. You're offered the nearest night of the
@@ -213,10 +217,10 @@ These are proved, unless the program stops with an error:
   whoever is chosen. A trip isn't agreed time once its swapped night has passed. That the lines on
   the screen mean those two nights is only tested.
 - **Your file.** Recording a swap is the program's only write. The text that it saves starts with
-  every byte that it has just read from the file, and the swap counts as added just if that save
-  succeeds. The rest of what `y` does is only tested: that it adds the right lines, whole or not at
-  all, and that it refuses a swap which your unread edits have spoiled. An edit that's saved at the
-  very instant when the file is replaced can be lost.
+  every byte that it has just read from the file, and the reader has found no mistake in those. The
+  swap counts as added just if that save succeeds. The rest of what `y` does is only tested: that it
+  adds the right lines, whole or not at all, and that it refuses a swap which your unread edits have
+  spoiled. An edit that's saved at the very instant when the file is replaced can be lost.
 - **The findings match the question.** After any key or reload, they're for the rules, people,
   outing and `b` choice that the program then holds.
 - **A day.** The rules that are picked to explain it are exactly the highest ones at each minute.

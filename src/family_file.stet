@@ -66,27 +66,6 @@ fn is_excused(line: Line, name: Str, refusals: [Refusal]) -> Bool {
 
 // A file with any mistake is refused, since a skipped rule could make an absent child look present.
 pub fn parse(text: Str) -> Family {
-  (family, refusals) = read_lines(text)
-  if refusals.min_by(refusal => (refusal.is_excused, refusal.line.number)) is some(first) {
-    fail mistake("line {first.line.number}: {first.message}")
-  }
-
-  if family.people.is_empty() {
-    fail mistake("it has no 'arrangement' line, so nobody is in it")
-  }
-
-  family
-}
-
-// Returns what the lines without a mistake say. Nothing may be offered on the strength of that.
-pub fn understood_part(text: Str) -> Family { read_lines(text).0 }
-
-// Returns whether a line that was added would be read as the rest of the last one.
-pub fn is_unfinished(text: Str) -> Bool {
-  whole_lines(text).last() is some(last) and goes_on(last.text)
-}
-
-fn read_lines(text: Str) -> (Family, List<Refusal>) {
   lines = whole_lines(text.trim_prefix("\u{feff}"))
   var reader = Reader {}, refusals = List<Refusal>()
   for line in lines.sorted_by(each => Int(stage_of(keyword_of(each.text)))) {
@@ -104,7 +83,15 @@ fn read_lines(text: Str) -> (Family, List<Refusal>) {
     }
   }
 
-  (reader.family, refusals)
+  if refusals.min_by(refusal => (refusal.is_excused, refusal.line.number)) is some(first) {
+    fail mistake("line {first.line.number}: {first.message}")
+  }
+
+  if reader.family.people.is_empty() {
+    fail mistake("it has no 'arrangement' line, so nobody is in it")
+  }
+
+  reader.family
 }
 
 fn Reader.read_line(edit self, line: Str, number: Size) {

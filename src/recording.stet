@@ -28,13 +28,11 @@ pub fn add_swap(path: Path, app: App, miss: NearMiss) -> Outcome {
     return :not_added(e.unquoted())
   }
 
+  family = family_file.parse(text) catch e { return :not_added("{path.display()}: {e.message}") }
   if is_locked { return :not_added("{path.display()}: it's read-only") }
-  if family_file.is_unfinished(text) {
-    return :not_added("your file ends partway through a swap line.")
-  }
 
   given = app.repayment(miss)
-  if not still_works(app, miss.swap, given, family_file.understood_part(text)) {
+  if not still_works(app, miss.swap, given, family) {
     return :not_added("your file has changed. Press r to read it again.")
   }
 
