@@ -1,5 +1,6 @@
 // These tests run the real main on a simulated machine, and type into its terminal.
 import file_details
+import extra/term_ui as ui
 import extra/tui
 import server/scenarios { HostProcess, main_host }
 import ./helpers { down, school_and_work }
@@ -11,13 +12,28 @@ fn set_mode(mode: Int) {
   main_host().run_function(() => file_details.chmod("family.txt", mode) catch e { panic("{e}") })
 }
 
+fn frame_of(program: HostProcess) -> tui.Frame {
+  var pane = tui.Pane.new(80, 24, 0)
+  _ = pane.push(program.terminal_output().bytes)
+  pane.frame(0)
+}
+
 // Types the keys, and returns the screen with one space between words.
 fn press(program: HostProcess, keys: Str) -> Text {
   program.type_text(keys)
   scenarios.wait(1s)
-  var pane = tui.Pane.new(80, 24, 0)
-  _ = pane.push(program.terminal_output().bytes)
-  pane.frame(0).text().words().list().join(" ")
+  frame_of(program).text().words().list().join(" ")
+}
+
+// Moves down the month's list to this finding.
+fn select(program: HostProcess, finding: Str) {
+  for _ in 0..31 {
+    _ = press(program, "")
+    if ui.highlighted_text(frame_of(program)).contains(finding) { return }
+    program.type_text(down)
+  }
+
+  panic("it isn't listed")
 }
 
 fn start() -> HostProcess {
@@ -238,8 +254,9 @@ test "edits that haven't been read are kept, and the swap follows them" with sce
   edited = each(
     "{nine_lines}# Dana said yes.\n",
     "household Rob's\narrangement New | Ben\nusual Here | always | home\n{nine_lines}",
-    // The trip is a little shorter.
-    "{nine_lines}busy Dentist | 2027-02-22 08:15 to 08:30 | for Ava\n",
+    "{nine_lines}busy Dentist | 2027-03-10 16:00 to 17:00 | for Ava\n",
+    // The trip is a little longer.
+    "{nine_lines}off School | 2027-02-22 08:30 to 12:00\n",
     // Thursday 11 February would now be the fairest night, but that's not the one that was agreed.
     "{nine_lines}off School | Feb 12\n",
   )
@@ -257,10 +274,40 @@ test "the swap isn't added if such an edit means that it would make no trip, or 
     "{nine_lines}off School | Feb 1 to Feb 12\n",
     // The trip is spoiled, or it's no longer Dana's night.
     "{nine_lines}busy Dentist | Feb 17 | for Ava\n",
+    "{nine_lines}busy Dentist | 2027-02-22 08:15 to 08:30 | for Ava\n",
     nine_lines.replace("Dana's", "Rob's"),
     nine_lines + february_swap,
   )
   using(nine_lines, program => { expect not is_added_after_edit(program, edited) })
+}
+
+test "nor is it added for a trip that's gone, though the same night still makes another"
+    with scenarios {
+  text = "{nine_lines}busy Football | Sat 17:00 to 19:00 | for Ava\n"
+  edited = "{text}busy Tournament | 2027-01-17 | for Ava\n"
+  using(text, program => {
+    _ = press(program, "2h++\r")
+    select(program, "Sat 16 Jan 19:00 – Mon 18 Jan 08:30")
+    _ = press(program, "s")
+    scenarios.write_file("family.txt", edited)
+    screen = press(program, "y")
+    expect family_text() == edited
+    expect screen.contains("The swap wasn't added: your file has changed. Press r")
+
+    reloaded = press(program, "r")
+    expect reloaded.contains("◇ Sat 16 Jan 12:30 – 17:00 near miss") and reloaded.contains(" 17· ")
+  })
+}
+
+test "a trip that an edit has shortened has to be seen again, though the outing would still fit"
+    with scenarios {
+  edited = "{nine_lines}busy Party | 2027-02-13 12:00 to 15:00 | for Ava\n"
+  using(nine_lines, program => {
+    expect not is_added_after_edit(program, edited)
+    expect press(program, "r").contains("◇ Sat 13 Feb 15:00 – Mon 22 Feb 08:30 near miss")
+    _ = press(program, "sy")
+    expect family_text() == edited + february_swap
+  })
 }
 
 test "a mistyped line stops y until it's mended, whether or not r has tried to read it"
