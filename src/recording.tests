@@ -1,10 +1,14 @@
 // These tests run the real main on a simulated machine, and type into its terminal.
 import file_details
+import random
 import extra/term_ui as ui
 import extra/tui
 import server/scenarios { HostProcess, main_host }
+import ./drawn_files { drawn_busy_family }
 import ./helpers { down, school_and_work }
 import ./main
+import ./outing { Unit }
+import ./wall { Span }
 
 fn family_text() -> Text { scenarios.read_file("family.txt") else panic("it has gone") }
 
@@ -387,5 +391,101 @@ test "two copies that add swaps at once lose nothing, and each says what it did"
     expect not added.is_empty()
     expect family_text() == nine_lines + added.sorted().map(((_, lines)) => lines).join("")
     second.signal(:kill)
+  })
+}
+
+// A near miss of the first month, and the keys that show its lines.
+data Drawn { text: Text, app: App, miss: NearMiss, keys: Text }
+
+fn drawn_near_miss(edit rng: random.Rng, year: Span) -> Drawn {
+  loop {
+    text = drawn_busy_family(rng.next()).lines.join("\n") + "\n"
+    var app = App.new(family_file.parse(text), year), keys = ""
+    for person in 0..app.family.people.size {
+      if rng.below(2) == 0 { continue }
+      app.toggle(person)
+      keys.add("{person + 1}")
+    }
+
+    (unit, extra) = (Unit.all[rng.below(3)], rng.below(4))
+    app.count_outing_in(unit)
+    app.lengthen_outing(extra)
+    listed = app.month_findings()
+    miss = rng.choice(listed.filter(finding => finding is :near_miss(_))) else continue
+    :near_miss(chosen) = miss else continue
+    moves = down.repeat(listed.find(miss) else panic("it's listed"))
+    keys.add("{unit.name[..1]}{"+".repeat(extra)}\r{moves}s")
+    return Drawn { text, app, miss: chosen, keys }
+  }
+}
+
+fn Drawn.lines(self) -> Text {
+  lines_of(@app, @miss.swap, @app.repayment(@miss)).map(line => "{line}\n").join("")
+}
+
+// Saves this file while the lines are shown, and presses y. Returns whether they were added, and
+// expects this reason if they weren't.
+fn Drawn.is_added(self, program: HostProcess, edited: Str, reason: Str) -> Bool {
+  scenarios.write_file("family.txt", edited)
+  screen = press(program, "y")
+  program.signal(:kill)
+  if family_text() == edited {
+    expect screen.contains("The swap wasn't added: {reason}. Press r")
+    return false
+  }
+
+  expect family_text() == edited + @lines() and screen.contains("The swap was added")
+  true
+}
+
+// The edit takes up some of one person's time, in the trip or just beside it.
+fn is_added_after_drawn_edit(seed: u64) -> Bool {
+  var rng = random.new(seed)
+  drawn = drawn_near_miss(edit rng, helpers.span("2027-01-09", "2028-01-09"))
+  (family, trip) = (drawn.app.family, drawn.miss.stretch)
+  length = [1, 60, 1200][rng.below(3)]
+  inside = trip.start + rng.below(trip.end - trip.start)
+  first =
+    [trip.start - length, trip.start - length + 1, inside, trip.end - 1, trip.end][rng.below(5)]
+  taken = Span { start: first, end: first + length }
+  when = "{wall.date_of(taken.first_day())} {wall.clock_text(taken.start_clock())} to {wall.clock_text(taken.end_clock())}"
+  (person, is_busy) = (rng.below(family.people.size), rng.below(2) == 0)
+  who = "for {family.people[person].name}"
+  edited = drawn.text
+    + if is_busy {
+      "busy Party | {when} | {who}\n"
+    } else {
+      "place Zoo\nexception Party | {when} | Zoo | {who}\n"
+    }
+
+  scenarios.write_file("family.txt", drawn.text)
+  program = start()
+  _ = press(program, drawn.keys)
+  is_added = drawn.is_added(program, edited, "your file has changed")
+
+  // A commitment can cost the trip its time, but can't spoil the swap in any other way.
+  if is_busy {
+    expect is_added == not (drawn.app.chosen.has(person) and taken.overlaps(trip))
+  }
+
+  if is_added {
+    var after = copy drawn.app
+    after.reload(family_file.parse(family_text()), after.year)
+    expect after.stretches().any(stretch => stretch.start <= trip.start and trip.end <= stretch.end)
+  }
+
+  is_added
+}
+
+test "after any such edit, a swap that's added makes every minute of the trip that was selected" (
+  seed: u64,
+) with scenarios {
+  scenarios.run(main.main, autostart: false, () => { _ = is_added_after_drawn_edit(seed) })
+}
+
+test "the drawn edits stop some swaps, and not others" with scenarios {
+  scenarios.run(main.main, autostart: false, () => {
+    were_added = List.filled_by(20, seed => is_added_after_drawn_edit(u64(seed)))
+    expect 4 <= were_added.count(is_added => is_added) <= 16
   })
 }
