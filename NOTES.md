@@ -1,10 +1,7 @@
 # Notes
 
 ## Open questions about the spec
-- What should `y` do if the file was edited after it was last read? The ticket says to add the lines,
-  but they may by then break rule 5 or 8. So they're added after the edits if the near miss is still
-  one, and its night in return can still be given. Otherwise nothing is added, and I'm told to press
-  `r`.
+None.
 
 ## Rules that must always hold
 1. If a stretch is offered, everyone I chose is home for every minute of it, and nobody is still
@@ -33,6 +30,7 @@
 13. Only `y` writes to my file, and nothing that's already in it is changed or lost.
 14. A swap is added whole, with its night in return if it has one, or not at all. I'm told that it
     was added only if it was.
+15. If `y` adds a swap, the trip that I selected works, by the file at that moment.
 
 ## Other rules
 - Times are by the wall clock, so every day has 24 hours. Handovers go by it too.
@@ -75,6 +73,9 @@
 - `y` does nothing while the list of people is open over the lines. A line that takes several rows
   of the screen is added as one line.
 - `y` goes back to the month even if the swap wasn't added, and says why beside the month's name.
+- `y` judges an unread edit with the people that `r` would choose, so someone who's new in the file
+  has to be free for the trip too. It keeps the night in return that was shown, even if the edit
+  makes another the fairest.
 - A file that nobody has permission to write is read-only, even for root.
 - If the disk fails just as the file is replaced, I'm told that the swap may not be saved, and where
   to look for it.

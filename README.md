@@ -45,8 +45,9 @@ A swap is added whole or not at all, and its lines end in CR LF if the file's fi
 it can't be added, the month says why:
 
 - While the file has a mistake, nothing is added, and you're shown the first bad line.
-- If you've edited it without pressing `r`, the edit is kept, but the near miss and its night in
-  return have to hold still.
+- If you've edited it without pressing `r`, the edit is kept. The lines are added only if the
+  selected near miss is still one, the edit has cost its trip no minute, and its night in return can
+  still be given. Otherwise press `r`, and look again.
 
 The file is replaced by a longer copy with the same permissions, so its folder has to be writable
 too. A symbolic link to it still works, but a hard link keeps the old text.
@@ -239,7 +240,7 @@ The rest is only tested:
 | That a yearly holiday which takes turns alternates | Each day in December and January, and Easter, over 30 years |
 | The date of Easter | Against a second algorithm, in every year |
 | The swap lines | Copied from screens of many sizes into drawn families' files, and read again |
-| Adding them with `y` | The real `main` on a simulated machine, with a disk or power that fails at each step, edits that weren't read, and two copies at once |
+| Adding them with `y` | The real `main` on a simulated machine, with a disk or power that fails at each step, edits that weren't read (also drawn ones, in drawn families), and two copies at once |
 | That only `y` writes, and just while the lines are shown | Examples, and drawn families on screens of many sizes |
 | The rules that a day names | Against drawn families' rules |
 | The `busy` and `off` lines that a day names | Against drawn families' lines |

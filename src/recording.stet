@@ -32,7 +32,7 @@ pub fn add_swap(path: Path, app: App, miss: NearMiss) -> Outcome {
   if is_locked { return :not_added("{path.display()}: it's read-only") }
 
   given = app.repayment(miss)
-  if not still_works(app, miss.swap, given, family) {
+  if not still_works(app, miss, given, family) {
     return :not_added("your file has changed. Press r to read it again.")
   }
 
@@ -49,18 +49,20 @@ fn lines_of(app: App, asked: Swap, given: Swap?) -> List<Text> {
   app.swap_lines(asked, given).map(pieces => pieces.join(" "))
 }
 
-// The file may have been edited since it was read, so that the swap would make no trip or cost one.
-// Swaps are compared by their lines, since people and households may have moved in the file.
-fn still_works(app: App, asked: Swap, given: Swap?, take family: Family) -> Bool {
+// The file may have been edited since it was read. The same lines have to be on offer still, for
+// all of the same trip, since one night can make several. Swaps are compared by their lines, since
+// people and households may have moved in the file.
+fn still_works(app: App, miss: NearMiss, given: Swap?, take family: Family) -> Bool {
   if family == app.family.value { return true }
 
   var current = copy app
   current.reload(family, app.year)
-  lines = lines_of(app, asked, given)
+  lines = lines_of(app, miss.swap, given)
   current.findings.any(finding => {
-    :near_miss(miss) = finding else return false
-    in_return = if given is some(swap) { current.repayment_on(miss, swap.night) } else { none }
-    lines_of(current, miss.swap, in_return) == lines
+    :near_miss(other) = finding else return false
+    if not other.stretch.contains(miss.stretch) { return false }
+    in_return = if given is some(swap) { current.repayment_on(other, swap.night) } else { none }
+    lines_of(current, other.swap, in_return) == lines
   })
 }
 

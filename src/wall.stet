@@ -46,6 +46,8 @@ pub fn Span.has(self, minute: Minute) -> Bool { @start <= minute < @end }
 
 pub fn Span.overlaps(self, other: Span) -> Bool { @start < other.end and other.start < @end }
 
+pub fn Span.contains(self, other: Span) -> Bool { @start <= other.start and other.end <= @end }
+
 pub fn Span.first_day(self) -> Day { day_of(@start) }
 
 pub fn Span.last_day(self) -> Day { day_of(@end - 1) }
