@@ -5,10 +5,10 @@ import extra/term_ui as ui
 import extra/tui
 import server/scenarios { HostProcess, main_host }
 import ./drawn_files { drawn_busy_family }
-import ./helpers { down, school_and_work }
+import ./helpers { down, minute, school_and_work }
 import ./main
 import ./outing { Unit }
-import ./wall { Span }
+import ./wall { Minute, Span }
 
 fn family_text() -> Text { scenarios.read_file("family.txt") else panic("it has gone") }
 
@@ -40,16 +40,24 @@ fn select(program: HostProcess, finding: Str) {
   panic("it isn't listed")
 }
 
-fn start() -> HostProcess {
-  program = scenarios.start_command("family.txt --from 2027-01-09", has_terminal: true)
+// The machine's time zone is UTC.
+fn set_clock(now: Minute) {
+  scenarios.move_clock(Moment.from_seconds(now * 60) - main_host().run_function(() => Clock.now()))
+}
+
+// The search is from 9 January 2027, unless it's to go by a clock that says `now`.
+fn start(now: Minute? = none) -> HostProcess {
+  if now is some(time) { set_clock(time) }
+  arguments = if now is none { "family.txt --from 2027-01-09" } else { "family.txt" }
+  program = scenarios.start_command(arguments, has_terminal: true)
   expect press(program, "").contains("When Everyone Is Home")
   program
 }
 
 // Runs the program on this file, and expects it to be running still after the steps.
-fn using(text: Str, steps: fn(HostProcess)) {
+fn using(text: Str, now: Minute? = none, steps: fn(HostProcess)) {
   scenarios.run(main.main, autostart: false, files: [("family.txt", text.bytes)], () => {
-    program = start()
+    program = start(now)
     steps(program)
     expect program.exit_code() is none
     program.signal(:kill)
@@ -360,6 +368,53 @@ test "whatever would stop the program from starting stops y, which shows the sam
     expect family_text() == edited
     expect screen.contains("The swap wasn't added: {refusal} Mo Tu We")
     expect screen.ends_with("r reload q quit")
+  })
+}
+
+const time_has_passed = "The swap wasn't added: time has passed. Press r"
+
+test "a night that has begun can be given in the minute that it's offered, and no later"
+    with scenarios {
+  is_late = each(false, true)
+  asked = "swap Agreed | 2027-01-16 12:00 to Sun 18:00 | home | for Ava\n"
+  given = "swap Agreed | 2027-01-09 23:59 to Sun 12:00 | Dana's | for Ava\n"
+  using(nine_lines, now: minute("2027-01-09 23:59"), program => {
+    expect press(program, "2\rs").contains(given.trim())
+    if not is_late {
+      _ = press(program, "y")
+      expect family_text() == nine_lines + asked + given
+      return
+    }
+
+    set_clock(minute("2027-01-10 00:01"))
+    screen = press(program, "y")
+    expect family_text() == nine_lines and screen.contains(time_has_passed)
+    expect press(program, "r").contains("You could give Mon 18 Jan in return.")
+    expect press(program, "sy").contains("added to your file from line 10.")
+    expect family_text()
+      == "{nine_lines}{asked}swap Agreed | 2027-01-18 12:00 to Tue 12:00 | Dana's | for Ava\n"
+  })
+}
+
+test "a trip that has begun needs room for the outing in what's left of it" with scenarios {
+  (clock, has_room) = each(("20:00", true), ("20:01", false))
+  using(nine_lines, now: minute("2027-01-09 14:00"), program => {
+    _ = press(program, "2b+++++\r")
+    select(program, "Sat 9 Jan 14:00 – Sat 16 Jan 12:00")
+    _ = press(program, "s")
+    set_clock(minute("2027-01-09 {clock}"))
+    screen = press(program, "y")
+    expect family_text().lines().size == if has_room { 11 } else { 9 }
+    expect screen.contains(if has_room { "The swap was added" } else { time_has_passed })
+  })
+}
+
+test "with --from, the clock plays no part" with scenarios {
+  using(nine_lines, program => {
+    _ = press(program, "{february}s")
+    set_clock(minute("2030-01-01"))
+    _ = press(program, "y")
+    expect family_text() == nine_lines + february_swap
   })
 }
 
