@@ -544,3 +544,42 @@ test "the drawn edits stop some swaps, and not others" with scenarios {
     expect 4 <= were_added.count(is_added => is_added) <= 16
   })
 }
+
+// The clock moves on, or even back, while the lines are shown.
+fn is_added_at_drawn_time(seed: u64) -> Bool {
+  var rng = random.new(seed)
+  year = Span { start: minute("2027-01-09") + rng.below(1440), end: minute("2028-01-09") }
+  drawn = drawn_near_miss(edit rng, year)
+  (trip, agreed) = (drawn.miss.stretch, family_file.parse(drawn.text + drawn.lines()))
+  starts = agreed.rules[drawn.app.family.rules.size..]
+    .flat_map(rule => rule.pattern.occurrences(year))
+    .map(span => span.start)
+  first = starts.min() else panic("a swap has a line")
+  inside = trip.start + rng.below(trip.end - trip.start)
+  now = [year.start - 60, first, first + 1, inside, min(inside, first), trip.end][rng.below(6)]
+
+  scenarios.write_file("family.txt", drawn.text)
+  program = start(year.start)
+  _ = press(program, drawn.keys)
+  set_clock(now)
+  is_added = drawn.is_added(program, drawn.text, "time has passed")
+
+  // A search that starts now, with the lines in the file, says whether the trip would work.
+  var after = copy drawn.app
+  after.reload(agreed, Span { start: now, end: max(now, year.end) + 1 })
+  expect is_added == (now <= first and after.stretches().any(stretch => stretch.overlaps(trip)))
+  is_added
+}
+
+test "at any time, a swap is added just if its lines are still to come and its trip would work" (
+  seed: u64,
+) with scenarios {
+  scenarios.run(main.main, autostart: false, () => { _ = is_added_at_drawn_time(seed) })
+}
+
+test "the drawn times stop some swaps, and not others" with scenarios {
+  scenarios.run(main.main, autostart: false, () => {
+    were_added = List.filled_by(20, seed => is_added_at_drawn_time(u64(seed)))
+    expect 4 <= were_added.count(is_added => is_added) <= 16
+  })
+}
