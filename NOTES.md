@@ -30,7 +30,7 @@ None.
 13. Only `y` writes to my file, and nothing that's already in it is changed or lost.
 14. A swap is added whole, with its night in return if it has one, or not at all. I'm told that it
     was added only if it was.
-15. If `y` adds a swap, the trip that I selected works, by the file at that moment.
+15. If `y` adds a swap, the trip that I selected works, by the file and the clock at that moment.
 
 ## Other rules
 - Times are by the wall clock, so every day has 24 hours. Handovers go by it too.
@@ -76,6 +76,10 @@ None.
 - `y` judges an unread edit with the people that `r` would choose, so someone who's new in the file
   has to be free for the trip too. It keeps the night in return that was shown, even if the edit
   makes another the fairest.
+- `y` looks for spoiled stretches and agreed time in the year that was last searched, and then asks
+  the clock. So an edit that takes a minute of the trip stops it even if that minute has passed. The
+  room that's left is measured in the edited file, by its daytime and with any time that the trip
+  has gained.
 - A file that nobody has permission to write is read-only, even for root.
 - If the disk fails just as the file is replaced, I'm told that the swap may not be saved, and where
   to look for it.

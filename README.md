@@ -48,6 +48,8 @@ it can't be added, the month says why:
 - If you've edited it without pressing `r`, the edit is kept. The lines are added only if the
   selected near miss is still one, the edit has cost its trip no minute, and its night in return can
   still be given. Otherwise press `r`, and look again.
+- `y` goes by the present minute. If a line starts before it, or what's left of the trip has no room
+  for the outing, time has passed, so press `r`. With `--from`, the clock plays no part.
 
 The file is replaced by a longer copy with the same permissions, so its folder has to be writable
 too. A symbolic link to it still works, but a hard link keeps the old text.
@@ -220,8 +222,9 @@ These are proved, unless the program stops with an error:
 - **Your file.** Recording a swap is the program's only write. The text that it saves starts with
   every byte that it has just read from the file, and the reader has found no mistake in those. The
   swap counts as added just if that save succeeds. The rest of what `y` does is only tested: that it
-  adds the right lines, whole or not at all, and that it refuses a swap which your unread edits have
-  spoiled. An edit that's saved at the very instant when the file is replaced can be lost.
+  adds the right lines, whole or not at all, and that it refuses a swap which your unread edits or
+  the clock have spoiled. An edit that's saved at the very instant when the file is replaced can be
+  lost.
 - **The findings match the question.** After any key or reload, they're for the rules, people,
   outing and `b` choice that the program then holds.
 - **A day.** The rules that are picked to explain it are exactly the highest ones at each minute.
@@ -240,7 +243,8 @@ The rest is only tested:
 | That a yearly holiday which takes turns alternates | Each day in December and January, and Easter, over 30 years |
 | The date of Easter | Against a second algorithm, in every year |
 | The swap lines | Copied from screens of many sizes into drawn families' files, and read again |
-| Adding them with `y` | The real `main` on a simulated machine, with a disk or power that fails at each step, edits that weren't read (also drawn ones, in drawn families), and two copies at once |
+| Adding them with `y` | The real `main` on a simulated machine, with a disk or power that fails at each step, and two copies at once |
+| That `y` refuses a swap which an unread edit or the clock has spoiled | Examples, and drawn families with drawn edits and times |
 | That only `y` writes, and just while the lines are shown | Examples, and drawn families on screens of many sizes |
 | The rules that a day names | Against drawn families' rules |
 | The `busy` and `off` lines that a day names | Against drawn families' lines |

@@ -56,7 +56,13 @@ fn reload(edit app: App, options: Options) {
 }
 
 fn record(edit app: App, miss: NearMiss, options: Options) {
-  outcome = recording.add_swap(options.file.path(), app, miss)
+  outcome = {
+    now = year_to_search(options.from).start  // With --from, the clock plays no part.
+    recording.add_swap(options.file.path(), app, miss, now)
+  } catch e {
+    :not_added(e.message)
+  }
+
   if outcome is not :not_added(_) { reload(edit app, options) }
   (app.screen, app.outcome) = (:month, outcome)
 }

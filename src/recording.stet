@@ -5,10 +5,12 @@ import io
 import ./app { App, Outcome }
 import ./family { Family }
 import ./family_file
+import ./outing { Daytime, Outing }
 import ./swaps { NearMiss, Swap }
+import ./wall { Minute, Span }
 
 // The file is replaced in one step, since a crash or a full disk could cut an append short.
-pub fn add_swap(path: Path, app: App, miss: NearMiss) -> Outcome {
+pub fn add_swap(path: Path, app: App, miss: NearMiss, now: Minute) -> Outcome {
   // The one write only adds to what the file holds.
   claim never uses files except [files.read, Snapshot.replace_if_unchanged]
   claim Snapshot.replace_if_unchanged.calls.size <= 1
@@ -31,9 +33,13 @@ pub fn add_swap(path: Path, app: App, miss: NearMiss) -> Outcome {
   family = family_file.parse(text) catch e { return :not_added("{path.display()}: {e.message}") }
   if is_locked { return :not_added("{path.display()}: it's read-only") }
 
-  given = app.repayment(miss)
-  if not still_works(app, miss, given, family) {
-    return :not_added("your file has changed. Press r to read it again.")
+  (given, daytime) = (app.repayment(miss), family.daytime)
+  trip = trip_in(family, app, miss, given)
+    else return :not_added("your file has changed. Press r to read it again.")
+  if has_begun(miss.swap, now)
+      or (given is some(swap) and has_begun(swap, now))
+      or not has_room_left(trip, now, app.outing, daytime) {
+    return :not_added("time has passed. Press r to search from now.")
   }
 
   longer = family_file.extended(text, lines_of(app, miss.swap, given))
@@ -49,21 +55,31 @@ fn lines_of(app: App, asked: Swap, given: Swap?) -> List<Text> {
   app.swap_lines(asked, given).map(pieces => pieces.join(" "))
 }
 
-// The file may have been edited since it was read. The same lines have to be on offer still, for
-// all of the same trip, since one night can make several. Swaps are compared by their lines, since
-// people and households may have moved in the file.
-fn still_works(app: App, miss: NearMiss, given: Swap?, take family: Family) -> Bool {
-  if family == app.family.value { return true }
+// Returns the near miss's trip in a file that may have been edited since it was read. The same
+// lines have to be on offer still, for all of the same trip, since one night can make several.
+// Swaps are compared by their lines, since people and households may have moved in the file.
+fn trip_in(take family: Family, app: App, miss: NearMiss, given: Swap?) -> Span? {
+  if family == app.family.value { return miss.stretch }
 
   var current = copy app
   current.reload(family, app.year)
   lines = lines_of(app, miss.swap, given)
-  current.findings.any(finding => {
-    :near_miss(other) = finding else return false
-    if not other.stretch.contains(miss.stretch) { return false }
+  for finding in current.findings {
+    :near_miss(other) = finding else continue
+    if not other.stretch.contains(miss.stretch) { continue }
     in_return = if given is some(swap) { current.repayment_on(other, swap.night) } else { none }
-    lines_of(current, other.swap, in_return) == lines
-  })
+    if lines_of(current, other.swap, in_return) == lines { return other.stretch }
+  }
+
+  none
+}
+
+fn has_begun(swap: Swap, now: Minute) -> Bool {
+  swap.loans.any(loan => loan is some(span) and span.start < now)
+}
+
+fn has_room_left(trip: Span, now: Minute, outing: Outing, daytime: Daytime) -> Bool {
+  now < trip.end and outing.fits(Span { start: max(trip.start, now), end: trip.end }, daytime)
 }
 
 // The system would let root replace such a file.

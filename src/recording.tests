@@ -409,6 +409,19 @@ test "a trip that has begun needs room for the outing in what's left of it" with
   })
 }
 
+test "that room is measured by the daytime that the file has by then" with scenarios {
+  (evening, has_room) = each(("19:30", true), ("19:29", false))
+  using(nine_lines, now: minute("2027-01-09 14:00"), program => {
+    _ = press(program, "2b+++++\r")
+    select(program, "Sat 9 Jan 14:00 – Sat 16 Jan 12:00")
+    _ = press(program, "s")
+    scenarios.write_file("family.txt", "{nine_lines}daytime 08:00 to {evening}\n")
+    set_clock(minute("2027-01-09 19:30"))
+    expect press(program, "y")
+      .contains(if has_room { "The swap was added" } else { time_has_passed })
+  })
+}
+
 test "with --from, the clock plays no part" with scenarios {
   using(nine_lines, program => {
     _ = press(program, "{february}s")
