@@ -281,8 +281,14 @@ test "if only agreed nights are left, the near miss has no night in return" {
 }
 
 // Looks for so many nights with Ava alone, and returns the near miss that asks for this night.
-fn asking_for(night: Str, nights: Int, text: Str, counts: Bool = true) -> (App, NearMiss) {
-  var app = App.new(family_file.parse(text), span("2027-01-09", "2028-01-09"))
+fn asking_for(
+  night: Str,
+  nights: Int,
+  text: Str,
+  counts: Bool = true,
+  from: Str = "2027-01-09",
+) -> (App, NearMiss) {
+  var app = App.new(family_file.parse(text), span(from, from.replace("2027", "2028")))
   for person in 1..app.family.people.size { app.toggle(person) }
   app.lengthen_outing(nights - 2)
   if not counts { app.toggle_commitments() }
@@ -302,6 +308,38 @@ test "agreed time runs on through school days" {
   text = "{school_and_work}\nswap Agreed | 2027-01-30 12:00 to Sun 18:00 | home | for Ava"
   (app, miss) = asking_for("2027-02-13", 9, text)
   expect screen_for(app, miss, "").contains("You could give Fri 5 Mar in return.")
+}
+
+fn given_after_february_swap(from: Str, night: Str) -> Text {
+  text = "{school_and_work}\nswap Agreed | 2027-02-13 12:00 to Sun 18:00 | home | for Ava"
+  (app, miss) = asking_for(night, 13, text, counts: false, from: from)
+  day_text((app.repayment(miss) else return "none").night)
+}
+
+test "a trip stays agreed once its swapped night has passed, until there's a break in it" {
+  expect given_after_february_swap(each("2027-02-13", "2027-02-15"), "2027-02-27") == "Fri 19 Mar"
+  expect given_after_february_swap("2027-03-01", "2027-03-13") == "Sat 6 Mar"
+}
+
+// Kit isn't chosen, and is home all year.
+fn given_despite_kit(swapped: Str, away: Str = "2020-01-01") -> Text {
+  text = """
+    {school_and_work}
+    arrangement Full time | Kit
+    usual Lives here | always | home
+    swap Agreed | {swapped} | home | for Kit
+    exception Away | {away} | Dana's
+    """
+  (app, miss) = asking_for("2027-02-13", 9, text)
+  day_text((app.repayment(miss) else return "none").night)
+}
+
+test "a swap makes agreed time if some of it is in the 28 days before the search" {
+  expect given_despite_kit("2026-12-11 12:00 to Sat 12:00") == "none"
+  expect given_despite_kit("2026-12-10 12:00 to Fri 12:00") == "Sat 6 Feb"
+  expect given_despite_kit("2026-12-11 12:00 to Sat 00:01") == "none"
+  expect given_despite_kit("2026-12-11 12:00 to 24:00") == "Sat 6 Feb"
+  expect given_despite_kit("2026-12-12", away: "2026-12-13 00:00 to 00:01") == "Sat 6 Feb"
 }
 
 test "with no free night to spare, it's the nearest, and the screens say that it isn't free" {
