@@ -10,10 +10,10 @@ pub spec fn is_swapped_home(person: Schedule, minute: Int) -> Bool {
   }
 }
 
-// The person is at home without a break between this minute and one of the year at which a `swap`
-// rule has them there.
+// The person is at home without a break between this minute and one at which a `swap` rule has them
+// there, in the year or the 28 days before it.
 pub spec fn is_agreed_time(person: Schedule, minute: Int, year: Span) -> Bool {
-  any swapped in year.start..year.end {
+  any swapped in year.start - 28 * 1440..year.end {
     is_swapped_home(person, swapped)
       and is_there(person, :home, min(minute, swapped), max(minute, swapped))
   }

@@ -73,8 +73,9 @@ pub spec fn has_all_of(stays: [Stay], rule: Rule, start: Int, end: Int) -> Bool 
   }
 }
 
-// The schedule has nothing but this person's rules. It has all that they say about the year, the
-// two days on each side that a night or a day's screen can reach, and a handover before those.
+// The schedule has nothing but this person's rules. It has all that they say about the year, the 28
+// days before it in which a swap makes agreed time, and the two days after it that a night can
+// reach.
 pub spec fn is_schedule_of(schedule: Schedule, person: Int, known: Family, year: Span) -> Bool {
   0 <= person < known.people.size
     and schedule.handover == known.people[person].handover
@@ -83,12 +84,7 @@ pub spec fn is_schedule_of(schedule: Schedule, person: Int, known: Family, year:
     })
     and every rule in known.rules {
       if is_for(rule, person) {
-        has_all_of(
-          schedule.stays,
-          rule,
-          year.start - 2 * 1440 - schedule.handover,
-          year.end + 2 * 1440,
-        )
+        has_all_of(schedule.stays, rule, year.start - 28 * 1440, year.end + 2 * 1440)
       }
     }
 }

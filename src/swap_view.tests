@@ -89,9 +89,10 @@ fn drawn_text(seed: u64, is_busy: Bool) -> Text {
 }
 
 // The search is three weeks around a new year, and starts at any minute of its first day.
-fn drawn_question(text: Str, edit rng: random.Rng) -> App {
-  start = minute("2026-12-21") + rng.below(1440)
-  var app = App.new(family_file.parse(text), Span { start, end: minute("2027-01-11") })
+fn drawn_question(text: Str, edit rng: random.Rng, days_later: Int = 0) -> App {
+  first = minute("2026-12-21") + days_later * 1440
+  year = Span { start: first + rng.below(1440), end: first + 21 * 1440 }
+  var app = App.new(family_file.parse(text), year)
   for person in 0..app.family.people.size {
     if rng.below(3) == 0 { app.toggle(person) }
   }
@@ -129,28 +130,31 @@ test "the drawn families have near misses, with and without a night in return" {
   expect were_repaid.count(is_repaid => not is_repaid) >= 5
 }
 
-// Returns the person's stays at home that have some of a swap in the year. They go on beyond it.
-fn agreed_stays(person: Schedule, year: Span) -> List<Span> {
+// Returns the person's stays at home in the year that have some of a swap, then or in the 28 days
+// before. They go on beyond the year.
+fn agreed_stays(app: App, who: Size) -> List<Span> {
+  (year, counted) = (app.year, Span { start: app.year.start - 28 * 1440, end: app.year.end })
+  person = app.family.schedules(counted)[who]
   swapped = person.stays.filter(
-    stay => stay.rank == :swap and stay.place == :home and stay.span.overlaps(year)
+    stay => stay.rank == :swap and stay.place == :home and stay.span.overlaps(counted)
   )
-  placement.periods(person.stays, wall.whole_days(year.first_day() - 2, year.last_day() + 2))
+  placement.periods(person.stays, wall.whole_days(counted.first_day(), year.last_day() + 2))
     .filter(period => period.placement == :at(:home) and period.span.overlaps(year))
     .map(period => period.span)
     .filter(home => swapped.any(stay => stay.span.overlaps(home)))
 }
 
-// Agrees to up to four near misses, each for other people and another outing. Returns how many had
-// a night in return while there was agreed time to lose.
-fn agree_to_other_questions(seed: u64, is_busy: Bool) -> Int {
+// Agrees to up to four near misses, each for other people and another outing, and so many days
+// after the last. Returns how many had a night in return while there was agreed time to lose.
+fn agree_to_other_questions(seed: u64, is_busy: Bool, days_apart: Int) -> Int {
   var rng = random.new(seed), text = drawn_text(rng.next(), is_busy), at_risk = 0
-  for _ in 0..4 {
-    before = drawn_question(text, edit rng)
+  for turn in 0..4 {
+    before = drawn_question(text, edit rng, turn * days_apart)
     miss = rng.choice(near_misses(before)) else continue
     var after = copy before
     text = agree(edit after, text, miss)
 
-    stays = before.schedules.flat_map(person => agreed_stays(person, before.year))
+    stays = List.filled_by(before.schedules.size, who => agreed_stays(before, who)).join([])
     for stay in stays {
       for at, person in before.schedules {
         kept = together.times_present(after.schedules[at], stay)
@@ -165,13 +169,14 @@ fn agree_to_other_questions(seed: u64, is_busy: Bool) -> Int {
   at_risk
 }
 
-test "the lines cost nobody a minute of agreed time, whatever is asked next" (seed: u64) {
-  _ = agree_to_other_questions(seed, is_busy: each(false, true))
+test "the lines cost nobody a minute of agreed time, whatever is asked next, and when" (seed: u64) {
+  _ = agree_to_other_questions(seed, is_busy: each(false, true), days_apart: each(0, 5))
 }
 
 test "the drawn families give nights in return while they have agreed time" {
-  is_busy = each(false, true)
-  expect List.filled_by(100, seed => agree_to_other_questions(u64(seed), is_busy)).sum() >= 10
+  (is_busy, days_apart) = (each(false, true), each(0, 5))
+  expect List.filled_by(100, seed => agree_to_other_questions(u64(seed), is_busy, days_apart)).sum()
+    >= 10
 }
 
 test "a screen of any size shows all of the lines or none, and y works just if it shows them" (
