@@ -18,7 +18,7 @@ None.
 7. A line of my file that can't be understood is reported, and never skipped or guessed at,
    whichever key reads it.
 8. Adding the lines that a near miss shows never costs anyone any agreed time at home, whoever is
-   chosen and however long the outing.
+   chosen and however long the outing, even on a trip that has begun.
 9. A yearly rule that's accepted never applies before its `from` day or after its `until` day, and
    loses no time between them.
 10. While commitments count, no stretch or near miss includes a minute at which someone I chose is
@@ -93,7 +93,7 @@ None.
 - Agreed time starts at the hour when the rules bring someone home, so it includes their handover.
   It comes from the file as it stands, without the swap that's being asked for. Unresolved time
   breaks it, a commitment doesn't, and a `swap` rule that another disputes makes none while it's
-  disputed.
+  disputed. The 28 days before the search are counted back from the minute at which it starts.
 - `busy` and `off` lines can go anywhere, even above the people that they name, and don't end an
   arrangement. A commitment is spelled as in its first `busy` line.
 - Someone is busy wherever they are, so a day names the commitments of a child who's away. A handover

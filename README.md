@@ -61,13 +61,13 @@ of either kind, and the screen says so if the kinds differ. A tie goes to the la
 
 It never costs the trip or an offered stretch, and it spares trips that you've agreed. A person's
 unbroken time at home is *agreed* if a `swap` rule has them at home for some of it within the year
-that's searched. Neither the night in return nor the handover after it touches agreed time, whoever
-in the file it belongs to, chosen or not. A commitment doesn't break it. A swap that sends someone
-away makes no agreed time. If no night is left, the near miss still shows, and says that there's no
-spare night.
+that's searched, or in the 28 days before the search starts. Neither the night in return nor the
+handover after it touches agreed time, whoever in the file it belongs to, chosen or not. A
+commitment doesn't break it. A swap that sends someone away makes no agreed time. If no night is
+left, the near miss still shows, and says that there's no spare night.
 
-Agreed time has its limits: a trip that needed no swap isn't known, and a long stay with a swap in
-it is spared whole.
+Agreed time has its limits: a trip that needed no swap isn't known, nor is one whose swap ended 28
+days or more before the search starts. A long stay with a swap in it is spared whole.
 
 ## Keys
 | Key | What it does |
@@ -217,8 +217,8 @@ These are proved, unless the program stops with an error:
   kind goes by the commitments of the swap's people, whatever `b` says.
 - **Agreeing to a swap.** With both nights swapped, the trip works, and you lose no stretch that was
   offered for the same people and outing. Nobody loses a minute at home during anyone's agreed time,
-  whoever is chosen. A trip isn't agreed time once its swapped night has passed. That the lines on
-  the screen mean those two nights is only tested.
+  whoever is chosen, even if its swap was in the 28 days before the search. That the lines on the
+  screen mean those two nights is only tested.
 - **Your file.** Recording a swap is the program's only write. The text that it saves starts with
   every byte that it has just read from the file, and the reader has found no mistake in those. The
   swap counts as added just if that save succeeds. The rest of what `y` does is only tested: that it

@@ -2,7 +2,10 @@
 import ./nights { is_there }
 import ./placement { Period, is_period }
 import ./together { Schedule, covers }
-import ./wall { Span }
+import ./wall { Span, minutes_per_day }
+
+// A trip may have begun before the year, so swaps count from this long before it.
+pub const look_back = 28 * minutes_per_day
 
 pub spec fn is_swapped_home(person: Schedule, minute: Int) -> Bool {
   any stay in person.stays {
@@ -23,31 +26,38 @@ pub spec fn is_anyones_agreed_time(everyone: [Schedule], minute: Int, year: Span
   any person in everyone { is_agreed_time(person, minute, year) }
 }
 
-// The spans cover the year's agreed time, whoever it belongs to, and nothing else.
+// The spans cover the agreed time of the year and the 28 days before it, whoever it belongs to, and
+// nothing else.
 pub spec fn are_agreed_times(spans: [Span], everyone: [Schedule], year: Span) -> Bool {
-  (every span in spans { year.start <= span.start and span.end <= year.end })
-    and every minute in year.start..year.end {
+  (every span in spans {
+    year.start - 28 * 1440 <= span.start and span.end <= year.end
+  })
+    and every minute in year.start - 28 * 1440..year.end {
       covers(spans, minute) == is_anyones_agreed_time(everyone, minute, year)
     }
 }
 
 fn times_of(person: Schedule, year: Span) -> List<Span> {
-  claim every span in result { year.start <= span.start and span.end <= year.end }
-  claim every minute in year.start..year.end {
+  claim every span in result {
+    year.start - 28 * 1440 <= span.start and span.end <= year.end
+  }
+
+  claim every minute in year.start - 28 * 1440..year.end {
     covers(result, minute) == is_agreed_time(person, minute, year)
   }
 
   swapped = person.stays.filter(stay => stay.rank == :swap and stay.place == :home)
   if swapped.is_empty() { return [] }
 
-  periods = placement.periods(person.stays, year)
+  window = Span { start: year.start - look_back, end: year.end }
+  periods = placement.periods(person.stays, window)
   prove every period in periods {
     every minute in period.span.start..period.span.end {
       is_agreed_time(person, minute, year)
         == (period.placement == :at(:home) and has_swap(person, period.span))
     }
   } by {
-    is_agreed_whole(person, period, minute, year)
+    is_agreed_whole(person, period, minute, year, window)
   }
 
   periods
@@ -67,8 +77,9 @@ spec fn has_swap(person: Schedule, span: Span) -> Bool {
 }
 
 // A period is agreed from end to end, or not at all.
-proof fn is_agreed_whole(person: Schedule, period: Period, minute: Int, year: Span) {
-  require is_period(period, person.stays, year) and period.span.start <= minute < period.span.end
+proof fn is_agreed_whole(person: Schedule, period: Period, minute: Int, year: Span, window: Span) {
+  require window.start == year.start - 28 * 1440 and window.end == year.end
+  require is_period(period, person.stays, window) and period.span.start <= minute < period.span.end
   claim is_agreed_time(person, minute, year)
     == (period.placement == :at(:home) and has_swap(person, period.span))
 

@@ -2,6 +2,7 @@
 part proofs/family
 
 import time
+import ./agreed
 import ./commitments { Commitment, busy_times, is_busy }
 import ./outing { Daytime }
 import ./pattern { Pattern, is_occurrence }
@@ -134,7 +135,7 @@ fn Rule.stays(self, window: Span) -> List<Stay> {
 pub fn Family.schedules(self, year: Span) -> List<Schedule> {
   claim are_schedules(result, self, year)
 
-  window = Span { start: year.start - margin, end: year.end + margin }
+  window = Span { start: year.start - max(margin, agreed.look_back), end: year.end + margin }
   var schedules = @people.map(person => Schedule { stays: [], handover: person.handover })
   for at, rule in @rules {
     invariant every person in 0..schedules.size {
