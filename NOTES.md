@@ -73,6 +73,7 @@ None.
 - `y` does nothing while the list of people is open over the lines. A line that takes several rows
   of the screen is added as one line.
 - `y` goes back to the month even if the swap wasn't added, and says why beside the month's name.
+  To make room for that, the day's summary is left out until the next key.
 - `y` judges an unread edit with the people that `r` would choose, so someone who's new in the file
   has to be free for the trip too. It keeps the night in return that was shown, even if the edit
   makes another the fairest.

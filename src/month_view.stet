@@ -20,7 +20,8 @@ pub fn show(edit app: App) {
     finding_list(edit app)
   })
 
-  day_summary(app)
+  // Why a swap wasn't added can take several rows, and at 80 by 24 it needs these.
+  if app.outcome is not some(:not_added(_)) { day_summary(app) }
   ui.separator()
 
   // Each finding's details start from the top.

@@ -474,3 +474,13 @@ test "and each finding's details fit without scrolling" {
     }
   }
 }
+
+test "a long mistake in a file with a long path is whole both times, after r and then y" {
+  message = "/Users/somebody/Library/Mobile Documents/Family/Arrangements/family.txt: line 64: it could end that same Wednesday or a week later; before 'every', write 'Wed 15:00 to 18:00' for the same day, or '2027-01-06 15:00 to 2027-01-13 18:00' for a week"
+  var app = app_for(example_text)
+  app.go_to_day(helpers.day(each("2027-01-09", "2027-03-04")))
+  (app.screen, app.load_failure, app.outcome) = (:month, message, :not_added(message))
+  var session = ui.Session.new((80, 24))
+  frame = session.render((edit provider) => with ui.View = edit provider { show(edit app) })
+  expect frame.text().words().list().join(" ").count(message) == 2
+}
