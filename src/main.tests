@@ -109,6 +109,20 @@ test "r keeps commitments set aside" {
   )
 }
 
+test "a # in the middle of a line starts no comment" {
+  run_as_written()
+  Env.arguments = ["family.txt", "--from", "2027-01-09"]
+  write_family("{helpers.school_and_work}\narrangement Other | Cleo, Dev  # ages 9, 12")
+  Stdin.after(3s, "q")
+
+  _ = tasks.all(
+    () => { expect main() == 0 },
+    () => {
+      expect screen_after(2s).contains("1✓Ava  2✓Sam  3✓Cleo  4✓Dev  # ages 9  5✓12")
+    },
+  )
+}
+
 test "the year starts now, by the local clock" {
   // It's just after 09:00 on 1 March in UTC.
   Env.vars["TZ"] = "HST10"

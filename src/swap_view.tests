@@ -198,6 +198,12 @@ test "a screen of any size shows all of the lines or none, and y works just if i
   }
 }
 
+test "a window that's too small for the lines says so" {
+  (app, miss) = asking_for("2027-02-13", 9, school_and_work)
+  screen = screen_for(app, miss, "s", (40, 12))
+  expect screen.contains("Make the window larger") and not screen.contains("swap Agreed")
+}
+
 // Returns whether the file allows these names. If it does, the lines have to read back.
 fn allows(household: Str, child: Str) -> Bool {
   text = """

@@ -56,9 +56,22 @@ test "with nobody chosen, nothing is offered" {
   expect screen_after("aa") == screen_after("")
 }
 
+test "a month says so too" {
+  screen = screen_after("a\r", school_and_work)
+  expect screen.contains("Nothing works this month.")
+  expect screen.contains("Sat 9 Jan Nobody is chosen.")
+}
+
 test "the list of people chooses too" {
   expect screen_after("w").contains("[✓] Cleo Week on, week off")
   expect screen_after("w" + down + " \r") == screen_after("2")
+}
+
+test "the tenth person has no digit, and is chosen in the list" {
+  text = "arrangement A | A1, A2, A3, A4, A5, A6, A7, A8, A9, Zed\nusual Here | always | home"
+  first_nine = "Who 1✓A1 2✓A2 3✓A3 4✓A4 5✓A5 6✓A6 7✓A7 8✓A8 9✓A9"
+  expect screen_after("", text).contains("{first_nine} ✓Zed Needs")
+  expect screen_after("w" + down.repeat(9) + " \r", text).contains("{first_nine} Zed Needs")
 }
 
 test "the outing can be longer, shorter or in another unit" {
@@ -66,6 +79,43 @@ test "the outing can be longer, shorter or in another unit" {
   expect screen_after("---").contains("Needs 1 night, in by 20:00, until 08:00")
   expect screen_after("h++").contains("Needs 4 hours, between 08:00 and 20:00")
   expect screen_after("d").contains("Needs 2 days, in by 08:00, until 20:00")
+}
+
+test "= lengthens the outing as + does" {
+  screen = screen_after("=", school_and_work)
+  expect screen == screen_after("+", school_and_work) and screen.contains("Needs 3 nights")
+  expect screen.contains("Next Fri 22 Jan 17:00 – Mon 25 Jan 08:30")
+}
+
+test "an outing of hours can fill the daytime, and no more" {
+  twelve_hours = "h" + "+".repeat(10)
+  screen = screen_after(twelve_hours, school_and_work)
+  expect screen.contains("Needs 12 hours")
+  expect screen.contains("Next Sat 9 Jan 00:00 – Mon 11 Jan 08:30, 2 days")
+
+  var app = app_for(school_and_work)
+  expect look(edit app, twelve_hours + "+").contains("No stretch is long enough.")
+  expect app.outing.count == 13 and app.findings.is_empty()
+}
+
+test "a stretch can fill the year, and says that only the search bounds it" {
+  screen = screen_after("1b\r", school_and_work)
+  expect screen.contains("● Sat 9 Jan 00:00 – Sat 8 Jan 24:00") and screen.count(" – ") == 2
+  expect screen.contains("with room for 364 nights.")
+  expect screen.contains(
+    "It starts where the search does. It ends where the search does, and may go on."
+  )
+}
+
+test "that stretch is offered for 364 nights and no more, and + stops at 366" {
+  var app = app_for(school_and_work)
+  _ = look(edit app, "1b")
+  app.lengthen_outing(364 - app.outing.count)
+  expect app.stretches() == [span("2027-01-09", "2028-01-09")]
+  expect look(edit app, "+").contains("Needs 365 nights") and app.stretches().is_empty()
+
+  longest = look(edit app, "+")
+  expect longest.contains("Needs 366 nights") and look(edit app, "+") == longest
 }
 
 test "a month opens into its stretches, and says what bounds each" {
@@ -144,6 +194,18 @@ test "a day shows a conflict even for someone who isn't chosen" {
   expect screen.contains("Ben (not chosen)")
   expect screen.contains("12:00–19:00 unresolved Father's Day (holiday, line 19) says home")
   expect screen.contains("Ben's birthday (holiday, line 20) says Dana's")
+}
+
+test "a day shows time that no rule covers, and the handover after it" {
+  text = """
+    arrangement A | Ava | handover 30m
+    usual Here | 2027-01-09 12:00 to 2027-01-20 12:00 | home
+    """
+  screen = screen_after("\r\r", text)
+  expect screen.contains("Sat 9 Jan 2027")
+  expect screen.contains("Ava {"?".repeat(24)}▒{"█".repeat(23)} 00:00–12:00 placed by no rule")
+  expect screen.contains("12:00–12:30 in handover: Here (usual, line 2)")
+  expect screen.contains("12:30–24:00 at home: Here (usual, line 2)")
 }
 
 test "a bar doesn't hide a short absence" {
