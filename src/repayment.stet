@@ -2,7 +2,7 @@
 part of swaps
 
 // A night of the same kind is preferred to a nearer one, if it's within this many days.
-const days_to_match = 28
+const like_for_like_days = 28
 
 // Only `usual` and `rotation` rules touch the loan, and neither it nor the handover after it
 // touches a kept span.
@@ -68,6 +68,7 @@ pub spec fn is_free_night(night: Int, asked: Swap, people: [Schedule]) -> Bool {
   }
 }
 
+// The night is of the same kind as the one that's asked for, free or not, and within 28 days of it.
 pub spec fn is_like_for_like(night: Int, asked: Swap, people: [Schedule]) -> Bool {
   -28 <= night - asked.night <= 28
     and is_free_night(night, asked, people) == is_free_night(asked.night, asked, people)
@@ -96,7 +97,13 @@ pub spec fn has_lines(after: Schedule, before: Schedule, asked: Span?, given: Sp
     })
 }
 
-pub spec fn is_agreed(after: [Schedule], before: [Schedule], asked: Swap, given: Swap?) -> Bool {
+// The schedules are as they'd be with the lines for both nights in the file.
+pub spec fn all_have_lines(
+  after: [Schedule],
+  before: [Schedule],
+  asked: Swap,
+  given: Swap?,
+) -> Bool {
   after.size == before.size and asked.loans.size == before.size and every i in 0..before.size {
     has_lines(after[i], before[i], asked.loans[i], given_by(given, i))
   }
@@ -116,7 +123,7 @@ pub spec fn is_safe_to_agree(
   daytime: Daytime,
 ) -> Bool {
   every after: List<Schedule> {
-    if is_agreed(after, people, miss.swap, given) {
+    if all_have_lines(after, people, miss.swap, given) {
       would_do(miss.stretch, outing, after, daytime) and every time: Span {
         if year.start <= time.start
             and time.end <= year.end
@@ -145,7 +152,7 @@ pub spec fn keeps_agreed_time(
   year: Span,
 ) -> Bool {
   every after: List<Schedule> {
-    if is_agreed(after, people, asked, given) {
+    if all_have_lines(after, people, asked, given) {
       every minute in year.start..year.end {
         if is_anyones_agreed_time(everyone, minute, year) {
           costs_nothing_at(minute, after, people)
@@ -216,10 +223,10 @@ pub fn Swap.is_free_on(self, night: Day, people: [Schedule]) -> Bool {
   true
 }
 
-fn Swap.is_matched_by(self, night: Day, people: [Schedule]) -> Bool {
+fn Swap.is_like_for_like_on(self, night: Day, people: [Schedule]) -> Bool {
   claim result == is_like_for_like(night, self, people)
 
-  (night - @night).abs() <= days_to_match
+  (night - @night).abs() <= like_for_like_days
     and @is_free_on(night, people) == @is_free_on(@night, people)
 }
 
@@ -229,13 +236,13 @@ fn Swap.nearest_spare(
   people: [Schedule],
   kept: [Span],
   year: Span,
-  must_match: Bool,
+  like_for_like_only: Bool,
 ) -> Swap? {
   claim if result is some(given) {
     is_in_year(given.night, year)
       and given.night != @night
       and is_spare(given, self, people, kept, year)
-      and (not must_match or is_like_for_like(given.night, self, people))
+      and (not like_for_like_only or is_like_for_like(given.night, self, people))
   }
 
   claim every other: Swap {
@@ -243,7 +250,7 @@ fn Swap.nearest_spare(
         and is_in_year(other.night, year)
         and other.night != @night
         and is_spare(other, self, people, kept, year)
-        and (not must_match or is_like_for_like(other.night, self, people)) {
+        and (not like_for_like_only or is_like_for_like(other.night, self, people)) {
       result is some(given) and is_preferred(given.night, other.night, @night)
     }
   }
@@ -251,7 +258,7 @@ fn Swap.nearest_spare(
   for distance in 1..year.last_day() - year.first_day() + 1 {
     for night in [@night + distance, @night - distance] {
       if not year.first_day() <= night <= year.last_day() { continue }
-      if must_match and not @is_matched_by(night, people) { continue }
+      if like_for_like_only and not @is_like_for_like_on(night, people) { continue }
       if @repayment_on(night, people, kept, year) is some(found) { return found }
     }
   }
@@ -278,8 +285,8 @@ pub fn NearMiss.repayment(self, people: [Schedule], protected: [Span], year: Spa
   }
 
   kept = protected + [@stretch]
-  @swap.nearest_spare(people, kept, year, must_match: true)
-    else @swap.nearest_spare(people, kept, year, must_match: false)
+  @swap.nearest_spare(people, kept, year, like_for_like_only: true)
+    else @swap.nearest_spare(people, kept, year, like_for_like_only: false)
 }
 
 // The harm to avoid is a parent who adds both lines, and loses the trip or one that they had.
@@ -315,7 +322,7 @@ pub proof fn agreeing_is_safe(
 
   spec kept = protected + [miss.stretch]
   prove every after: List<Schedule> {
-    if is_agreed(after, people, miss.swap, given) {
+    if all_have_lines(after, people, miss.swap, given) {
       every minute: Int {
         if covers(kept, minute)
             and (would_be_together(miss.swap, people, minute) or are_together(people, minute)) {

@@ -15,7 +15,7 @@ pub data Swap { household: Size, night: Day, loans: List<Span?> }
 pub data NearMiss { swap: Swap, stretch: Span }
 
 // The swap asks only for time that's this household's to give, and only for the one night.
-pub spec fn is_fair(swap: Swap, people: [Schedule]) -> Bool {
+pub spec fn is_theirs_to_give(swap: Swap, people: [Schedule]) -> Bool {
   swap.loans.size == people.size and every i in 0..people.size {
     if swap.loans[i] is some(loan) {
       is_one_night(loan, swap.night) and every minute in loan.start..loan.end {
@@ -190,7 +190,7 @@ fn Swap.misses(
     if miss.swap == self and is_near_miss(miss, people, outing, year, daytime) { result.has(miss) }
   }
 
-  proof loans_are_free(self, people, year)
+  proof loans_are_unswapped(self, people, year)
   searched = @reach(people, existing, year)
 
   // A trip that needs the swap has a minute that the swap changes, so it's within reach.
@@ -224,10 +224,10 @@ pub fn near_misses(
 
   // Nobody is asked for time that isn't theirs, or for a swap that leaves the trip impossible.
   claim every miss in result {
-    is_fair(miss.swap, people)
+    is_theirs_to_give(miss.swap, people)
       and would_do(miss.stretch, outing, miss.swap.applied_to(people), daytime)
   } by {
-    is_fair_and_works(miss, people, miss.swap.applied_to(people), outing, year, daytime)
+    is_theirs_and_works(miss, people, miss.swap.applied_to(people), outing, year, daytime)
   }
 
   existing = together.stretches(people, year)

@@ -57,7 +57,7 @@ spec fn is_host(household: Size, people: [Schedule], night: Int) -> Bool {
 }
 
 // No `swap` rule touches the loan, so one that is added for it decides.
-spec fn is_free(person: Schedule, loan: Span?) -> Bool {
+spec fn is_unswapped(person: Schedule, loan: Span?) -> Bool {
   if loan is some(span) {
     every stay in person.stays {
       if stay.rank == :swap { stay.span.end <= span.start or span.end <= stay.span.start }
@@ -65,27 +65,27 @@ spec fn is_free(person: Schedule, loan: Span?) -> Bool {
   }
 }
 
-proof fn loan_is_free(loan: Span, person: Schedule, place: Place, night: Int, year: Span) {
+proof fn loan_is_unswapped(loan: Span, person: Schedule, place: Place, night: Int, year: Span) {
   require can_lend(person, place, night, year)
     and is_rest_of_night(loan, person, place, night, year)
-  claim is_free(person, loan)
+  claim is_unswapped(person, loan)
   claim year.start <= loan.start
   claim every minute in loan.start..loan.end { is_at(person.stays, minute, place) }
 
   prove year.start <= loan.start and is_of_night(person, place, night, loan.start)
 }
 
-proof fn loans_are_free(swap: Swap, people: [Schedule], year: Span) {
+proof fn loans_are_unswapped(swap: Swap, people: [Schedule], year: Span) {
   require is_whole_night(swap, people, year)
-  claim is_fair(swap, people)
+  claim is_theirs_to_give(swap, people)
   claim every i in 0..people.size {
-    is_free(people[i], swap.loans[i])
+    is_unswapped(people[i], swap.loans[i])
       and if swap.loans[i] is some(loan) { year.start <= loan.start }
   }
 
   prove every i in 0..people.size {
     if swap.loans[i] is some(loan) {
-      is_free(people[i], loan)
+      is_unswapped(people[i], loan)
         and year.start <= loan.start
         and every minute in loan.start..loan.end {
           is_at(people[i].stays, minute, :household(swap.household))
@@ -93,7 +93,7 @@ proof fn loans_are_free(swap: Swap, people: [Schedule], year: Span) {
     }
   } by {
     if swap.loans[i] is some(loan) {
-      loan_is_free(loan, people[i], :household(swap.household), swap.night, year)
+      loan_is_unswapped(loan, people[i], :household(swap.household), swap.night, year)
     }
   }
 }
@@ -111,7 +111,7 @@ proof fn rule_brings_everyone_home(
   minute: Int,
 ) {
   require is_applied(changed, swap, people)
-  require every i in 0..people.size { is_free(people[i], swap.loans[i]) }
+  require every i in 0..people.size { is_unswapped(people[i], swap.loans[i]) }
   claim are_together(changed, minute) == would_be_together(swap, people, minute)
 }
 
@@ -133,7 +133,7 @@ proof fn same_stretches(
         and trip.start < reach.end)
   }
 
-  loans_are_free(swap, people, year)
+  loans_are_unswapped(swap, people, year)
   prove every minute in year.start..year.end {
     are_together(changed, minute) == would_be_together(swap, people, minute)
   } by {
@@ -143,7 +143,7 @@ proof fn same_stretches(
   changes_nothing_else(swap, people, reach.end)
 }
 
-proof fn is_fair_and_works(
+proof fn is_theirs_and_works(
   miss: NearMiss,
   people: [Schedule],
   changed: [Schedule],
@@ -153,7 +153,7 @@ proof fn is_fair_and_works(
 ) {
   require is_near_miss(miss, people, outing, year, daytime)
     and is_applied(changed, miss.swap, people)
-  claim is_fair(miss.swap, people) and would_do(miss.stretch, outing, changed, daytime)
+  claim is_theirs_to_give(miss.swap, people) and would_do(miss.stretch, outing, changed, daytime)
 }
 
 proof fn only_one_swap(swap: Swap, people: [Schedule], year: Span) {
@@ -193,7 +193,7 @@ proof fn all_stay_present(
   year: Span,
   minute: Int,
 ) {
-  require is_whole_night(asked, before, year) and is_agreed(after, before, asked, given)
+  require is_whole_night(asked, before, year) and all_have_lines(after, before, asked, given)
   require if given is some(swap) { is_spare(swap, asked, before, kept, year) }
   require covers(kept, minute)
   require would_be_together(asked, before, minute) or are_together(before, minute)
