@@ -228,24 +228,48 @@ spec fn App.people(self) -> [Schedule] { schedules_of(@chosen, @schedules, @coun
 
 spec fn App.people_with_commitments(self) -> [Schedule] { schedules_of(@chosen, @schedules, true) }
 
-// The chosen people could give this other night of the year, and keep the trip, each stretch and
-// all agreed time.
+// The night in return mustn't cost an offered stretch, any agreed time or the trip itself.
+spec fn App.kept(self, miss: NearMiss) -> [Span] { @stretches() + @agreed_times + [miss.stretch] }
+
+// The chosen people could give this other night of the year.
 spec fn App.is_spare_for(self, given: Swap, miss: NearMiss) -> Bool {
-  people = @people()
   is_in_year(given.night, @year)
     and given.night != miss.swap.night
-    and is_spare(given, miss.swap, people, @stretches() + @agreed_times + [miss.stretch], @year)
+    and is_spare(given, miss.swap, @people(), @kept(miss), @year)
 }
 
-pub fn App.repayment(self, miss: NearMiss) -> Swap? {
-  claim if @findings.has(:near_miss(miss)) {
-    is_safe_to_agree(miss, result, @people(), @outing, @year, @family.daytime)
-  }
+// With the lines for both nights in the file, the trip works and no offered stretch is lost. Nor is
+// any trip that was agreed earlier, whatever the question is now.
+spec fn App.is_harmless(self, miss: NearMiss, given: Swap?) -> Bool {
+  is_safe_to_agree(miss, given, @people(), @outing, @year, @family.daytime)
+    and keeps_agreed_time(miss.swap, given, @people(), @schedules, @year)
+}
 
-  // Whatever the question is now, no trip that was agreed earlier is lost.
-  claim if @findings.has(:near_miss(miss)) {
-    keeps_agreed_time(miss.swap, result, @people(), @schedules, @year)
+// The night in return always goes by these, since a school night is one whatever `b` says.
+// Commitments decide only a night's kind, and not whether it can be given.
+fn App.schedules_with_commitments(self) -> List<Schedule> {
+  searched_schedules(@chosen, @schedules, counts_commitments: true)
+}
+
+// This is apart from the spec's `kept`, so that a slip here can't change the claims too.
+fn App.kept_times(self, miss: NearMiss) -> List<Span> {
+  @stretches() + @agreed_times + [miss.stretch]
+}
+
+proof fn App.spare_night_is_harmless(self, miss: NearMiss, given: Swap?) {
+  require if given is some(swap) { is_spare(swap, miss.swap, @people(), @kept(miss), @year) }
+  claim if @findings.has(:near_miss(miss)) { @is_harmless(miss, given) }
+
+  if @findings.has(:near_miss(miss)) {
+    kept = @kept(miss)
+    swaps.agreeing_is_safe(miss, given, @people(), kept, @outing, @year, @family.daytime)
+    swaps.agreeing_keeps_agreed_time(miss, given, @people(), kept, @schedules, @year)
   }
+}
+
+// Returns the fairest night in return.
+pub fn App.repayment(self, miss: NearMiss) -> Swap? {
+  claim if @findings.has(:near_miss(miss)) { @is_harmless(miss, result) }
 
   // It's a spare night, and none is fairer. There's one unless no night is spare.
   claim if result is some(given) { @is_spare_for(given, miss) }
@@ -256,33 +280,17 @@ pub fn App.repayment(self, miss: NearMiss) -> Swap? {
     }
   }
 
-  people = searched_schedules(@chosen, @schedules, counts_commitments: true)
-  protected = @stretches() + @agreed_times
-  given = miss.repayment(people, protected, @year)
-  proof if @findings.has(:near_miss(miss)) {
-    swaps.agreeing_is_safe(miss, given, @people(), protected, @outing, @year, @family.daytime)
-    swaps.agreeing_keeps_agreed_time(miss, given, @people(), protected, @schedules, @year)
-  }
-
+  given = miss.swap.repayment(@schedules_with_commitments(), @kept_times(miss), @year)
+  proof @spare_night_is_harmless(miss, given)
   given
 }
 
 // Returns this night in return, if it can be given, whether or not it's the fairest.
 pub fn App.repayment_on(self, miss: NearMiss, night: Day) -> Swap? {
-  claim if @findings.has(:near_miss(miss)) {
-    is_safe_to_agree(miss, result, @people(), @outing, @year, @family.daytime)
-      and keeps_agreed_time(miss.swap, result, @people(), @schedules, @year)
-  }
+  claim if @findings.has(:near_miss(miss)) { @is_harmless(miss, result) }
 
-  people = searched_schedules(@chosen, @schedules, @counts_commitments)
-  kept = @stretches() + @agreed_times
-  spec protected = kept
-  given = miss.swap.repayment_on(night, people, kept + [miss.stretch], @year)
-  proof if @findings.has(:near_miss(miss)) {
-    swaps.agreeing_is_safe(miss, given, @people(), protected, @outing, @year, @family.daytime)
-    swaps.agreeing_keeps_agreed_time(miss, given, @people(), protected, @schedules, @year)
-  }
-
+  given = miss.swap.repayment_on(night, @schedules_with_commitments(), @kept_times(miss), @year)
+  proof @spare_night_is_harmless(miss, given)
   given
 }
 
@@ -297,7 +305,7 @@ pub fn App.is_free(self, swap: Swap) -> Bool {
     }
   }
 
-  swap.is_free_on(swap.night, searched_schedules(@chosen, @schedules, counts_commitments: true))
+  swap.is_free_on(swap.night, @schedules_with_commitments())
 }
 
 // Brothers and sisters usually share their hours, and so can share a line.

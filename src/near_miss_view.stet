@@ -26,15 +26,15 @@ pub fn show(app: App, miss: NearMiss) {
     )
   }
 
-  repayment = app.repayment(miss)
+  given = app.repayment(miss)
   ui.text(
-    if repayment is some(swap) {
+    if given is some(swap) {
       "You could give {wall.day_text(swap.night)} in return. Press s for the lines to add."
     } else {
       "There's no spare night to give in return. Press s for the lines to add."
     }
   )
-  if repayment is some(swap) { warn_if_unlike(app, miss.swap, swap) }
+  if given is some(swap) { warn_if_unlike(app, miss.swap, swap) }
 }
 
 pub fn warn_if_unlike(app: App, asked: Swap, given: Swap) {

@@ -1,4 +1,6 @@
-// The night that the family could give a household in return for a near miss.
+// The night that the family could give a household in return for a near miss. Throughout, `asked`
+// is the swap that makes the trip, `given` is the one in return, and `kept` is the time that it
+// mustn't cost: the trip, the offered stretches and all agreed time.
 part of swaps
 
 // A night of the same kind is preferred to a nearer one, if it's within this many days.
@@ -266,27 +268,26 @@ fn Swap.nearest_spare(
   none
 }
 
-// Returns the night to give the household in return, which costs neither this trip nor any
-// protected time. `people` need their commitments, even if the search has set those aside.
-pub fn NearMiss.repayment(self, people: [Schedule], protected: [Span], year: Span) -> Swap? {
+// Returns the fairest night to give the household in return, of those that cost no kept span.
+// `people` need their commitments, even if the search has set those aside.
+pub fn Swap.repayment(self, people: [Schedule], kept: [Span], year: Span) -> Swap? {
   claim if result is some(given) {
     is_in_year(given.night, year)
-      and given.night != @swap.night
-      and is_spare(given, @swap, people, protected + [@stretch], year)
+      and given.night != @night
+      and is_spare(given, self, people, kept, year)
   }
 
   claim every other: Swap {
-    if is_in_year(@swap.night, year)
+    if is_in_year(@night, year)
         and is_in_year(other.night, year)
-        and other.night != @swap.night
-        and is_spare(other, @swap, people, protected + [@stretch], year) {
-      result is some(given) and is_as_fair(given.night, other.night, @swap, people)
+        and other.night != @night
+        and is_spare(other, self, people, kept, year) {
+      result is some(given) and is_as_fair(given.night, other.night, self, people)
     }
   }
 
-  kept = protected + [@stretch]
-  @swap.nearest_spare(people, kept, year, like_for_like_only: true)
-    else @swap.nearest_spare(people, kept, year, like_for_like_only: false)
+  @nearest_spare(people, kept, year, like_for_like_only: true)
+    else @nearest_spare(people, kept, year, like_for_like_only: false)
 }
 
 // The harm to avoid is a parent who adds both lines, and loses the trip or one that they had.
@@ -294,18 +295,16 @@ pub proof fn agreeing_is_safe(
   miss: NearMiss,
   given: Swap?,
   people: [Schedule],
-  protected: [Span],
+  kept: [Span],
   outing: Outing,
   year: Span,
   daytime: Daytime,
 ) {
-  require is_near_miss(miss, people, outing, year, daytime)
-  require if given is some(swap) {
-    is_spare(swap, miss.swap, people, protected + [miss.stretch], year)
-  }
+  require is_near_miss(miss, people, outing, year, daytime) and kept.has(miss.stretch)
+  require if given is some(swap) { is_spare(swap, miss.swap, people, kept, year) }
 
   require every span: Span {
-    if is_stretch(span, people, year) and has_room(span, outing, daytime) { protected.has(span) }
+    if is_stretch(span, people, year) and has_room(span, outing, daytime) { kept.has(span) }
   }
 
   claim is_safe_to_agree(miss, given, people, outing, year, daytime)
@@ -314,13 +313,12 @@ pub proof fn agreeing_is_safe(
     if year.start <= time.start
         and time.end <= year.end
         and would_do(time, outing, people, daytime) {
-      any span in protected { span.start <= time.start and time.end <= span.end }
+      any span in kept { span.start <= time.start and time.end <= span.end }
     }
   } by {
     together.is_in_a_stretch(time, people, year)
   }
 
-  spec kept = protected + [miss.stretch]
   prove every after: List<Schedule> {
     if all_have_lines(after, people, miss.swap, given) {
       every minute: Int {
@@ -347,16 +345,14 @@ pub proof fn agreeing_keeps_agreed_time(
   miss: NearMiss,
   given: Swap?,
   people: [Schedule],
-  protected: [Span],
+  kept: [Span],
   everyone: [Schedule],
   year: Span,
 ) {
-  require if given is some(swap) {
-    is_spare(swap, miss.swap, people, protected + [miss.stretch], year)
-  }
+  require if given is some(swap) { is_spare(swap, miss.swap, people, kept, year) }
 
   require every minute in year.start..year.end {
-    if is_anyones_agreed_time(everyone, minute, year) { covers(protected, minute) }
+    if is_anyones_agreed_time(everyone, minute, year) { covers(kept, minute) }
   }
 
   claim keeps_agreed_time(miss.swap, given, people, everyone, year)

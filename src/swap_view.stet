@@ -9,19 +9,19 @@ import ./wall { day_text }
 
 pub fn show(edit app: App) {
   some(:near_miss(miss)) = app.selected_finding() else panic("this opens only for a near miss")
-  repayment = app.repayment(miss)
+  given = app.repayment(miss)
   household = app.family.households[miss.swap.household]
-  in_return: Text = if repayment is some(swap) { " for {day_text(swap.night)}" } else { "" }
+  in_return: Text = if given is some(swap) { " for {day_text(swap.night)}" } else { "" }
   ui.text(
     "Swap the night of {day_text(miss.swap.night)}{in_return} with {household}.",
     style: Mark.near_miss.style,
   )
-  if repayment is some(swap) { near_miss_view.warn_if_unlike(app, miss.swap, swap) }
+  if given is some(swap) { near_miss_view.warn_if_unlike(app, miss.swap, swap) }
   ui.text("If they agree, press y to add this to your file, or copy it there and press r:")
   ui.label("")
 
   ui.with_size((columns, height) => {
-    rows = app.swap_lines(miss.swap, repayment).flat_map(pieces => fill_rows(pieces, columns))
+    rows = app.swap_lines(miss.swap, given).flat_map(pieces => fill_rows(pieces, columns))
     if rows.size <= height and rows.all(row => unicode.display_width(row) <= columns) {
       for row in rows { ui.label(row) }
       if ui.is_pressed(:char('y')) { app.to_record = miss }

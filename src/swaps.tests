@@ -65,7 +65,8 @@ fn night_in_return(rules: Str) -> Text {
   miss = near_misses(people, trip, year, family.daytime)
       .first_where(each => each.swap.night == day("2027-02-28"))
     else panic("that's a near miss")
-  swap = miss.repayment(people, trip.offers(people, year, family.daytime), year) else return "none"
+  kept = trip.offers(people, year, family.daytime) + [miss.stretch]
+  swap = miss.swap.repayment(people, kept, year) else return "none"
   wall.day_text(swap.night)
 }
 
