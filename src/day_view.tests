@@ -2,9 +2,8 @@
 import ./commitments { Entry }
 import ./drawn_files { drawn_busy_family, drawn_family }
 import ./family { Family, Rule }
-import ./family_file
-import ./helpers { span }
 import ./placement { Place }
+import ./questions { ask, three_weeks }
 
 // Returns the highest rules that apply to the person at this minute, and where each puts them.
 fn deciding_rules(known: Family, person: Size, minute: Int) -> List<(Rule, Place)> {
@@ -27,7 +26,7 @@ test "a day names the rules that place each person, and no others" (
   offset: DayOfSearch,
 ) {
   drawn = drawn_family(seed)
-  var app = App.new(family_file.parse(drawn.lines.join("\n")), span("2026-12-21", "2027-01-11"))
+  var app = ask(drawn.text(), year: three_weeks)
   app.go_to_day(app.day + offset)
 
   shown = groups(app)
@@ -85,7 +84,7 @@ test "a day names each person's busy and off lines, and agrees with the search" 
   offset: DayOfSearch,
 ) {
   drawn = drawn_busy_family(seed)
-  var app = App.new(family_file.parse(drawn.lines.join("\n")), span("2026-12-21", "2027-01-11"))
+  var app = ask(drawn.text(), year: three_weeks)
   app.go_to_day(app.day + offset)
 
   day = wall.whole_days(app.day, app.day)

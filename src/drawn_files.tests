@@ -57,7 +57,9 @@ const off_whens: List<Text> = [
   "always",
 ]
 
-pub data Drawn { family: Family, lines: List<Text> }
+pub data DrawnFile { family: Family, lines: List<Text> }
+
+pub fn DrawnFile.text(self) -> Text { @lines.join("\n") }
 
 type Writer {
   rng: random.Rng,
@@ -190,14 +192,14 @@ fn Writer.add_commitment(edit self) {
 }
 
 // Returns the same family as `drawn_family` does, with commitments after its other lines.
-pub fn drawn_busy_family(seed: u64) -> Drawn {
+pub fn drawn_busy_family(seed: u64) -> DrawnFile {
   drawn = drawn_family(seed)
   var writer = Writer { rng: random.new(~seed), family: drawn.family, lines: drawn.lines }
   for _ in 0..=writer.rng.below(3) { writer.add_commitment() }
-  Drawn { family: writer.family, lines: writer.lines }
+  DrawnFile { family: writer.family, lines: writer.lines }
 }
 
-pub fn drawn_family(seed: u64) -> Drawn {
+pub fn drawn_family(seed: u64) -> DrawnFile {
   var writer = Writer { rng: random.new(seed) }
   writer.add_place(is_household: true)
   for _ in 0..=writer.rng.below(2) {
@@ -215,7 +217,7 @@ pub fn drawn_family(seed: u64) -> Drawn {
     writer.family.daytime = Daytime { start: 450, end: 1440 }
   }
 
-  Drawn { family: writer.family, lines: writer.lines }
+  DrawnFile { family: writer.family, lines: writer.lines }
 }
 
 test "a family that's written down reads back as itself" (seed: u64) {

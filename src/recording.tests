@@ -7,7 +7,7 @@ import server/scenarios { HostProcess, main_host }
 import ./drawn_files { drawn_busy_family }
 import ./helpers { down, minute, school_and_work }
 import ./main
-import ./outing { Unit }
+import ./questions { drawn_question, drawn_start, usual_year }
 import ./wall { Minute, Span }
 
 fn family_text() -> Text { scenarios.read_file("family.txt") else panic("it has gone") }
@@ -462,38 +462,40 @@ test "two copies that add swaps at once lose nothing, and each says what it did"
   })
 }
 
-// A near miss of the first month, and the keys that show its lines.
-data Drawn { text: Text, app: App, miss: NearMiss, keys: Text }
+// A drawn file, a drawn question, and one of the first month's near misses.
+data DrawnSwap { text: Text, app: App, miss: NearMiss }
 
-fn drawn_near_miss(edit rng: random.Rng, year: Span) -> Drawn {
+fn drawn_swap(edit rng: random.Rng, year: Span) -> DrawnSwap {
   loop {
-    text = drawn_busy_family(rng.next()).lines.join("\n") + "\n"
-    var app = App.new(family_file.parse(text), year), keys = ""
-    for person in 0..app.family.people.size {
-      if rng.below(2) == 0 { continue }
-      app.toggle(person)
-      keys.add("{person + 1}")
-    }
-
-    (unit, extra) = (Unit.all[rng.below(3)], rng.below(4))
-    app.count_outing_in(unit)
-    app.lengthen_outing(extra)
-    listed = app.month_findings()
-    miss = rng.choice(listed.filter(finding => finding is :near_miss(_))) else continue
-    :near_miss(chosen) = miss else continue
-    moves = down.repeat(listed.find(miss) else panic("it's listed"))
-    keys.add("{unit.name[..1]}{"+".repeat(extra)}\r{moves}s")
-    return Drawn { text, app, miss: chosen, keys }
+    text = drawn_busy_family(rng.next()).text() + "\n"
+    app = drawn_question(text, edit rng, year)
+    listed = app.month_findings().filter(finding => finding is :near_miss(_))
+    if rng.choice(listed) is some(:near_miss(miss)) { return DrawnSwap { text, app, miss } }
   }
 }
 
-fn Drawn.lines(self) -> Text {
+// Returns the keys that put the same question to the program, and show the near miss's lines.
+fn DrawnSwap.keys(self) -> Text {
+  var keys = ""
+  for person in 0..@app.family.people.size {
+    if not @app.chosen.has(person) { keys.add("{person + 1}") }
+  }
+
+  if not @app.counts_commitments { keys.add("b") }
+
+  // The program opens with 2 nights, so after the minus it's counted up from 1.
+  keys.add("{@app.outing.unit.name[..1]}-{"+".repeat(@app.outing.count - 1)}")
+  row = @app.month_findings().find(:near_miss(@miss)) else panic("it's listed")
+  "{keys}\r{down.repeat(row)}s"
+}
+
+fn DrawnSwap.lines(self) -> Text {
   lines_of(@app, @miss.swap, @app.repayment(@miss)).map(line => "{line}\n").join("")
 }
 
 // Saves this file while the lines are shown, and presses y. Returns whether they were added, and
 // expects this reason if they weren't.
-fn Drawn.is_added(self, program: HostProcess, edited: Str, reason: Str) -> Bool {
+fn DrawnSwap.is_added(self, program: HostProcess, edited: Str, reason: Str) -> Bool {
   scenarios.write_file("family.txt", edited)
   screen = press(program, "y")
   program.signal(:kill)
@@ -509,7 +511,7 @@ fn Drawn.is_added(self, program: HostProcess, edited: Str, reason: Str) -> Bool 
 // The edit takes up some of one person's time, in the trip or just beside it.
 fn is_added_after_drawn_edit(seed: u64) -> Bool {
   var rng = random.new(seed)
-  drawn = drawn_near_miss(edit rng, helpers.span("2027-01-09", "2028-01-09"))
+  drawn = drawn_swap(edit rng, usual_year)
   (family, trip) = (drawn.app.family, drawn.miss.stretch)
   length = [1, 60, 1200][rng.below(3)]
   inside = trip.start + rng.below(trip.end - trip.start)
@@ -528,12 +530,13 @@ fn is_added_after_drawn_edit(seed: u64) -> Bool {
 
   scenarios.write_file("family.txt", drawn.text)
   program = start()
-  _ = press(program, drawn.keys)
+  _ = press(program, drawn.keys())
   is_added = drawn.is_added(program, edited, "your file has changed")
 
   // A commitment can cost the trip its time, but can't spoil the swap in any other way.
   if is_busy {
-    expect is_added == not (drawn.app.chosen.has(person) and taken.overlaps(trip))
+    counts = drawn.app.counts_commitments and drawn.app.chosen.has(person)
+    expect is_added == not (counts and taken.overlaps(trip))
   }
 
   if is_added {
@@ -561,8 +564,8 @@ test "the drawn edits stop some swaps, and not others" with scenarios {
 // The clock moves on, or even back, while the lines are shown.
 fn is_added_at_drawn_time(seed: u64) -> Bool {
   var rng = random.new(seed)
-  year = Span { start: minute("2027-01-09") + rng.below(1440), end: minute("2028-01-09") }
-  drawn = drawn_near_miss(edit rng, year)
+  year = drawn_start(edit rng, usual_year)
+  drawn = drawn_swap(edit rng, year)
   (trip, agreed) = (drawn.miss.stretch, family_file.parse(drawn.text + drawn.lines()))
   starts = agreed.rules[drawn.app.family.rules.size..]
     .flat_map(rule => rule.pattern.occurrences(year))
@@ -573,7 +576,7 @@ fn is_added_at_drawn_time(seed: u64) -> Bool {
 
   scenarios.write_file("family.txt", drawn.text)
   program = start(year.start)
-  _ = press(program, drawn.keys)
+  _ = press(program, drawn.keys())
   set_clock(now)
   is_added = drawn.is_added(program, drawn.text, "time has passed")
 

@@ -2,9 +2,11 @@
 import random
 import ./drawn_files { drawn_busy_family, drawn_family }
 import ./family_file
-import ./helpers { day, minute, school_and_work, span }
-import ./outing { Unit }
+import ./helpers { day, school_and_work, span }
 import ./placement { Place }
+import ./questions {
+  ask, drawn_question, drawn_start, near_miss_on, near_misses, night_in_return, three_weeks,
+}
 import ./swaps { NearMiss }
 import ./together { Schedule }
 import ./view
@@ -65,10 +67,6 @@ fn added_moves(before: App, after: App) -> List<Move> {
   moves
 }
 
-fn near_misses(app: App) -> List<NearMiss> {
-  app.findings.filter_map(finding => if finding is :near_miss(miss) { miss } else { none })
-}
-
 fn conflict_count(app: App) -> Int { app.findings.count(finding => finding is :unresolved(_)) }
 
 // Returns the file with the lines added, and has the app read it.
@@ -85,31 +83,14 @@ fn agree(edit app: App, text: Str, miss: NearMiss) -> Text {
 }
 
 fn drawn_text(seed: u64, is_busy: Bool) -> Text {
-  (if is_busy { drawn_busy_family(seed) } else { drawn_family(seed) }).lines.join("\n")
-}
-
-// The search is three weeks around a new year, and starts at any minute of its first day.
-fn drawn_question(text: Str, edit rng: random.Rng, days_later: Int = 0) -> App {
-  first = minute("2026-12-21") + days_later * 1440
-  year = Span { start: first + rng.below(1440), end: first + 21 * 1440 }
-  var app = App.new(family_file.parse(text), year)
-  for person in 0..app.family.people.size {
-    if rng.below(3) == 0 { app.toggle(person) }
-  }
-
-  app.count_outing_in(Unit.all[rng.below(3)])
-  if not app.family.commitments.is_empty() and rng.below(3) == 0 { app.toggle_commitments() }
-
-  // A longer outing is offered less often, which leaves more nights to spare.
-  app.lengthen_outing(rng.below(12))
-  while near_misses(app).is_empty() and app.outing.count > 1 { app.lengthen_outing(-1) }
-  app
+  (if is_busy { drawn_busy_family(seed) } else { drawn_family(seed) }).text()
 }
 
 // Agrees to up to three near misses in turn, and returns whether each had a night in return.
 fn agree_to_some(seed: u64, is_busy: Bool) -> List<Bool> {
   var rng = random.new(seed), text = drawn_text(rng.next(), is_busy)
-  var app = drawn_question(text, edit rng), were_repaid = List<Bool>()
+  var app = drawn_question(text, edit rng, drawn_start(edit rng, three_weeks))
+  var were_repaid = List<Bool>()
   for _ in 0..3 {
     miss = rng.choice(near_misses(app)) else break
     were_repaid.push(app.repayment(miss) is not none)
@@ -149,7 +130,7 @@ fn agreed_stays(app: App, who: Size) -> List<Span> {
 fn agree_to_other_questions(seed: u64, is_busy: Bool, days_apart: Int) -> Int {
   var rng = random.new(seed), text = drawn_text(rng.next(), is_busy), at_risk = 0
   for turn in 0..4 {
-    before = drawn_question(text, edit rng, turn * days_apart)
+    before = drawn_question(text, edit rng, drawn_start(edit rng, three_weeks, turn * days_apart))
     miss = rng.choice(near_misses(before)) else continue
     var after = copy before
     text = agree(edit after, text, miss)
@@ -183,8 +164,8 @@ test "a screen of any size shows all of the lines or none, and y works just if i
   seed: u64,
 ) {
   var rng = random.new(seed)
-  text = drawn_family(rng.next()).lines.join("\n")
-  before = drawn_question(text, edit rng)
+  text = drawn_family(rng.next()).text()
+  before = drawn_question(text, edit rng, drawn_start(edit rng, three_weeks))
   miss = rng.choice(near_misses(before)) else return
   columns = rng.below(128)
   for rows in 0..=24 {
@@ -193,13 +174,14 @@ test "a screen of any size shows all of the lines or none, and y works just if i
     expect pressed.to_record == if lines.is_empty() { none } else { miss }
     if lines.is_empty() { continue }
 
-    after = App.new(family_file.parse("{text}\n{lines.join("\n")}"), before.year)
+    after = ask("{text}\n{lines.join("\n")}", year: before.year)
     expect added_moves(before, after) == promised_moves(before, miss)
   }
 }
 
 test "a window that's too small for the lines says so" {
-  (app, miss) = asking_for("2027-02-13", 9, school_and_work)
+  app = ask(school_and_work, 9, :nights, only: "Ava")
+  miss = near_miss_on(app, "2027-02-13")
   screen = screen_for(app, miss, "s", (40, 12))
   expect screen.contains("Make the window larger") and not screen.contains("swap Agreed")
 }
@@ -213,9 +195,7 @@ fn allows(household: Str, child: Str) -> Bool {
     usual Lives here | always | home
     rotation Visit | Wed 15:00 to 08:00 | {household} in odd years
     """
-  family = family_file.parse(text) catch _ { return false }
-  var app = App.new(family, span("2027-03-01", "2027-03-15"))
-  app.lengthen_outing(5)
+  var app = ask(text, 7, :nights, year: span("2027-03-01", "2027-03-15")) catch _ { return false }
   miss = near_misses(app)[0]
   expect app.repayment(miss) is not none
   _ = agree(edit app, text, miss)
@@ -246,70 +226,43 @@ const weekends = """
 const with_a_trip = "household Dana's\narrangement Weekends | Ava\n{weekends}"
   + "swap Agreed | 2027-03-04 12:00 to Fri 16:00 | home\n"
 
-// Looks for four nights with the last person in the file, and returns the near miss of 11 March.
-fn four_nights(text: Str) -> (App, NearMiss) {
-  var app = App.new(family_file.parse(text), span("2027-01-09", "2028-01-09"))
-  for person in 0..app.family.people.size - 1 { app.toggle(person) }
-  app.lengthen_outing(2)
-  trip = span("2027-03-11 12:00", "2027-03-15 18:00")
-  miss = near_misses(app).first_where(each => each.stretch == trip) else panic("it isn't listed")
-  (app, miss)
-}
-
-fn night_in_return(text: Str) -> Text {
-  (app, miss) = four_nights(text)
-  day_text((app.repayment(miss) else return "none").night)
-}
-
 test "the night in return leaves a shorter trip that was agreed earlier" {
-  expect night_in_return(with_a_trip) == "Fri 19 Mar"
+  var app = ask(with_a_trip, 4, :nights)
+  expect night_in_return(app, "2027-03-11") == "Fri 19 Mar"
 
-  (before, miss) = four_nights(with_a_trip)
-  var app = copy before
+  miss = near_miss_on(app, "2027-03-11")
+  expect miss.stretch == span("2027-03-11 12:00", "2027-03-15 18:00")
   _ = agree(edit app, with_a_trip, miss)
   app.lengthen_outing(-1)
   expect app.stretches().has(span("2027-03-04 12:00", "2027-03-07 18:00"))
 }
 
 test "it keeps clear of the agreed time of someone who isn't chosen" {
-  expect night_in_return("{with_a_trip}arrangement Others | Ben\n{weekends}") == "Fri 19 Mar"
+  app = ask("{with_a_trip}arrangement Others | Ben\n{weekends}", 4, :nights, only: "Ben")
+  expect near_miss_on(app, "2027-03-11").stretch == span("2027-03-11 12:00", "2027-03-15 18:00")
+  expect night_in_return(app, "2027-03-11") == "Fri 19 Mar"
 }
 
 test "a swap that sends someone away makes no agreed time" {
   away = "2027-03-05 16:00 to Sat 12:00 | Dana's"
-  expect night_in_return(with_a_trip.replace("2027-03-04 12:00 to Fri 16:00 | home", away))
-    == "Sat 6 Mar"
+  app = ask(with_a_trip.replace("2027-03-04 12:00 to Fri 16:00 | home", away), 4, :nights)
+  expect near_miss_on(app, "2027-03-11").stretch == span("2027-03-11 12:00", "2027-03-15 18:00")
+  expect night_in_return(app, "2027-03-11") == "Sat 6 Mar"
 }
 
 test "if only agreed nights are left, the near miss has no night in return" {
-  text = with_a_trip.replace("Weekend | Fri", "Weekend | 2027-03-05")
-  expect night_in_return(text) == "none"
-
-  (app, miss) = four_nights(text)
+  app = ask(with_a_trip.replace("Weekend | Fri", "Weekend | 2027-03-05"), 4, :nights)
+  miss = near_miss_on(app, "2027-03-11")
+  expect miss.stretch == span("2027-03-11 12:00", "2027-03-15 18:00")
+  expect app.repayment(miss) is none
   expect screen_for(app, miss, "").contains("There's no spare night to give in return.")
   expect shown_lines(app, miss).join("\n").trim()
     == "swap Agreed | 2027-03-11 12:00 to Fri 16:00 | home | for Ava"
 }
 
-// Looks for so many nights with Ava alone, and returns the near miss that asks for this night.
-fn asking_for(
-  night: Str,
-  nights: Int,
-  text: Str,
-  counts: Bool = true,
-  from: Str = "2027-01-09",
-) -> (App, NearMiss) {
-  var app = App.new(family_file.parse(text), span(from, from.replace("2027", "2028")))
-  for person in 1..app.family.people.size { app.toggle(person) }
-  app.lengthen_outing(nights - 2)
-  if not counts { app.toggle_commitments() }
-  miss = near_misses(app).first_where(each => each.swap.night == day(night))
-    else panic("it isn't listed")
-  (app, miss)
-}
-
 test "a free night is given for a free night, though a school night is nearer" {
-  (app, miss) = asking_for("2027-02-13", 9, school_and_work)
+  app = ask(school_and_work, 9, :nights, only: "Ava")
+  miss = near_miss_on(app, "2027-02-13")
   screen = screen_for(app, miss, "")
   expect screen.contains("You could give Sat 6 Feb in return.")
     and not screen.contains("free night")
@@ -317,14 +270,15 @@ test "a free night is given for a free night, though a school night is nearer" {
 
 test "agreed time runs on through school days" {
   text = "{school_and_work}\nswap Agreed | 2027-01-30 12:00 to Sun 18:00 | home | for Ava"
-  (app, miss) = asking_for("2027-02-13", 9, text)
+  app = ask(text, 9, :nights, only: "Ava")
+  miss = near_miss_on(app, "2027-02-13")
   expect screen_for(app, miss, "").contains("You could give Fri 5 Mar in return.")
 }
 
 fn given_after_february_swap(from: Str, night: Str) -> Text {
   text = "{school_and_work}\nswap Agreed | 2027-02-13 12:00 to Sun 18:00 | home | for Ava"
-  (app, miss) = asking_for(night, 13, text, counts: false, from: from)
-  day_text((app.repayment(miss) else return "none").night)
+  year = span(from, from.replace("2027", "2028"))
+  night_in_return(ask(text, 13, :nights, only: "Ava", counts_commitments: false, year: year), night)
 }
 
 test "a trip stays agreed once its swapped night has passed, until there's a break in it" {
@@ -341,8 +295,7 @@ fn given_despite_kit(swapped: Str, away: Str = "2020-01-01") -> Text {
     swap Agreed | {swapped} | home | for Kit
     exception Away | {away} | Dana's
     """
-  (app, miss) = asking_for("2027-02-13", 9, text)
-  day_text((app.repayment(miss) else return "none").night)
+  night_in_return(ask(text, 9, :nights, only: "Ava"), "2027-02-13")
 }
 
 test "a swap makes agreed time if some of it is in the 28 days before the search" {
@@ -354,7 +307,8 @@ test "a swap makes agreed time if some of it is in the 28 days before the search
 }
 
 test "with no free night to spare, it's the nearest, and the screens say that it isn't free" {
-  (app, miss) = asking_for("2027-01-16", 2, school_and_work)
+  app = ask(school_and_work, 2, :nights, only: "Ava")
+  miss = near_miss_on(app, "2027-01-16")
   expect miss.stretch == span("2027-01-16 12:30", "2027-01-18 08:30")
   expect screen_for(app, miss, "").contains("You could give Mon 18 Jan in return.")
   expect screen_for(app, miss, each("", "s"))
@@ -373,8 +327,8 @@ fn offer_among(nights: [Str], lines: Str = "", counts: Bool = true) -> Text {
     {lines}
     """
   for night in nights { text.add("\nrotation Night | {night} 18:00 to 08:00 | home") }
-  (app, miss) = asking_for("2027-03-01", 2, text, counts)
-  screen_for(app, miss, "")
+  app = ask(text, 2, :nights, only: "Ava", counts_commitments: counts)
+  screen_for(app, near_miss_on(app, "2027-03-01"), "")
     .lines()
     .filter(row => row.contains("in return") or row.contains("free night"))
     .map(row => row.trim().replace(" Press s for the lines to add.", ""))
@@ -406,7 +360,6 @@ test "only the swap's people, and only time that isn't lifted, keep a night from
 
 test "a chosen parent's work doesn't make a child's night a school night" {
   text = school_and_work.replace("weekdays 09:00 to 17:00", "2027-02-07")
-  var app = App.new(family_file.parse(text), span("2027-01-09", "2028-01-09"))
-  app.lengthen_outing(7)
+  app = ask(text, 9, :nights)
   expect app.repayment(near_misses(app)[0])?.night == day("2027-02-06")
 }

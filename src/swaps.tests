@@ -58,7 +58,7 @@ test "time that has passed isn't swapped" {
 }
 
 // Returns the night to give Rob for Sunday 28 February, with these rules added.
-fn night_in_return(rules: Str) -> Text {
+fn given_to_rob(rules: Str) -> Text {
   family = family_file.parse(visit + rules)
   year = span("2027-02-20", "2027-03-20")
   (people, trip) = (family.schedules(year), Outing { count: 5, unit: :nights })
@@ -70,7 +70,7 @@ fn night_in_return(rules: Str) -> Text {
   wall.day_text(swap.night)
 }
 
-test night_in_return {
+test given_to_rob {
   "" => "none"
   "rotation Weekend | 2027-03-12 18:00 to Sun 18:00 | home" => "Fri 12 Mar"
   "rotation Weekend | 2027-03-12 18:00 to Sun 18:00 | home | for Ava" => "none"

@@ -5,13 +5,10 @@ import ./outing { Unit }
 import ./helpers {
   away, down, escape, example_rules, example_text, left, right, school_and_work, span, up,
 }
-
-fn app_for(text: Str) -> App {
-  App.new(family_file.parse(text), span("2027-01-09", "2028-01-09"))
-}
+import ./questions { ask }
 
 fn frame_after(keys: Str, text: Str = example_rules) -> tui.Frame {
-  var app = app_for(text), session = ui.Session.new((80, 24))
+  var app = ask(text), session = ui.Session.new((80, 24))
   session.send_keys(keys, uses_alt: false)
   session.render((edit provider) => with ui.View = edit provider { show(edit app) })
 }
@@ -93,7 +90,7 @@ test "an outing of hours can fill the daytime, and no more" {
   expect screen.contains("Needs 12 hours")
   expect screen.contains("Next Sat 9 Jan 00:00 – Mon 11 Jan 08:30, 2 days")
 
-  var app = app_for(school_and_work)
+  var app = ask(school_and_work)
   expect look(edit app, twelve_hours + "+").contains("No stretch is long enough.")
   expect app.outing.count == 13 and app.findings.is_empty()
 }
@@ -108,9 +105,7 @@ test "a stretch can fill the year, and says that only the search bounds it" {
 }
 
 test "that stretch is offered for 364 nights and no more, and + stops at 366" {
-  var app = app_for(school_and_work)
-  _ = look(edit app, "1b")
-  app.lengthen_outing(364 - app.outing.count)
+  var app = ask(school_and_work, 364, :nights, only: "Sam", counts_commitments: false)
   expect app.stretches() == [span("2027-01-09", "2028-01-09")]
   expect look(edit app, "+").contains("Needs 365 nights") and app.stretches().is_empty()
 
@@ -243,8 +238,7 @@ test "a near miss is for the chosen people only" {
 }
 
 test "writing down a near miss as it's shown makes its stretch work, and costs no other" {
-  var app = app_for(example_rules), session = ui.Session.new((120, 40))
-  app.lengthen_outing(each(1, 3, 16))
+  var app = ask(example_rules, each(3, 5, 18), :nights), session = ui.Session.new((120, 40))
   app.screen = :swap
   var tried = 0
   for month in app.year.months() {
@@ -329,13 +323,13 @@ const every_key: [Str; 24] = [
 type Presses = List<u8> where it.size <= 30
 
 test "only y asks for a swap to be added" {
-  var app = app_for(example_rules)
+  var app = ask(example_rules)
   _ = look(edit app, "+\r]s" + each(every_key) + each("", "r", "Y", "\x19", "\x1b[200~y\x1b[201~"))
   expect app.to_record is none
 }
 
 test "no keys or screen size lose the cursor" (presses: Presses, columns: u8, rows: u8) {
-  var app = app_for(each(example_rules, example_text))
+  var app = ask(each(example_rules, example_text))
   var session = ui.Session.new((columns, rows / 4))
   for press in presses {
     session.send_keys(every_key[press % every_key.size])
@@ -353,7 +347,7 @@ fn look(edit app: App, keys: Str) -> Text {
 }
 
 test "whatever key selects another finding, scrolling before it makes no difference" {
-  var app = app_for(example_rules)
+  var app = ask(example_rules)
   top = look(edit app, "+\r]")
   var scrolled = copy app, unscrolled = copy app
   expect look(edit scrolled, "\x1b[6~") != top
@@ -505,7 +499,7 @@ fn month_screen(edit app: App) -> Text {
 }
 
 test "at 80 by 24, each of the example family's days is summed up in full" {
-  var app = app_for(example_text)
+  var app = ask(example_text)
   for day in app.year.first_day()..=app.year.last_day() {
     app.go_to_day(day)
     expect not month_screen(edit app).contains("…")
@@ -513,11 +507,8 @@ test "at 80 by 24, each of the example family's days is summed up in full" {
 }
 
 test "and each finding's details fit without scrolling" {
-  var app = app_for(example_text)
-  (unit, longer) = each((Unit.hours, 4), (Unit.nights, 0), (Unit.nights, 1))
-  app.count_outing_in(unit)
-  app.lengthen_outing(longer)
-  if each(false, true) { app.toggle_commitments() }
+  (count, unit) = each((6, Unit.hours), (2, Unit.nights), (3, Unit.nights))
+  var app = ask(example_text, count, unit, counts_commitments: each(true, false))
   for month in app.year.months() {
     app.go_to_month(month)
     for index, finding in app.month_findings() {
@@ -539,7 +530,7 @@ test "and each finding's details fit without scrolling" {
 
 test "a long mistake in a file with a long path is whole both times, after r and then y" {
   message = "/Users/somebody/Library/Mobile Documents/Family/Arrangements/family.txt: line 64: it could end that same Wednesday or a week later; before 'every', write 'Wed 15:00 to 18:00' for the same day, or '2027-01-06 15:00 to 2027-01-13 18:00' for a week"
-  var app = app_for(example_text)
+  var app = ask(example_text)
   app.go_to_day(helpers.day(each("2027-01-09", "2027-03-04")))
   (app.screen, app.load_failure, app.outcome) = (:month, message, :not_added(message))
   var session = ui.Session.new((80, 24))
