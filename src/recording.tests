@@ -8,6 +8,7 @@ import ./drawn_files { drawn_busy_family }
 import ./helpers { down, minute, school_and_work }
 import ./main
 import ./questions { drawn_question, drawn_start, usual_year }
+import ./screens { words_on }
 import ./wall { Minute, Span }
 
 fn family_text() -> Text { scenarios.read_file("family.txt") else panic("it has gone") }
@@ -26,7 +27,7 @@ fn frame_of(program: HostProcess) -> tui.Frame {
 fn press(program: HostProcess, keys: Str) -> Text {
   program.type_text(keys)
   scenarios.wait(1s)
-  frame_of(program).text().words().list().join(" ")
+  words_on(frame_of(program))
 }
 
 // Moves down the month's list to this finding.

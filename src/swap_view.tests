@@ -7,37 +7,13 @@ import ./placement { Place }
 import ./questions {
   ask, drawn_question, drawn_start, near_miss_on, near_misses, night_in_return, three_weeks,
 }
+import ./screens { frame_after, looking_at, near_miss_frame, shown_lines }
 import ./swaps { NearMiss }
 import ./together { Schedule }
-import ./view
 import ./wall { Span }
 
 // The time that one person is to spend at one place.
 data Move { person: Size, span: Span, place: Place }
-
-// Returns the state and the screen after these keys, with the near miss selected in its month.
-fn after_keys(app: App, miss: NearMiss, keys: Str, size: (Int, Int)) -> (App, Text) {
-  var looking = copy app, session = ui.Session.new(size)
-  looking.go_to_day(miss.stretch.first_day())
-  looking.select(looking.month_findings().find(:near_miss(miss)) else panic("it isn't listed"))
-  looking.screen = :month
-  session.send_keys(keys)
-  frame =
-    session.render((edit provider) => with ui.View = edit provider { view.show(edit looking) })
-  (looking, frame.text())
-}
-
-fn screen_for(app: App, miss: NearMiss, keys: Str, size: (Int, Int) = (80, 24)) -> Text {
-  after_keys(app, miss, keys, size).1
-}
-
-// Returns whole rows of the screen, from the first swap down to the keys.
-fn shown_lines(app: App, miss: NearMiss, size: (Int, Int) = (80, 24)) -> List<Text> {
-  screen = screen_for(app, miss, "s", size)
-  rows = screen.lines()
-  first = rows.find_where(row => row.contains("swap Agreed |")) else return []
-  rows[first..rows.size - 1].map(row => Text(row))
-}
 
 fn promised_moves(app: App, miss: NearMiss) -> List<Move> {
   var moves = List<Move>()
@@ -170,7 +146,8 @@ test "a screen of any size shows all of the lines or none, and y works just if i
   columns = rng.below(128)
   for rows in 0..=24 {
     lines = shown_lines(before, miss, (columns, rows))
-    (pressed, _) = after_keys(before, miss, "sy", (columns, rows))
+    var pressed = looking_at(before, miss)
+    _ = frame_after(edit pressed, "sy", (columns, rows))
     expect pressed.to_record == if lines.is_empty() { none } else { miss }
     if lines.is_empty() { continue }
 
@@ -182,7 +159,7 @@ test "a screen of any size shows all of the lines or none, and y works just if i
 test "a window that's too small for the lines says so" {
   app = ask(school_and_work, 9, :nights, only: "Ava")
   miss = near_miss_on(app, "2027-02-13")
-  screen = screen_for(app, miss, "s", (40, 12))
+  screen = near_miss_frame(app, miss, "s", (40, 12)).text()
   expect screen.contains("Make the window larger") and not screen.contains("swap Agreed")
 }
 
@@ -255,7 +232,7 @@ test "if only agreed nights are left, the near miss has no night in return" {
   miss = near_miss_on(app, "2027-03-11")
   expect miss.stretch == span("2027-03-11 12:00", "2027-03-15 18:00")
   expect app.repayment(miss) is none
-  expect screen_for(app, miss, "").contains("There's no spare night to give in return.")
+  expect near_miss_frame(app, miss, "").text().contains("There's no spare night to give in return.")
   expect shown_lines(app, miss).join("\n").trim()
     == "swap Agreed | 2027-03-11 12:00 to Fri 16:00 | home | for Ava"
 }
@@ -263,7 +240,7 @@ test "if only agreed nights are left, the near miss has no night in return" {
 test "a free night is given for a free night, though a school night is nearer" {
   app = ask(school_and_work, 9, :nights, only: "Ava")
   miss = near_miss_on(app, "2027-02-13")
-  screen = screen_for(app, miss, "")
+  screen = near_miss_frame(app, miss, "").text()
   expect screen.contains("You could give Sat 6 Feb in return.")
     and not screen.contains("free night")
 }
@@ -272,7 +249,7 @@ test "agreed time runs on through school days" {
   text = "{school_and_work}\nswap Agreed | 2027-01-30 12:00 to Sun 18:00 | home | for Ava"
   app = ask(text, 9, :nights, only: "Ava")
   miss = near_miss_on(app, "2027-02-13")
-  expect screen_for(app, miss, "").contains("You could give Fri 5 Mar in return.")
+  expect near_miss_frame(app, miss, "").text().contains("You could give Fri 5 Mar in return.")
 }
 
 fn given_after_february_swap(from: Str, night: Str) -> Text {
@@ -310,8 +287,9 @@ test "with no free night to spare, it's the nearest, and the screens say that it
   app = ask(school_and_work, 2, :nights, only: "Ava")
   miss = near_miss_on(app, "2027-01-16")
   expect miss.stretch == span("2027-01-16 12:30", "2027-01-18 08:30")
-  expect screen_for(app, miss, "").contains("You could give Mon 18 Jan in return.")
-  expect screen_for(app, miss, each("", "s"))
+  expect near_miss_frame(app, miss, "").text().contains("You could give Mon 18 Jan in return.")
+  expect near_miss_frame(app, miss, each("", "s"))
+    .text()
     .contains("Mon 18 Jan isn't a free night like the one asked for.")
 }
 
@@ -328,7 +306,8 @@ fn offer_among(nights: [Str], lines: Str = "", counts: Bool = true) -> Text {
     """
   for night in nights { text.add("\nrotation Night | {night} 18:00 to 08:00 | home") }
   app = ask(text, 2, :nights, only: "Ava", counts_commitments: counts)
-  screen_for(app, near_miss_on(app, "2027-03-01"), "")
+  near_miss_frame(app, near_miss_on(app, "2027-03-01"), "")
+    .text()
     .lines()
     .filter(row => row.contains("in return") or row.contains("free night"))
     .map(row => row.trim().replace(" Press s for the lines to add.", ""))

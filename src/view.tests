@@ -1,21 +1,20 @@
-// A Session runs the view with no terminal.
-import extra/tui
 import ./family_file
 import ./outing { Unit }
 import ./helpers {
   away, down, escape, example_rules, example_text, left, right, school_and_work, span, up,
 }
 import ./questions { ask }
+import ./screens { frame_after, render, swap_rows, words_on }
 
-fn frame_after(keys: Str, text: Str = example_rules) -> tui.Frame {
-  var app = ask(text), session = ui.Session.new((80, 24))
-  session.send_keys(keys, uses_alt: false)
-  session.render((edit provider) => with ui.View = edit provider { show(edit app) })
+// Opens the file, types the keys and returns the words on the screen.
+fn screen_after(keys: Str, text: Str = example_rules) -> Text {
+  var app = ask(text)
+  words_on(frame_after(edit app, keys))
 }
 
-// Returns the text on the screen, with one space between words, however they're laid out.
-fn screen_after(keys: Str, text: Str = example_rules) -> Text {
-  frame_after(keys, text).text().words().list().join(" ")
+fn highlighted_after(keys: Str) -> Text {
+  var app = ask(example_rules)
+  ui.highlighted_text(frame_after(edit app, keys))
 }
 
 test "the year lists its months" {
@@ -25,7 +24,7 @@ test "the year lists its months" {
 }
 
 test "the arrows choose a month" {
-  expect ui.highlighted_text(frame_after(down + down + up)).contains("Feb 2027")
+  expect highlighted_after(down + down + up).contains("Feb 2027")
 }
 
 test "a month's row marks the days that work, and the ones that are unresolved" {
@@ -91,7 +90,7 @@ test "an outing of hours can fill the daytime, and no more" {
   expect screen.contains("Next Sat 9 Jan 00:00 – Mon 11 Jan 08:30, 2 days")
 
   var app = ask(school_and_work)
-  expect look(edit app, twelve_hours + "+").contains("No stretch is long enough.")
+  expect words_on(frame_after(edit app, twelve_hours + "+")).contains("No stretch is long enough.")
   expect app.outing.count == 13 and app.findings.is_empty()
 }
 
@@ -107,10 +106,11 @@ test "a stretch can fill the year, and says that only the search bounds it" {
 test "that stretch is offered for 364 nights and no more, and + stops at 366" {
   var app = ask(school_and_work, 364, :nights, only: "Sam", counts_commitments: false)
   expect app.stretches() == [span("2027-01-09", "2028-01-09")]
-  expect look(edit app, "+").contains("Needs 365 nights") and app.stretches().is_empty()
+  expect words_on(frame_after(edit app, "+")).contains("Needs 365 nights")
+    and app.stretches().is_empty()
 
-  longest = look(edit app, "+")
-  expect longest.contains("Needs 366 nights") and look(edit app, "+") == longest
+  longest = words_on(frame_after(edit app, "+"))
+  expect longest.contains("Needs 366 nights") and words_on(frame_after(edit app, "+")) == longest
 }
 
 test "a month opens into its stretches, and says what bounds each" {
@@ -130,7 +130,7 @@ test "the cursor follows the list, and moves by a day or a month within the year
   expect screen_after("\r" + left + "[").contains("Sat 9 Jan For some")
   expect screen_after("\r" + "]".repeat(14) + right.repeat(9))
     .contains("Sat 8 Jan Everyone you chose")
-  expect ui.highlighted_text(frame_after("\r]]" + escape)).contains("Mar 2027")
+  expect highlighted_after("\r]]" + escape).contains("Mar 2027")
 }
 
 test "a stretch that crosses into a month is listed in both" {
@@ -238,7 +238,7 @@ test "a near miss is for the chosen people only" {
 }
 
 test "writing down a near miss as it's shown makes its stretch work, and costs no other" {
-  var app = ask(example_rules, each(3, 5, 18), :nights), session = ui.Session.new((120, 40))
+  var app = ask(example_rules, each(3, 5, 18), :nights)
   app.screen = :swap
   var tried = 0
   for month in app.year.months() {
@@ -246,8 +246,7 @@ test "writing down a near miss as it's shown makes its stretch work, and costs n
     for index, finding in app.month_findings() {
       :near_miss(miss) = finding else continue
       app.select(index)
-      frame = session.render((edit provider) => with ui.View = edit provider { show(edit app) })
-      lines = frame.text().lines().filter(line => line.contains("swap Agreed")).join("\n")
+      lines = swap_rows(frame_after(edit app, "", (120, 40))).join("\n")
 
       agreed = family_file.parse(example_rules + lines)
       offers = app.outing.offers(agreed.schedules(app.year), app.year, agreed.daytime)
@@ -261,10 +260,9 @@ test "writing down a near miss as it's shown makes its stretch work, and costs n
 
 // Returns the file with the lines for its first near miss, as copied from a screen of 80 by 24.
 fn with_copied_lines(text: Str, keys: Str) -> Text {
-  screen = frame_after(keys + "\rs", text).text()
-  rows = screen.lines()
-  first = rows.find_where(row => row.contains("swap Agreed")) else panic("no line is shown")
-  "{text}\n{rows[first..rows.size - 1].join("\n")}"
+  var app = ask(text)
+  rows = swap_rows(frame_after(edit app, keys + "\rs"))
+  "{text}\n{rows.join("\n")}"
 }
 
 const eight_nights = "++++++"
@@ -324,7 +322,8 @@ type Presses = List<u8> where it.size <= 30
 
 test "only y asks for a swap to be added" {
   var app = ask(example_rules)
-  _ = look(edit app, "+\r]s" + each(every_key) + each("", "r", "Y", "\x19", "\x1b[200~y\x1b[201~"))
+  keys = "+\r]s" + each(every_key) + each("", "r", "Y", "\x19", "\x1b[200~y\x1b[201~")
+  _ = frame_after(edit app, keys)
   expect app.to_record is none
 }
 
@@ -332,30 +331,24 @@ test "no keys or screen size lose the cursor" (presses: Presses, columns: u8, ro
   var app = ask(each(example_rules, example_text))
   var session = ui.Session.new((columns, rows / 4))
   for press in presses {
-    session.send_keys(every_key[press % every_key.size])
-    _ = session.render((edit provider) => with ui.View = edit provider { show(edit app) })
+    _ = render(edit session, edit app, every_key[press % every_key.size])
     expect app.year.first_day() <= app.day <= app.year.last_day()
     expect (app.selected_finding() is none) == app.month_findings().is_empty()
   }
 }
 
-// The screen is so short that the details of any near miss can be scrolled.
-fn look(edit app: App, keys: Str) -> Text {
-  var session = ui.Session.new((80, 19))
-  session.send_keys(keys, uses_alt: false)
-  session.render((edit provider) => with ui.View = edit provider { show(edit app) }).text()
-}
-
 test "whatever key selects another finding, scrolling before it makes no difference" {
+  // The screen is so short that the details of any near miss can be scrolled.
+  short = (80, 19)
   var app = ask(example_rules)
-  top = look(edit app, "+\r]")
+  top = frame_after(edit app, "+\r]", short).text()
   var scrolled = copy app, unscrolled = copy app
-  expect look(edit scrolled, "\x1b[6~") != top
+  expect frame_after(edit scrolled, "\x1b[6~", short).text() != top
 
   key = each(every_key)
-  screen = look(edit scrolled, "\x1b[6~" + key)
+  screen = frame_after(edit scrolled, "\x1b[6~" + key, short).text()
   if scrolled.selected_finding() != app.selected_finding() {
-    expect screen == look(edit unscrolled, key)
+    expect screen == frame_after(edit unscrolled, key, short).text()
   }
 }
 
@@ -492,23 +485,19 @@ test "the example family's school and work rule out near misses, until they're s
   expect screen_after("+b", example_text).contains("Mar 2027 ···◇◇◇◇◇·········◇◇◇◇◇·····○●●○ 1 4")
 }
 
-fn month_screen(edit app: App) -> Text {
-  var session = ui.Session.new((80, 24))
-  app.screen = :month
-  session.render((edit provider) => with ui.View = edit provider { show(edit app) }).text()
-}
-
 test "at 80 by 24, each of the example family's days is summed up in full" {
   var app = ask(example_text)
+  app.screen = :month
   for day in app.year.first_day()..=app.year.last_day() {
     app.go_to_day(day)
-    expect not month_screen(edit app).contains("…")
+    expect not frame_after(edit app, "").text().contains("…")
   }
 }
 
 test "and each finding's details fit without scrolling" {
   (count, unit) = each((6, Unit.hours), (2, Unit.nights), (3, Unit.nights))
   var app = ask(example_text, count, unit, counts_commitments: each(true, false))
+  app.screen = :month
   for month in app.year.months() {
     app.go_to_month(month)
     for index, finding in app.month_findings() {
@@ -523,7 +512,7 @@ test "and each finding's details fit without scrolling" {
         :unresolved(_) => "This time isn't offered"
       }
 
-      expect month_screen(edit app).contains(last_words)
+      expect frame_after(edit app, "").text().contains(last_words)
     }
   }
 }
@@ -533,7 +522,5 @@ test "a long mistake in a file with a long path is whole both times, after r and
   var app = ask(example_text)
   app.go_to_day(helpers.day(each("2027-01-09", "2027-03-04")))
   (app.screen, app.load_failure, app.outcome) = (:month, message, :not_added(message))
-  var session = ui.Session.new((80, 24))
-  frame = session.render((edit provider) => with ui.View = edit provider { show(edit app) })
-  expect frame.text().words().list().join(" ").count(message) == 2
+  expect words_on(frame_after(edit app, "")).count(message) == 2
 }
