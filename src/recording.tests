@@ -1,68 +1,17 @@
-// These tests run the real main on a simulated machine, and type into its terminal.
+// These tests press y in the real main, on a simulated machine.
 import file_details
 import random
-import extra/term_ui as ui
-import extra/tui
 import server/scenarios { HostProcess, main_host }
 import ./drawn_files { drawn_busy_family }
 import ./helpers { down, minute, school_and_work }
-import ./main
+import ./machine {
+  family_text, on_machine, press, refusal, save_family, select, set_clock, start, using,
+}
 import ./questions { drawn_question, drawn_start, usual_year }
-import ./screens { words_on }
-import ./wall { Minute, Span }
-
-fn family_text() -> Text { scenarios.read_file("family.txt") else panic("it has gone") }
+import ./wall { Span }
 
 fn set_mode(mode: Int) {
   main_host().run_function(() => file_details.chmod("family.txt", mode) catch e { panic("{e}") })
-}
-
-fn frame_of(program: HostProcess) -> tui.Frame {
-  var pane = tui.Pane.new(80, 24, 0)
-  _ = pane.push(program.terminal_output().bytes)
-  pane.frame(0)
-}
-
-// Types the keys, and returns the screen with one space between words.
-fn press(program: HostProcess, keys: Str) -> Text {
-  program.type_text(keys)
-  scenarios.wait(1s)
-  words_on(frame_of(program))
-}
-
-// Moves down the month's list to this finding.
-fn select(program: HostProcess, finding: Str) {
-  for _ in 0..31 {
-    _ = press(program, "")
-    if ui.highlighted_text(frame_of(program)).contains(finding) { return }
-    program.type_text(down)
-  }
-
-  panic("it isn't listed")
-}
-
-// The machine's time zone is UTC.
-fn set_clock(now: Minute) {
-  scenarios.move_clock(Moment.from_seconds(now * 60) - main_host().run_function(() => Clock.now()))
-}
-
-// The search is from 9 January 2027, unless it's to go by a clock that says `now`.
-fn start(now: Minute? = none) -> HostProcess {
-  if now is some(time) { set_clock(time) }
-  arguments = if now is none { "family.txt --from 2027-01-09" } else { "family.txt" }
-  program = scenarios.start_command(arguments, has_terminal: true)
-  expect press(program, "").contains("When Everyone Is Home")
-  program
-}
-
-// Runs the program on this file, and expects it to be running still after the steps.
-fn using(text: Str, now: Minute? = none, steps: fn(HostProcess)) {
-  scenarios.run(main.main, autostart: false, files: [("family.txt", text.bytes)], () => {
-    program = start(now)
-    steps(program)
-    expect program.exit_code() is none
-    program.signal(:kill)
-  })
 }
 
 const nine_lines = "{school_and_work}\n"
@@ -205,7 +154,7 @@ test "a disk with room for only one of the lines gets neither" with scenarios {
 
 // Presses y on a disk that fails after this many calls, and then cuts the power.
 fn outcome_with_fault(calls: Int, fails_again: Bool) -> Text {
-  scenarios.write_file("family.txt", nine_lines)
+  save_family(nine_lines)
   main_host().run_function(() => io.sync_tree(".") catch e { panic("{e}") })
   program = start()
   _ = press(program, "{february}s")
@@ -231,7 +180,7 @@ fn outcome_with_fault(calls: Int, fails_again: Bool) -> Text {
 test "wherever the disk fails, the swap is whole or absent, and the screen is truthful"
     with scenarios {
   fails_again = each(false, true)
-  scenarios.run(main.main, autostart: false, () => {
+  on_machine("", () => {
     outcomes = List.filled_by(60, calls => outcome_with_fault(calls, fails_again))
     expect Set.of(outcomes).size == 3 and outcomes[59] == "was added"
   })
@@ -251,7 +200,7 @@ test "wherever the power fails, the swap is whole or absent" with scenarios {
 // Saves this file while February's lines are shown, and presses y. Returns whether they were added.
 fn is_added_after_edit(program: HostProcess, edited: Str) -> Bool {
   _ = press(program, "{february}s")
-  scenarios.write_file("family.txt", edited)
+  save_family(edited)
   screen = press(program, "y")
   if family_text() == edited {
     expect screen.contains("The swap wasn't added: your file has changed. Press r")
@@ -302,7 +251,7 @@ test "nor is it added for a trip that's gone, though the same night still makes 
     _ = press(program, "2h++\r")
     select(program, "Sat 16 Jan 19:00 – Mon 18 Jan 08:30")
     _ = press(program, "s")
-    scenarios.write_file("family.txt", edited)
+    save_family(edited)
     screen = press(program, "y")
     expect family_text() == edited
     expect screen.contains("The swap wasn't added: your file has changed. Press r")
@@ -328,14 +277,14 @@ test "a mistyped line stops y until it's mended, whether or not r has tried to r
   mistyped = "{nine_lines}swap Agreed | 2027-01-30 12:00 to Sun 18:00 | home | for Eva\n"
   using(nine_lines, program => {
     _ = press(program, "{february}s")
-    scenarios.write_file("family.txt", mistyped)
+    save_family(mistyped)
     screen = press(program, each("y", "rsy"))
     expect family_text() == mistyped
     expect screen.contains("wasn't added: family.txt: line 10: 'Eva' isn't in an arrangement")
     expect not screen.contains("Press r")
 
     mended = mistyped.replace("Eva", "Ava")
-    scenarios.write_file("family.txt", mended)
+    save_family(mended)
     _ = press(program, "rsy")
     expect family_text() == mended + """
       swap Agreed | 2027-02-13 12:00 to Sun 18:00 | home | for Ava
@@ -363,11 +312,11 @@ test "whatever would stop the program from starting stops y, which shows the sam
   )
   using(text, program => {
     _ = press(program, each("+b\r]]s", "-\r]]s"))
-    scenarios.write_file("family.txt", edited)
-    refusal = scenarios.run_command("family.txt").stderr.trim().trim_prefix("everyone-home: ")
+    save_family(edited)
+    reason = refusal()
     screen = press(program, each("y", "rsy"))
     expect family_text() == edited
-    expect screen.contains("The swap wasn't added: {refusal} Mo Tu We")
+    expect screen.contains("The swap wasn't added: {reason} Mo Tu We")
     expect screen.ends_with("r reload q quit")
   })
 }
@@ -416,7 +365,7 @@ test "that room is measured by the daytime that the file has by then" with scena
     _ = press(program, "2b+++++\r")
     select(program, "Sat 9 Jan 14:00 – Sat 16 Jan 12:00")
     _ = press(program, "s")
-    scenarios.write_file("family.txt", "{nine_lines}daytime 08:00 to {evening}\n")
+    save_family("{nine_lines}daytime 08:00 to {evening}\n")
     set_clock(minute("2027-01-09 19:30"))
     expect press(program, "y")
       .contains(if has_room { "The swap was added" } else { time_has_passed })
@@ -497,7 +446,7 @@ fn DrawnSwap.lines(self) -> Text {
 // Saves this file while the lines are shown, and presses y. Returns whether they were added, and
 // expects this reason if they weren't.
 fn DrawnSwap.is_added(self, program: HostProcess, edited: Str, reason: Str) -> Bool {
-  scenarios.write_file("family.txt", edited)
+  save_family(edited)
   screen = press(program, "y")
   program.signal(:kill)
   if family_text() == edited {
@@ -529,7 +478,7 @@ fn is_added_after_drawn_edit(seed: u64) -> Bool {
       "place Zoo\nexception Party | {when} | Zoo | {who}\n"
     }
 
-  scenarios.write_file("family.txt", drawn.text)
+  save_family(drawn.text)
   program = start()
   _ = press(program, drawn.keys())
   is_added = drawn.is_added(program, edited, "your file has changed")
@@ -552,11 +501,11 @@ fn is_added_after_drawn_edit(seed: u64) -> Bool {
 test "after any such edit, a swap that's added makes every minute of the trip that was selected" (
   seed: u64,
 ) with scenarios {
-  scenarios.run(main.main, autostart: false, () => { _ = is_added_after_drawn_edit(seed) })
+  on_machine("", () => { _ = is_added_after_drawn_edit(seed) })
 }
 
 test "the drawn edits stop some swaps, and not others" with scenarios {
-  scenarios.run(main.main, autostart: false, () => {
+  on_machine("", () => {
     were_added = List.filled_by(20, seed => is_added_after_drawn_edit(u64(seed)))
     expect 4 <= were_added.count(is_added => is_added) <= 16
   })
@@ -575,7 +524,7 @@ fn is_added_at_drawn_time(seed: u64) -> Bool {
   inside = trip.start + rng.below(trip.end - trip.start)
   now = [year.start - 60, first, first + 1, inside, min(inside, first), trip.end][rng.below(6)]
 
-  scenarios.write_file("family.txt", drawn.text)
+  save_family(drawn.text)
   program = start(year.start)
   _ = press(program, drawn.keys())
   set_clock(now)
@@ -591,11 +540,11 @@ fn is_added_at_drawn_time(seed: u64) -> Bool {
 test "at any time, a swap is added just if its lines are still to come and its trip would work" (
   seed: u64,
 ) with scenarios {
-  scenarios.run(main.main, autostart: false, () => { _ = is_added_at_drawn_time(seed) })
+  on_machine("", () => { _ = is_added_at_drawn_time(seed) })
 }
 
 test "the drawn times stop some swaps, and not others" with scenarios {
-  scenarios.run(main.main, autostart: false, () => {
+  on_machine("", () => {
     were_added = List.filled_by(20, seed => is_added_at_drawn_time(u64(seed)))
     expect 4 <= were_added.count(is_added => is_added) <= 16
   })
