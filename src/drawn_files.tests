@@ -220,6 +220,10 @@ pub fn drawn_family(seed: u64) -> DrawnFile {
   DrawnFile { family: writer.family, lines: writer.lines }
 }
 
+pub fn drawn_text(seed: u64, is_busy: Bool) -> Text {
+  (if is_busy { drawn_busy_family(seed) } else { drawn_family(seed) }).text()
+}
+
 test "a family that's written down reads back as itself" (seed: u64) {
   drawn = each(drawn_family(seed), drawn_busy_family(seed))
   expect parse(drawn.lines.join(each("\n", "\r\n"))) == drawn.family

@@ -41,6 +41,17 @@ pub const with_an_afternoon_off: Text = school_and_work.replace(
   "off school | 2027-01-13 12:00 to 24:00 | for Ava\nbusy School",
 )
 
+// Both children live at Rob's, apart from Monday 1 March 09:00 to Friday 5 March 18:00.
+pub const visit = """
+  household Dana's
+  household Rob's
+  place Camp
+  arrangement A | Ava, Ben | handover 30m
+  usual Lives there | always | Rob's
+  rotation Visit | 2027-03-01 09:00 to 2027-03-05 18:00 | home
+
+  """
+
 pub fn day(text: Str) -> Day {
   (time.Date.parse(text) else panic("not a date")).day_number()
 }

@@ -45,7 +45,7 @@ pub fn drawn_question(text: Str, edit rng: random.Rng, year: Span) -> App {
 
   // A longer outing is offered less often, which leaves more nights to spare.
   app.lengthen_outing(rng.below(12))
-  while near_misses(app).is_empty() and app.outing.count > 1 { app.lengthen_outing(-1) }
+  while listed_misses(app).is_empty() and app.outing.count > 1 { app.lengthen_outing(-1) }
   app
 }
 
@@ -55,13 +55,13 @@ pub fn drawn_start(edit rng: random.Rng, window: Span, days_later: Int = 0) -> S
   Span { start: window.start + later + rng.below(1440), end: window.end + later }
 }
 
-pub fn near_misses(app: App) -> List<NearMiss> {
+pub fn listed_misses(app: App) -> List<NearMiss> {
   app.findings.filter_map(finding => if finding is :near_miss(miss) { miss } else { none })
 }
 
 // Returns the first near miss that asks for the night of this date.
 pub fn near_miss_on(app: App, date: Str) -> NearMiss {
-  near_misses(app).first_where(miss => miss.swap.night == day(date)) else panic("it isn't listed")
+  listed_misses(app).first_where(miss => miss.swap.night == day(date)) else panic("it isn't listed")
 }
 
 // Returns the night to give for that near miss, as in "Sat 6 Feb", or "none".

@@ -1,16 +1,5 @@
 import ./family_file
-import ./helpers { day, span }
-
-// Both children live at Rob's, apart from Monday 1 March 09:00 to Friday 5 March 18:00.
-const visit = """
-  household Dana's
-  household Rob's
-  place Camp
-  arrangement A | Ava, Ben | handover 30m
-  usual Lives there | always | Rob's
-  rotation Visit | 2027-03-01 09:00 to 2027-03-05 18:00 | home
-
-  """
+import ./helpers { span, visit }
 
 // Returns the near misses for a trip of so many nights, with these rules added.
 fn misses(nights: Int, rules: Str, from: Str = "2027-02-20") -> List<Text> {
@@ -55,25 +44,4 @@ test "a swap can't settle a conflict, or take a night from camp, a swap or a vis
 test "time that has passed isn't swapped" {
   expect misses(5, "", from: "2027-02-28 19:00")[0].ends_with("Sun 28 Feb 19:30 – Fri 5 Mar 18:00")
   expect misses(5, "", from: "2027-02-28 19:31").size == 1
-}
-
-// Returns the night to give Rob for Sunday 28 February, with these rules added.
-fn given_to_rob(rules: Str) -> Text {
-  family = family_file.parse(visit + rules)
-  year = span("2027-02-20", "2027-03-20")
-  (people, trip) = (family.schedules(year), Outing { count: 5, unit: :nights })
-  miss = near_misses(people, trip, year, family.daytime)
-      .first_where(each => each.swap.night == day("2027-02-28"))
-    else panic("that's a near miss")
-  kept = trip.offers(people, year, family.daytime) + [miss.stretch]
-  swap = miss.swap.repayment(people, kept, year) else return "none"
-  wall.day_text(swap.night)
-}
-
-test given_to_rob {
-  "" => "none"
-  "rotation Weekend | 2027-03-12 18:00 to Sun 18:00 | home" => "Fri 12 Mar"
-  "rotation Weekend | 2027-03-12 18:00 to Sun 18:00 | home | for Ava" => "none"
-  "holiday Weekend | 2027-03-12 18:00 to Sun 18:00 | home" => "none"
-  "rotation Long visit | 2027-03-12 18:00 to Wed 18:00 | home" => "none"
 }

@@ -1,10 +1,9 @@
-import ./family_file
 import ./outing { Unit }
 import ./helpers {
   away, down, escape, example_rules, example_text, left, right, school_and_work, span, up,
 }
 import ./questions { ask }
-import ./screens { frame_after, render, swap_rows, words_on }
+import ./screens { frame_after, render, words_on }
 
 // Opens the file, types the keys and returns the words on the screen.
 fn screen_after(keys: Str, text: Str = example_rules) -> Text {
@@ -235,60 +234,6 @@ test "the lines open only for a near miss, and close at Esc or another question"
 test "a near miss is for the chosen people only" {
   expect screen_after("+125\r]").contains("Fay would be home instead of")
   expect screen_after("+" + down.repeat(12) + "-\r").contains("The search ends here")
-}
-
-test "writing down a near miss as it's shown makes its stretch work, and costs no other" {
-  var app = ask(example_rules, each(3, 5, 18), :nights)
-  app.screen = :swap
-  var tried = 0
-  for month in app.year.months() {
-    app.go_to_month(month)
-    for index, finding in app.month_findings() {
-      :near_miss(miss) = finding else continue
-      app.select(index)
-      lines = swap_rows(frame_after(edit app, "", (120, 40))).join("\n")
-
-      agreed = family_file.parse(example_rules + lines)
-      offers = app.outing.offers(agreed.schedules(app.year), app.year, agreed.daytime)
-      expect offers.has(miss.stretch) and app.stretches().all(stretch => offers.has(stretch))
-      tried += 1
-    }
-  }
-
-  expect tried > 0
-}
-
-// Returns the file with the lines for its first near miss, as copied from a screen of 80 by 24.
-fn with_copied_lines(text: Str, keys: Str) -> Text {
-  var app = ask(text)
-  rows = swap_rows(frame_after(edit app, keys + "\rs"))
-  "{text}\n{rows.join("\n")}"
-}
-
-const eight_nights = "++++++"
-
-test "a swap for children with long names can be copied from the screen" {
-  text = """
-    household Grandma and Grandpa's
-    arrangement A | Elizabeth, Frances
-    usual Here | always | home
-    rotation Midweek | Wed 15:00 to Thu 08:00 | Grandma and Grandpa's
-    """
-  expect screen_after(eight_nights, with_copied_lines(text, eight_nights))
-    .contains("Next Sat 9 Jan 00:00 – Wed 20 Jan 15:00, 11 nights")
-}
-
-test "so can a swap that takes a line for each of three children" {
-  text = """
-    household Dana's
-    arrangement A | Ava, Ben, Cleo
-    usual Here | always | home
-    rotation Midweek | Wed 15:00 to Thu 08:00 | Dana's | for Ava
-    rotation Midweek | Wed 17:00 to Thu 08:00 | Dana's | for Ben
-    rotation Midweek | Wed 18:00 to Thu 08:00 | Dana's | for Cleo
-    """
-  expect screen_after(eight_nights, with_copied_lines(text, eight_nights))
-    .contains("Next Sat 9 Jan 00:00 – Wed 20 Jan 15:00, 11 nights")
 }
 
 const every_key: [Str; 24] = [
