@@ -7,14 +7,12 @@ import ./commitments { is_busy }
 import ./family { Family, are_schedules }
 import ./findings { Finding, is_answer, schedules_of, searched_schedules }
 import ./outing { Count, Outing, Unit, has_room }
-import ./placement { Place }
 import ./swaps {
   NearMiss, Swap, is_as_fair, is_free_night, is_in_year, is_safe_to_agree, is_spare,
   keeps_agreed_time,
 }
 import ./together { Schedule, is_present }
 import ./wall { Day, Span }
-import ./wording
 
 pub type Screen = year | month | day | swap
 
@@ -306,27 +304,6 @@ pub fn App.is_free(self, swap: Swap) -> Bool {
   }
 
   swap.is_free_on(swap.night, @schedules_with_commitments())
-}
-
-// Brothers and sisters usually share their hours, and so can share a line.
-pub fn App.people_by_loan(self, swap: Swap) -> Map<Span, List<Size>> {
-  var people = Map<Span, List<Size>>()
-  for i, loan in swap.loans {
-    if loan is some(span) { people.get_or_insert(span, []).push(@chosen[i]) }
-  }
-
-  people
-}
-
-// Returns the lines that write a swap down, each in the pieces that `wording.swap_pieces` gives.
-pub fn App.swap_lines(self, asked: Swap, given: Swap?) -> List<List<Text>> {
-  var lines = @lines_for(asked, :home)
-  if given is some(swap) { lines += @lines_for(swap, :household(swap.household)) }
-  lines
-}
-
-fn App.lines_for(self, swap: Swap, place: Place) -> List<List<Text>> {
-  @people_by_loan(swap).map((span, people) => wording.swap_pieces(@family, people, span, place))
 }
 
 pub fn App.month(self) -> time.YearMonth { wall.date_of(@day).year_month() }

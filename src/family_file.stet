@@ -331,20 +331,3 @@ fn Reader.read_off(edit self, fields: [Str], line: Size) {
 
   @family.commitments[at].off.push(Entry { line, pattern, people })
 }
-
-// A file's text with more lines at its end, and the number of the first of those.
-pub data Extended { text: Text, first_line: Size }
-
-// The new lines end as the file's first line does.
-pub fn extended(text: Str, lines: [Text]) -> Extended {
-  claim result.text.starts_with(text)
-
-  (first, rest) = text.cut('\n')
-  ending: Str = if rest is not none and first.ends_with("\r") { "\r\n" } else { "\n" }
-  var longer = Text(text)
-  if not text.is_empty() and not text.ends_with("\n") { longer.add(ending) }
-
-  first_line = longer.count("\n") + 1
-  for line in lines { longer.add("{line}{ending}") }
-  Extended { text: longer, first_line }
-}

@@ -20,7 +20,7 @@ pub fn show(app: App, miss: NearMiss) {
     ui.text("The search ends here, so the days after it might do without a swap.")
   }
 
-  for span, people in app.people_by_loan(miss.swap) {
+  for span, people in miss.swap.people_by_loan(app.chosen) {
     ui.text(
       "{wording.names(app.family, people)} would be home instead of: {rules_during(app, people, span)}."
     )

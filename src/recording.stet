@@ -6,6 +6,7 @@ import ./app { App, Outcome }
 import ./family { Family }
 import ./family_file
 import ./outing { Daytime, Outing }
+import ./swap_lines
 import ./swaps { NearMiss, Swap }
 import ./wall { Minute, Span }
 
@@ -42,17 +43,13 @@ pub fn add_swap(path: Path, app: App, miss: NearMiss, now: Minute) -> Outcome {
     return :not_added("time has passed. Press r to search from now.")
   }
 
-  longer = family_file.extended(text, lines_of(app, miss.swap, given))
+  longer = swap_lines.extended(text, swap_lines.whole(app, miss.swap, given))
   Snapshot { bytes: copy text.bytes }.replace_if_unchanged(path, longer.text) catch e {
     may_be_replaced = e.reason is :other and not still_holds(path, text)
     return if may_be_replaced { :unsure(longer.first_line) } else { :not_added(e.unquoted()) }
   }
 
   :added(longer.first_line)
-}
-
-fn lines_of(app: App, asked: Swap, given: Swap?) -> List<Text> {
-  app.swap_lines(asked, given).map(pieces => pieces.join(" "))
 }
 
 // Returns the near miss's trip in a file that may have been edited since it was read. The same
@@ -63,12 +60,12 @@ fn trip_in(take family: Family, app: App, miss: NearMiss, given: Swap?) -> Span?
 
   var current = copy app
   current.reload(family, app.year)
-  lines = lines_of(app, miss.swap, given)
+  lines = swap_lines.whole(app, miss.swap, given)
   for finding in current.findings {
     :near_miss(other) = finding else continue
     if not other.stretch.contains(miss.stretch) { continue }
     in_return = if given is some(swap) { current.repayment_on(other, swap.night) } else { none }
-    if lines_of(current, other.swap, in_return) == lines { return other.stretch }
+    if swap_lines.whole(current, other.swap, in_return) == lines { return other.stretch }
   }
 
   none

@@ -440,7 +440,7 @@ fn DrawnSwap.keys(self) -> Text {
 }
 
 fn DrawnSwap.lines(self) -> Text {
-  lines_of(@app, @miss.swap, @app.repayment(@miss)).map(line => "{line}\n").join("")
+  swap_lines.whole(@app, @miss.swap, @app.repayment(@miss)).map(line => "{line}\n").join("")
 }
 
 // Saves this file while the lines are shown, and presses y. Returns whether they were added, and

@@ -5,6 +5,7 @@ import extra/term_ui as ui
 import ./app { App }
 import ./marks { Mark }
 import ./near_miss_view
+import ./swap_lines
 import ./wall { day_text }
 
 pub fn show(edit app: App) {
@@ -21,7 +22,8 @@ pub fn show(edit app: App) {
   ui.label("")
 
   ui.with_size((columns, height) => {
-    rows = app.swap_lines(miss.swap, given).flat_map(pieces => fill_rows(pieces, columns))
+    rows =
+      swap_lines.in_pieces(app, miss.swap, given).flat_map(pieces => fill_rows(pieces, columns))
     if rows.size <= height and rows.all(row => unicode.display_width(row) <= columns) {
       for row in rows { ui.label(row) }
       if ui.is_pressed(:char('y')) { app.to_record = miss }

@@ -14,6 +14,17 @@ pub data Swap { household: Size, night: Day, loans: List<Span?> }
 
 pub data NearMiss { swap: Swap, stretch: Span }
 
+// Groups the swap's people by their hours, which brothers and sisters usually share. `chosen` has
+// the person that each loan is for.
+pub fn Swap.people_by_loan(self, chosen: [Size]) -> Map<Span, List<Size>> {
+  var people = Map<Span, List<Size>>()
+  for i, loan in @loans {
+    if loan is some(span) { people.get_or_insert(span, []).push(chosen[i]) }
+  }
+
+  people
+}
+
 // The swap asks only for time that's this household's to give, and only for the one night.
 pub spec fn is_theirs_to_give(swap: Swap, people: [Schedule]) -> Bool {
   swap.loans.size == people.size and every i in 0..people.size {
