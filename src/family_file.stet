@@ -3,8 +3,9 @@ import time
 import unicode { name_key }
 import ./commitments { Commitment, Entry }
 import ./family { Family, Person, Rule, Turns }
+import ./mistakes { Mistake, mistake }
 import ./outing { Daytime }
-import ./pattern_text { Mistake, mistake, parse_clock, parse_pattern }
+import ./pattern_text { parse_clock, parse_pattern }
 import ./placement { Place, Rank }
 import ./together { Handover }
 import ./wall

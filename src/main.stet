@@ -46,7 +46,7 @@ fn year_to_search(from: time.Date?) -> Span {
 
 fn read_family(path: Path) -> Family {
   text = io.read_text(path) catch e { fail Failure { message: "{e.unquoted()}" } }
-  family_file.parse(text) catch e { fail Failure { message: "{path.display()}: {e.message}" } }
+  family_file.parse(text) catch e { fail Failure { message: e.in_file(path) } }
 }
 
 fn reload(edit app: App, options: Options) {

@@ -3,13 +3,11 @@
 //     always
 //     START [to END] [every N weeks|days] [from DATE] [until DATE]
 import time
+import ./mistakes { Mistake, mistake }
 import ./pattern {
   Boundary, Cycle, CycleDays, Days, Ending, Landmark, Nth, Nths, Pattern, Shape, Weekday,
 }
 import ./wall { ClockTime, Day, Span, minute_at, minutes_per_day, minutes_per_hour }
-
-// What's wrong with a line, in words for the person who wrote it.
-pub data Mistake { message: Text }
 
 type WrittenDay = dated(Day) | recurring(Days)
 
@@ -17,8 +15,6 @@ type WrittenDay = dated(Day) | recurring(Days)
 type Point { day: WrittenDay, clock: ClockTime? }
 
 const sunday = 6
-
-pub fn mistake(message: Str) -> Mistake { Mistake { message } }
 
 pub fn parse_clock(word: Str) -> ClockTime {
   if word.cut(':') is (hour_digits, some(minute_digits))

@@ -31,7 +31,7 @@ pub fn add_swap(path: Path, app: App, miss: NearMiss, now: Minute) -> Outcome {
     return :not_added(e.unquoted())
   }
 
-  family = family_file.parse(text) catch e { return :not_added("{path.display()}: {e.message}") }
+  family = family_file.parse(text) catch e { return :not_added(e.in_file(path)) }
   if is_locked { return :not_added("{path.display()}: it's read-only") }
 
   (given, daytime) = (app.repayment(miss), family.daytime)
