@@ -15,7 +15,7 @@ import ./family_file
 import ./recording
 import ./swaps { NearMiss }
 import ./view
-import ./wall { Span }
+import ./wall { ClockTime, Minute, Span }
 
 // Finds the dates in the coming year when the people you choose are all at home.
 data Options {
@@ -32,17 +32,24 @@ type Failure { message: Text }
 // How long the program has to finish after a signal such as SIGTERM.
 const time_to_stop = 5s
 
-fn year_to_search(from: time.Date?) -> Span {
-  year = if from is some(date) {
-    wall.coming_year(date, 0)
+// Returns the present minute by the local clock. With --from, it's always the start of that date.
+fn now(from: time.Date?) -> Minute {
+  (today, clock): (time.Date, ClockTime) = if from is some(date) {
+    (date, 0)
   } else {
     local = zone.local(system.time_zone()) catch e { fail Failure { message: "{e}" } }
-    now = local.to_local(Clock.now())
-    wall.coming_year(now.date, now.time.hour * wall.minutes_per_hour + now.time.minute)
+    present = local.to_local(Clock.now())
+    (present.date, present.time.hour * wall.minutes_per_hour + present.time.minute)
   }
 
-  year else fail Failure { message: "the year has to start between the years 10 and 9990" }
+  if not wall.can_search_from(today) {
+    fail Failure { message: "the year has to start between the years 10 and 9990" }
+  }
+
+  wall.minute_at(today.day_number(), clock)
 }
+
+fn year_to_search(from: time.Date?) -> Span { wall.coming_year(now(from)) }
 
 fn read_family(path: Path) -> Family {
   text = io.read_text(path) catch e { fail Failure { message: "{e.unquoted()}" } }
@@ -56,10 +63,7 @@ fn reload(edit app: App, options: Options) {
 }
 
 fn record(edit app: App, miss: NearMiss, options: Options) {
-  outcome = {
-    now = year_to_search(options.from).start  // With --from, the clock plays no part.
-    recording.add_swap(options.file.path(), app, miss, now)
-  } catch e {
+  outcome = recording.add_swap(options.file.path(), app, miss, now(options.from)) catch e {
     :not_added(e.message)
   }
 

@@ -56,12 +56,14 @@ pub fn Span.months(self) -> List<time.YearMonth> {
   date_of(@first_day()).year_month().through(date_of(@last_day()).year_month())
 }
 
-// Returns the time from `clock` on `today` until that date comes round again. Rules are worked out
-// for a few years on either side, so it's none near either end of the calendar.
-pub fn coming_year(today: time.Date, clock: ClockTime) -> Span? {
-  if not 10 <= today.year <= 9990 { return none }
-  anniversary = try today.plus_months(12)
-  Span { start: minute_at(today.day_number(), clock), end: minute_at(anniversary.day_number(), 0) }
+// Rules are worked out for a few years on either side of a search, so none starts near either end
+// of the calendar.
+pub fn can_search_from(date: time.Date) -> Bool { 10 <= date.year <= 9990 }
+
+// Returns the time from `now` until its date comes round again.
+pub fn coming_year(now: Minute) -> Span {
+  anniversary = date_of(day_of(now)).plus_months(12) else panic("a search can start on this date")
+  Span { start: now, end: minute_at(anniversary.day_number(), 0) }
 }
 
 // As in "March 2027".
