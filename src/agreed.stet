@@ -7,6 +7,9 @@ import ./wall { Span, minutes_per_day }
 // A trip may have begun before the year, so swaps count from this long before it.
 pub const look_back = 28 * minutes_per_day
 
+// The claims go by this and not by `look_back`, so that a slip in one can't change both.
+pub spec fn swaps_count_from(year: Span) -> Int { year.start - 28 * 1440 }
+
 pub spec fn is_swapped_home(person: Schedule, minute: Int) -> Bool {
   any stay in person.stays {
     stay.rank == :swap and stay.place == :home and stay.span.start <= minute < stay.span.end
@@ -14,9 +17,9 @@ pub spec fn is_swapped_home(person: Schedule, minute: Int) -> Bool {
 }
 
 // The person is at home without a break between this minute and one at which a `swap` rule has them
-// there, in the year or the 28 days before it.
+// there, in the year or the look back before it.
 pub spec fn is_agreed_time(person: Schedule, minute: Int, year: Span) -> Bool {
-  any swapped in year.start - 28 * 1440..year.end {
+  any swapped in swaps_count_from(year)..year.end {
     is_swapped_home(person, swapped)
       and is_there(person, :home, min(minute, swapped), max(minute, swapped))
   }
@@ -26,23 +29,23 @@ pub spec fn is_anyones_agreed_time(everyone: [Schedule], minute: Int, year: Span
   any person in everyone { is_agreed_time(person, minute, year) }
 }
 
-// The spans cover the agreed time of the year and the 28 days before it, whoever it belongs to, and
-// nothing else.
+// The spans cover the agreed time of the year and the look back before it, whoever it belongs to,
+// and nothing else.
 pub spec fn are_agreed_times(spans: [Span], everyone: [Schedule], year: Span) -> Bool {
   (every span in spans {
-    year.start - 28 * 1440 <= span.start and span.end <= year.end
+    swaps_count_from(year) <= span.start and span.end <= year.end
   })
-    and every minute in year.start - 28 * 1440..year.end {
+    and every minute in swaps_count_from(year)..year.end {
       covers(spans, minute) == is_anyones_agreed_time(everyone, minute, year)
     }
 }
 
 fn times_of(person: Schedule, year: Span) -> List<Span> {
   claim every span in result {
-    year.start - 28 * 1440 <= span.start and span.end <= year.end
+    swaps_count_from(year) <= span.start and span.end <= year.end
   }
 
-  claim every minute in year.start - 28 * 1440..year.end {
+  claim every minute in swaps_count_from(year)..year.end {
     covers(result, minute) == is_agreed_time(person, minute, year)
   }
 
@@ -78,7 +81,7 @@ spec fn has_swap(person: Schedule, span: Span) -> Bool {
 
 // A period is agreed from end to end, or not at all.
 proof fn is_agreed_whole(person: Schedule, period: Period, minute: Int, year: Span, window: Span) {
-  require window.start == year.start - 28 * 1440 and window.end == year.end
+  require window.start == swaps_count_from(year) and window.end == year.end
   require is_period(period, person.stays, window) and period.span.start <= minute < period.span.end
   claim is_agreed_time(person, minute, year)
     == (period.placement == :at(:home) and has_swap(person, period.span))

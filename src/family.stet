@@ -2,7 +2,7 @@
 part proofs/family
 
 import time
-import ./agreed
+import ./agreed { swaps_count_from }
 import ./commitments { Commitment, busy_times, is_busy }
 import ./outing { Daytime }
 import ./pattern { Pattern, is_occurrence }
@@ -37,9 +37,8 @@ pub data Family {
   commitments: List<Commitment> = [],
 }
 
-// The longest handover can reach into the year from a week before it, and a night at either end
-// depends on the days beside it.
-const margin = 9 * minutes_per_day
+// The year's last night depends on the days after it.
+const look_ahead = 2 * minutes_per_day
 
 // The span is an occurrence of the rule, and it's this place's turn in the year in which it starts.
 pub spec fn is_turn_of(place: Place, span: Span, rule: Rule) -> Bool {
@@ -74,8 +73,8 @@ pub spec fn has_all_of(stays: [Stay], rule: Rule, start: Int, end: Int) -> Bool 
   }
 }
 
-// The schedule has nothing but this person's rules. It has all that they say about the year, the 28
-// days before it in which a swap makes agreed time, and the two days after it that a night can
+// The schedule has nothing but this person's rules. It has all that they say about the year, the
+// time before it in which a swap makes agreed time, and the two days after it that a night can
 // reach.
 pub spec fn is_schedule_of(schedule: Schedule, person: Int, known: Family, year: Span) -> Bool {
   0 <= person < known.people.size
@@ -85,7 +84,7 @@ pub spec fn is_schedule_of(schedule: Schedule, person: Int, known: Family, year:
     })
     and every rule in known.rules {
       if is_for(rule, person) {
-        has_all_of(schedule.stays, rule, year.start - 28 * 1440, year.end + 2 * 1440)
+        has_all_of(schedule.stays, rule, swaps_count_from(year), year.end + 2 * 1440)
       }
     }
 }
@@ -135,7 +134,8 @@ fn Rule.stays(self, window: Span) -> List<Stay> {
 pub fn Family.schedules(self, year: Span) -> List<Schedule> {
   claim are_schedules(result, self, year)
 
-  window = Span { start: year.start - max(margin, agreed.look_back), end: year.end + margin }
+  // The look back also takes in any handover that reaches into the year, which is at most a week.
+  window = Span { start: year.start - agreed.look_back, end: year.end + look_ahead }
   var schedules = @people.map(person => Schedule { stays: [], handover: person.handover })
   for at, rule in @rules {
     invariant every person in 0..schedules.size {
