@@ -3,7 +3,7 @@ import time
 import unicode { name_key }
 import ./commitments { Commitment, Entry }
 import ./family { Family, Person, Rule, Turns }
-import ./mistakes { Mistake, mistake }
+import ./mistakes { BadLine, missing, mistake }
 import ./outing { Daytime }
 import ./pattern_text { parse_clock, parse_pattern }
 import ./placement { Place, Rank }
@@ -19,21 +19,35 @@ type Reader {
 
 type Line { number: Size, text: Text }
 
-// `busy` and `off` lines may be anywhere, so each is read after all that it could name.
-type Stage = rules | busy | off
+// A file with any mistake is refused, since a skipped rule could make an absent child look present.
+pub fn parse(text: Str) -> Family {
+  lines = whole_lines(text.trim_prefix("\u{feff}"))
+  var reader = Reader {}, bad_lines = List<BadLine>()
+  for line in lines.sorted_by(each => reading_order(keyword_of(each.text))) {
+    reader.read_line(line.text, line.number) catch e {
+      keyword = keyword_of(line.text)
+      bad_lines.push(BadLine { number: line.number, keyword, text: line.text, mistake: e })
+    }
+  }
 
-// A mistake that comes of not finding a name, or not finding it for the right person.
-type Missing { name: Text, message: Text }
+  if mistakes.line_to_report(bad_lines) is some(bad) {
+    fail mistake("line {bad.number}: {bad.mistake.message}")
+  }
 
-// A line is excused if its mistake may only follow from another line's.
-type Refusal { line: Line, message: Text, is_excused: Bool = false }
+  if reader.family.people.is_empty() {
+    fail mistake("it has no 'arrangement' line, so nobody is in it")
+  }
+
+  reader.family
+}
 
 fn keyword_of(line: Str) -> Text { (line.words().first() else "").lower_ascii() }
 
-table stage_of(keyword: Str) -> Stage {
-  "busy" => :busy
-  "off"  => :off
-  else   => :rules
+// `busy` and `off` lines may be anywhere, so each is read after all that it could name.
+table reading_order(keyword: Str) -> Int {
+  "busy" => 1
+  "off"  => 2
+  else   => 0
 }
 
 // A swap may be wider than the screen that it's copied from. Ending in a bar or a comma, it would
@@ -53,46 +67,6 @@ fn whole_lines(text: Str) -> List<Line> {
   }
 
   found
-}
-
-// Returns whether a line that was refused may have been meant to give this one the name it misses.
-fn is_excused(line: Line, name: Str, refusals: [Refusal]) -> Bool {
-  stage = stage_of(keyword_of(line.text))
-  stage != :rules and refusals.any(refusal => {
-    keyword = keyword_of(refusal.line.text)
-    (keyword == "arrangement" or (keyword == "busy" and stage == :off))
-      and name_key(refusal.line.text).contains(name_key(name))
-  })
-}
-
-// A file with any mistake is refused, since a skipped rule could make an absent child look present.
-pub fn parse(text: Str) -> Family {
-  lines = whole_lines(text.trim_prefix("\u{feff}"))
-  var reader = Reader {}, refusals = List<Refusal>()
-  for line in lines.sorted_by(each => Int(stage_of(keyword_of(each.text)))) {
-    reader.read_line(line.text, line.number) catch e {
-      refusal = match e {
-        Mistake(wrong) => Refusal { line, message: wrong.message }
-        Missing(missing) => Refusal {
-          line,
-          message: missing.message,
-          is_excused: is_excused(line, missing.name, refusals),
-        }
-      }
-
-      refusals.push(refusal)
-    }
-  }
-
-  if refusals.min_by(refusal => (refusal.is_excused, refusal.line.number)) is some(first) {
-    fail mistake("line {first.line.number}: {first.message}")
-  }
-
-  if reader.family.people.is_empty() {
-    fail mistake("it has no 'arrangement' line, so nobody is in it")
-  }
-
-  reader.family
 }
 
 fn Reader.read_line(edit self, line: Str, number: Size) {
@@ -237,18 +211,32 @@ fn parse_turns(known: Family, text: Str) -> Turns {
   turns
 }
 
-// `searched` tells the parent where the names were looked for.
-fn parse_people(known: Family, text: Str, searched: Str = "an arrangement") -> List<Size> {
+type UnknownPerson { name: Text }
+
+fn parse_people(known: Family, text: Str) -> List<Size> {
   names = text.strip_prefix("for ") else fail mistake("say who it's for like 'for Ava, Ben'")
   var people = List<Size>()
   for name in parts(names, ',') {
-    person = find_person(known, name)
-      else fail Missing { name, message: "'{name}' isn't in {searched}" }
+    person = find_person(known, name) else fail UnknownPerson { name }
     if people.has(person) { fail mistake("{name} is named twice") }
     people.push(person)
   }
 
   people
+}
+
+// A rule can only be for people who come before it.
+fn parse_rule_people(known: Family, text: Str) -> List<Size> {
+  parse_people(known, text) catch UnknownPerson(unknown) {
+    fail mistake("'{unknown.name}' isn't in an arrangement above")
+  }
+}
+
+// A `busy` or `off` line can be for anyone in the file.
+fn parse_commitment_people(known: Family, text: Str) -> List<Size> {
+  parse_people(known, text) catch UnknownPerson(unknown) {
+    fail missing(unknown.name, "'{unknown.name}' isn't in an arrangement")
+  }
 }
 
 fn Reader.read_rule(edit self, rank: Rank, fields: [Str], line: Size) {
@@ -273,11 +261,7 @@ fn Reader.read_rule(edit self, rank: Rank, fields: [Str], line: Size) {
     )
   }
 
-  people = if fields.get(3) is some(text) {
-    parse_people(@family, text, "an arrangement above")
-  } else {
-    @current
-  }
+  people = if fields.get(3) is some(text) { parse_rule_people(@family, text) } else { @current }
 
   @family.rules.push(Rule {
     line,
@@ -303,7 +287,7 @@ fn Reader.read_busy(edit self, fields: [Str], line: Size) {
   entry = Entry {
     line,
     pattern: parse_pattern(fields[1]),
-    people: parse_people(@family, fields[2]),
+    people: parse_commitment_people(@family, fields[2]),
   }
 
   if find_commitment(@family, fields[0]) is some(at) {
@@ -320,14 +304,16 @@ fn Reader.read_off(edit self, fields: [Str], line: Size) {
 
   (name, pattern) = (fields[0], parse_pattern(fields[1]))
   at = find_commitment(@family, name)
-    else fail Missing { name, message: "there's no 'busy' line called '{name}'" }
+    else fail missing(name, "there's no 'busy' line called '{name}'")
   holders = @family.commitments[at].people()
-  people = if fields.get(2) is some(text) { parse_people(@family, text) } else { holders }
+  people = if fields.get(2) is some(text) {
+    parse_commitment_people(@family, text)
+  } else {
+    holders
+  }
+
   if people.first_where(person => not holders.has(person)) is some(person) {
-    fail Missing {
-      name,
-      message: "no 'busy' line called '{name}' is for {@family.people[person].name}",
-    }
+    fail missing(name, "no 'busy' line called '{name}' is for {@family.people[person].name}")
   }
 
   @family.commitments[at].off.push(Entry { line, pattern, people })

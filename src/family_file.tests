@@ -1,4 +1,5 @@
 import ./helpers { minute, span }
+import ./mistakes { Mistake }
 import ./placement { Stay }
 import ./wall { Span }
 
@@ -141,9 +142,10 @@ test "a handover is whole minutes, up to a week" {
 }
 
 test "a file needs an arrangement before any rule" {
-  expect parse("") fails Mistake { message: "it has no 'arrangement' line, so nobody is in it" }
+  expect parse("") fails Mistake { message: "it has no 'arrangement' line, so nobody is in it", .. }
   expect parse("usual X | always | home") fails Mistake {
     message: "line 1: a rule has to come after an 'arrangement' line",
+    ..,
   }
 }
 
@@ -173,10 +175,12 @@ fn blamed(lines: Str) -> Text {
 }
 
 test blamed {
-  "off Piano | Feb 15\nnonsense"                               => "line 10"
-  "off Piano | Feb 15\nbusy School | Tue"                      => "line 10"
-  "off Piano | Feb 15\nbusy Piano | Tue"                       => "line 11"
+  "off Piano | Feb 15\nnonsense"                                 => "line 10"
+  "off Piano | Feb 15\nbusy School | Tue"                        => "line 10"
+  "off Piano | Feb 15\nbusy Piano | Tue"                         => "line 11"
   "off Piano | Feb 15 | for Zoë\nbusy Piano | Tue | for Ava\nbusy Piano | Tus | for Zoë" => "line 12"
-  "busy Work | Tue | for Zed\narrangement Parents | Sam | 30m" => "line 10"
+  "busy Work | Tue | for Zed\narrangement Parents | Sam | 30m"   => "line 10"
   "off Work | Feb 15\nbusy Work | Tue | for Sam\narrangement Parents | Sam | 30m" => "line 12"
+  "busy Work | Tue | for Sam\narrangement Parents Sam"           => "line 11"
+  "holiday X | Dec 25 | home | for Sam\narrangement Parents Sam" => "line 10"
 }
