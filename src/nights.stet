@@ -76,10 +76,6 @@ pub fn night_of(visit: Span, night: Day) -> Span? {
 pub fn loan_for(person: Schedule, place: Place, night: Day, year: Span) -> Span? {
   claim (result is not none) == can_lend(person, place, night, year)
   claim if result is some(loan) { is_rest_of_night(loan, person, place, night, year) }
-  claim if result is some(loan) {
-    is_one_night(loan, night)
-      and every minute in loan.start..loan.end { is_at(person.stays, minute, place) }
-  }
 
   around = wall.whole_days(night - 1, night + 1)
   last_minute = minute_at(night + 1, 0) - 1

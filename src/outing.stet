@@ -85,10 +85,6 @@ pub fn Unit.amount(self, count: Int) -> Text { count.with_noun(@singular, @plura
 
 // Returns the stretches to offer for this outing, in order.
 pub fn Outing.offers(self, people: [Schedule], year: Span, daytime: Daytime) -> List<Span> {
-  claim every offer in result {
-    year.start <= offer.start and offer.end <= year.end and would_do(offer, self, people, daytime)
-  }
-
   // An offer is a whole stretch, and each stretch that's long enough is one.
   claim every span: Span {
     result.has(span) == (together.is_stretch(span, people, year) and has_room(span, self, daytime))

@@ -60,12 +60,6 @@ fn first_segment(person: Schedule, window: Span) -> Segment {
   Segment { span: Span { start: window.start, end }, reason }
 }
 
-pub fn reason_at(person: Schedule, minute: Minute) -> Reason {
-  claim explains(result, person, minute)
-
-  first_segment(person, Span { start: minute, end: minute + 1 }).reason
-}
-
 // Divides the window into segments, in order, with a new one wherever the reason changes.
 pub fn segments(person: Schedule, window: Span) -> List<Segment> {
   claim every segment in result {

@@ -103,18 +103,22 @@ pub spec fn is_near_miss(
     and needs_swap(miss.stretch, people, outing, year, daytime)
 }
 
-// Returns the schedules as they'd be with a `swap` rule that brings each loan home.
-pub fn Swap.applied_to(self, people: [Schedule]) -> List<Schedule> {
-  require @loans.size == people.size
-  claim result.size == people.size
-  claim every i in 0..people.size {
-    result[i].handover == people[i].handover
-      and result[i].busy == people[i].busy
-      and result[i].stays == match @loans[i] {
+// `changed` has a `swap` rule that brings each loan home.
+spec fn is_applied(changed: [Schedule], swap: Swap, people: [Schedule]) -> Bool {
+  swap.loans.size == people.size and changed.size == people.size and every i in 0..people.size {
+    changed[i].handover == people[i].handover
+      and changed[i].busy == people[i].busy
+      and changed[i].stays == match swap.loans[i] {
         some(span) => people[i].stays + [Stay { span, rank: :swap, place: :home }]
         none => people[i].stays
       }
   }
+}
+
+// Returns the schedules as they'd be with a `swap` rule that brings each loan home.
+pub fn Swap.applied_to(self, people: [Schedule]) -> List<Schedule> {
+  require @loans.size == people.size
+  claim is_applied(result, self, people)
 
   var changed = copy people
   for i, loan in @loans {

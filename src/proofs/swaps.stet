@@ -38,18 +38,6 @@ spec fn are_stretches(spans: [Span], people: [Schedule], year: Span) -> Bool {
     }
 }
 
-// `changed` has a `swap` rule that brings each loan home.
-spec fn is_applied(changed: [Schedule], swap: Swap, people: [Schedule]) -> Bool {
-  swap.loans.size == people.size and changed.size == people.size and every i in 0..people.size {
-    changed[i].handover == people[i].handover
-      and changed[i].busy == people[i].busy
-      and changed[i].stays == match swap.loans[i] {
-        some(span) => people[i].stays + [Stay { span, rank: :swap, place: :home }]
-        none => people[i].stays
-      }
-  }
-}
-
 spec fn is_host(household: Size, people: [Schedule], night: Int) -> Bool {
   any person in people {
     is_at(person.stays, (night + 1) * 1440 - 1, :household(household))
