@@ -210,13 +210,8 @@ fn doubt_details(app: App, doubt: Doubt) {
   }
 
   ui.text("Rules of equal rank disagree about {people}.", style: Mark.unresolved.style)
-  var statements = Set<Text>()
-  for person in doubt.people {
-    for segment in reasons.segments(app.schedules[person], doubt.span) {
-      statements.extend(segment.reason.deciding.map(stay => wording.rule_says(app.family, stay)))
-    }
-  }
-
+  stays = reasons.deciding_during(app.schedules, doubt.people, doubt.span)
+  statements = Set.of(stays.map(stay => wording.rule_says(app.family, stay)))
   for statement in statements { ui.text("  {statement}") }
   ui.text("This time isn't offered until you change a rule, or add one of a higher rank.")
 }

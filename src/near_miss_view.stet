@@ -50,12 +50,6 @@ pub fn warn_if_unlike(app: App, asked: Swap, given: Swap) {
 
 // Names the rules that a swap would set aside, so that nobody asks for a holiday without knowing.
 fn rules_during(app: App, people: [Size], span: Span) -> Text {
-  var names = Set<Text>()
-  for person in people {
-    for segment in reasons.segments(app.schedules[person], span) {
-      names.extend(segment.reason.deciding.map(stay => wording.rule_name(app.family, stay)))
-    }
-  }
-
-  wording.listed(names.keys())
+  stays = reasons.deciding_during(app.schedules, people, span)
+  wording.listed(Set.of(stays.map(stay => wording.rule_name(app.family, stay))).keys())
 }

@@ -85,3 +85,11 @@ pub fn segments(person: Schedule, window: Span) -> List<Segment> {
   found.push(current)
   found
 }
+
+// Returns the stays that place any of these people for some of the span, by person and then in
+// order of time. A stay may be there more than once.
+pub fn deciding_during(schedules: [Schedule], people: [Size], span: Span) -> List<Stay> {
+  people.flat_map(person => {
+    segments(schedules[person], span).flat_map(segment => segment.reason.deciding)
+  })
+}
