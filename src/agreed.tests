@@ -123,8 +123,7 @@ fn agree_to_other_questions(seed: u64, is_busy: Bool, days_apart: Int) -> Int {
     for stay in stays {
       for at, person in before.schedules {
         kept = together.times_present(after.schedules[at], stay)
-        expect together.times_present(person, stay)
-          .all(had => kept.any(has => has.start <= had.start and had.end <= has.end))
+        expect together.times_present(person, stay).all(had => kept.any(has => has.contains(had)))
       }
     }
 

@@ -48,7 +48,6 @@ pub fn agree(edit app: App, text: Str, miss: NearMiss) -> Text {
 
   expect added_moves(before, app) == promised_moves(before, miss)
   expect app.stretches().has(miss.stretch) and conflict_count(app) == conflict_count(before)
-  expect before.stretches()
-    .all(had => app.stretches().any(has => has.start <= had.start and had.end <= has.end))
+  expect before.stretches().all(had => app.stretches().any(has => has.contains(had)))
   agreed
 }

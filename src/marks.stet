@@ -48,7 +48,7 @@ pub fn day_mark(findings: [Finding], day: Day) -> Mark {
   today = findings.filter(finding => finding.span().overlaps(whole))
   if today.any(finding => finding is :unresolved(_)) { return :unresolved }
   if today.first_where(finding => finding is :stretch(_)) is some(:stretch(span)) {
-    return if span.start <= whole.start and whole.end <= span.end { :whole_day } else { :part_day }
+    return if span.contains(whole) { :whole_day } else { :part_day }
   }
 
   if today.any(finding => finding is :near_miss(_)) { :near_miss } else { :apart }

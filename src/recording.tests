@@ -492,7 +492,7 @@ fn is_added_after_drawn_edit(seed: u64) -> Bool {
   if is_added {
     var after = copy drawn.app
     after.reload(family_file.parse(family_text()), after.year)
-    expect after.stretches().any(stretch => stretch.start <= trip.start and trip.end <= stretch.end)
+    expect after.stretches().any(stretch => stretch.contains(trip))
   }
 
   is_added

@@ -46,7 +46,12 @@ pub fn Span.has(self, minute: Minute) -> Bool { @start <= minute < @end }
 
 pub fn Span.overlaps(self, other: Span) -> Bool { @start < other.end and other.start < @end }
 
-pub fn Span.contains(self, other: Span) -> Bool { @start <= other.start and other.end <= @end }
+pub fn Span.contains(self, other: Span) -> Bool {
+  // Tests judge other code by this, so it has a claim of its own.
+  claim result == every minute in other.start..other.end { @start <= minute < @end }
+
+  @start <= other.start and other.end <= @end
+}
 
 pub fn Span.first_day(self) -> Day { day_of(@start) }
 
