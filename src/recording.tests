@@ -63,6 +63,22 @@ test "one swap is added after another" with scenarios {
   })
 }
 
+test "the example in README.md runs as it's shown" with scenarios {
+  using(helpers.example_text, program => {
+    month = press(program, "+b{down}{down}\r")
+    expect month.contains("March 2027 Mo Tu We Th Fr Sa Su ◇ Thu 4 Mar 13:30 – Sun 7 Mar 18:00")
+    expect month.contains("Swap the night of Thu 4 Mar with Marisol's")
+    expect press(program, "s").contains(
+      "swap Agreed | 2027-03-04 12:00 to Fri 16:00 | home | for Eli, Fay swap Agreed | 2027-02-20 12:00 to Sun 18:00 | Marisol's | for Eli, Fay"
+    )
+
+    added = press(program, "y")
+    expect added.contains("The swap was added to your file from line 64.")
+    expect added.contains("● Thu 4 Mar 13:30 – Sun 7 Mar 18:00")
+    expect press(program, "\r").contains("13:30–24:00 at home: Agreed (swap, line 64)")
+  })
+}
+
 test "commitments stay set aside after y" with scenarios {
   using(helpers.example_text, program => {
     screen = press(program, "+b\r]]sy")
