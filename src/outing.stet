@@ -120,10 +120,6 @@ pub fn Outing.offers(self, people: [Schedule], year: Span, daytime: Daytime) -> 
     within_one(stretches, time)
   }
 
-  prove every stretch in stretches {
-    if has_room(stretch, self, daytime) { would_do(stretch, self, people, daytime) }
-  }
-
   stretches.filter(stretch => @fits(stretch, daytime))
 }
 
